@@ -1,0 +1,15 @@
+// The tables, and the rules that Postgres keeps about them, whoever writes.
+import server/db
+import server/idempotency_sql
+
+pub type Migrations {}
+
+// At startup the server runs any of these that it hasn't run before. To change a table, add a step
+// at the end, and never edit one that has run.
+pub Migrations is db.Schema {
+  steps = [
+    db.app_id("cc095533195895e7"),
+    idempotency_sql.create_table,
+    db.step("create_member", "create table member (id bigserial primary key, name text not null)"),
+  ]
+}
