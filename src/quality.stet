@@ -1,0 +1,36 @@
+// What the lab measures, and what a buyer accepts. Every measure is an exact percentage.
+import json { Json }
+
+pub type Hundredths = Decimal(2)
+pub type Percent = Hundredths where 0 <= it <= 100
+
+pub type Measure = moisture | starch | fiber
+pub Measure is Json
+
+pub data Results is Json { moisture: Percent, starch: Percent, fiber: Percent }
+
+pub fn Results.of(self, measure: Measure) -> Percent {
+  match measure {
+    :moisture => @moisture
+    :starch => @starch
+    :fiber => @fiber
+  }
+}
+
+// Both ends are acceptable. An end that's left at its default is no limit.
+pub data Range is Json { min: Percent = 0, max: Percent = 100 }
+  where min <= max, "min can't be above max"
+
+pub data Limits is Json {
+  moisture: Range = Range {},
+  starch: Range = Range {},
+  fiber: Range = Range {},
+}
+
+pub fn Limits.on(self, measure: Measure) -> Range {
+  match measure {
+    :moisture => @moisture
+    :starch => @starch
+    :fiber => @fiber
+  }
+}
