@@ -1,0 +1,74 @@
+// Finds the best whole-number point in a polygon. Sharing an order among three lots comes to that,
+// since the bags from two of them fix the bags from the third.
+
+// A linear function of a point.
+pub data Linear { per_x: Int, per_y: Int, constant: Int }
+
+pub fn Linear.at(self, x: Int, y: Int) -> Int { @per_x * x + @per_y * y + @constant }
+
+// The whole numbers from `low` to `high`, both included.
+pub data Span { low: Int, high: Int }
+
+pub fn Span.is_empty(self) -> Bool { @low > @high }
+
+// Returns the part of the span where `slope * n + constant` isn't negative.
+fn Span.narrowed(self, slope: Int, constant: Int) -> Span {
+  if slope > 0 {
+    return Span { low: max(@low, -constant.floor_div(slope)), high: @high }
+  }
+
+  if slope < 0 {
+    return Span { low: @low, high: min(@high, constant.floor_div(-slope)) }
+  }
+
+  if constant >= 0 { self } else { Span { low: 1, high: 0 } }
+}
+
+// A point is in the polygon if none of `sides` is negative there. Returns the part of `xs` that the
+// polygon covers, by Fourier-Motzkin elimination. It may be too thin to hold a whole y at each x.
+pub fn shadow(sides: [Linear], xs: Span) -> Span {
+  var span = xs
+  for floor in sides {
+    if floor.per_y == 0 { span = span.narrowed(floor.per_x, floor.constant) }
+    if floor.per_y <= 0 { continue }
+
+    // There's room for a y only where each floor is below each ceiling.
+    for ceiling in sides {
+      if ceiling.per_y >= 0 { continue }
+      span = span.narrowed(
+        ceiling.per_x * floor.per_y - floor.per_x * ceiling.per_y,
+        ceiling.constant * floor.per_y - floor.constant * ceiling.per_y,
+      )
+      if span.is_empty() { return span }
+    }
+  }
+
+  span
+}
+
+// Returns the part of `ys` that's in the polygon at `x`.
+fn column(sides: [Linear], x: Int, ys: Span) -> Span {
+  var span = ys
+  for side in sides {
+    span = span.narrowed(side.per_y, side.per_x * x + side.constant)
+  }
+
+  span
+}
+
+pub data Point { x: Int, y: Int }
+
+// Returns the point of the polygon, within `xs` and `ys`, at which `cost` is least.
+pub fn cheapest(sides: [Linear], xs: Span, ys: Span, cost: Linear) -> Point? {
+  var best: Point? = none
+  span = shadow(sides, xs)
+  for x in span.low..=span.high {
+    fitting = column(sides, x, ys)
+    if fitting.is_empty() { continue }
+    y = if cost.per_y >= 0 { fitting.low } else { fitting.high }
+    if best is some(point) and cost.at(point.x, point.y) <= cost.at(x, y) { continue }
+    best = Point { x, y }
+  }
+
+  best
+}
