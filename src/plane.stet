@@ -6,6 +6,15 @@ pub data Linear { per_x: Int, per_y: Int, constant: Int }
 
 pub fn Linear.at(self, x: Int, y: Int) -> Int { @per_x * x + @per_y * y + @constant }
 
+// These two return a side of a polygon, which isn't negative where the bound is met.
+pub fn Linear.at_least(self, bound: Int) -> Linear {
+  Linear { ..self, constant: @constant - bound }
+}
+
+pub fn Linear.at_most(self, bound: Int) -> Linear {
+  Linear { per_x: -@per_x, per_y: -@per_y, constant: bound - @constant }
+}
+
 // The whole numbers from `low` to `high`, both included.
 pub data Span { low: Int, high: Int }
 

@@ -1,0 +1,110 @@
+// A slow, plain version of the search, written from the spec and NOTES.md, and the small worlds to
+// try it on. It tries every count of bags from every lot, and calls none of the code that it
+// checks.
+import random
+import ./blend { Lot, Verdict, Wanted }
+import ./quality { Percent, Range }
+import ./samples { days_ago, lot, order }
+
+// Every way to draw `bags` from at most `room` safe lots, as a count for each lot.
+pub fn all_draws(lots: [Lot], bags: Int, room: Int = 3) -> List<List<Int>> {
+  if lots.is_empty() {
+    return if bags == 0 { [[]] } else { [] }
+  }
+
+  is_safe = lots[0].checks.size > 0 and lots[0].checks.all(verdict => verdict == :passed)
+  most = if is_safe and room > 0 { min(bags, lots[0].bags_left) } else { 0 }
+  var ways = List<List<Int>>()
+  for taken in 0..=most {
+    for rest in all_draws(lots[1..], bags - taken, room - min(taken, 1)) {
+      ways.push([taken] + rest)
+    }
+  }
+
+  ways
+}
+
+fn total(lots: [Lot], counts: [Int], per_bag: fn(Lot) -> Int) -> Int {
+  var sum = 0
+  for at, each_lot in lots { sum += counts[at] * per_bag(each_lot) }
+  sum
+}
+
+// For moisture, starch and fiber: the buyer's range, and the sum over the blend's bags.
+fn sums(wanted: Wanted, lots: [Lot], counts: [Int]) -> List<(Range, Int)> {
+  [
+    (wanted.limits.moisture, total(lots, counts, one => one.results.moisture.units)),
+    (wanted.limits.starch, total(lots, counts, one => one.results.starch.units)),
+    (wanted.limits.fiber, total(lots, counts, one => one.results.fiber.units)),
+  ]
+}
+
+// Whether the blend is in range for moisture, for starch and for fiber.
+pub fn in_range(wanted: Wanted, lots: [Lot], counts: [Int]) -> List<Bool> {
+  sums(wanted, lots, counts).map(((range, sum)) => {
+    range.min.units * wanted.bags <= sum and sum <= range.max.units * wanted.bags
+  })
+}
+
+// Lower is better: quality to spare less age, and then the number of lots.
+pub fn rank(wanted: Wanted, lots: [Lot], counts: [Int]) -> (Int, Int) {
+  var spare = 0
+  for at, (range, sum) in sums(wanted, lots, counts) {
+    (over_min, under_max) =
+      (sum - range.min.units * wanted.bags, range.max.units * wanted.bags - sum)
+    spare += match (range.min != 0, range.max != 100) {
+      (false, false) => 0
+      (true, false) => over_min
+      (false, true) => under_max
+      (true, true) => if at == 1 { over_min } else { under_max }
+    }
+  }
+
+  age = total(lots, counts, one => days_ago(0).day_number() - one.delivered_on.day_number())
+  (spare - 10 * age, counts.count(bags => bags > 0))
+}
+
+// Values are few and close together, so that ties and near misses are common.
+fn near(edit rng: random.Rng, middle: Int, step: Int) -> Percent {
+  Percent.units(middle + step * (rng.below(9) - 4))
+}
+
+fn some_range(edit rng: random.Rng, middle: Int, step: Int) -> Range {
+  (a, b) = (near(edit rng, middle, step), near(edit rng, middle, step))
+  match rng.below(5) {
+    0 | 1 => Range {}
+    2 => Range { min: min(a, b) }
+    3 => Range { max: max(a, b) }
+    else => Range { min: min(a, b), max: max(a, b) }
+  }
+}
+
+pub fn small_world(seed: u64) -> (Wanted, List<Lot>) {
+  var rng = random.new(seed), lots = List<Lot>()
+  (step, ages) = ([1, 7, 50][rng.below(3)], [1, 3, 40][rng.below(3)])
+  for id in 0..rng.below(11) {
+    checks: List<Verdict> = match rng.below(12) {
+      0 => []
+      1 => [:failed, :passed]
+      else => [:passed]
+    }
+
+    made = lot(
+      id,
+      rng.below(7),
+      near(edit rng, 1_200, step),
+      near(edit rng, 7_500, step),
+      near(edit rng, 200, step),
+      rng.below(ages),
+    )
+    lots.push(Lot { ..made, checks })
+  }
+
+  wanted = order(
+    1 + rng.below(12),
+    some_range(edit rng, 1_200, step),
+    some_range(edit rng, 7_500, step),
+    some_range(edit rng, 200, step),
+  )
+  (wanted, lots)
+}

@@ -1,0 +1,81 @@
+import ./model
+import ./quality { Range }
+import ./samples { at_least, at_most, lot, order }
+
+// Each lot's id and bags, or nothing if there's no blend.
+fn drawn(wanted: Wanted, lots: [Lot]) -> List<(Int, Int)> {
+  found = best_blend(wanted, lots) else return []
+  found.draws.map(draw => (draw.lot.id, Int(draw.bags)))
+}
+
+const dry_enough = order(10, moisture: at_most(13))
+
+test "of two lots that are alike, the older goes first" {
+  expect drawn(dry_enough, [lot(1, 10), lot(2, 10, age: 1)]) == [(2, 10)]
+  expect drawn(dry_enough, [lot(1, 10), lot(2, 4, age: 1)]) == [(1, 6), (2, 4)]
+}
+
+test "the best flour is saved for a stricter order" {
+  lots = [lot(1, 10, moisture: 10, age: 5), lot(2, 10, moisture: 12.5)]
+  expect drawn(dry_enough, lots) == [(2, 10)]
+  expect drawn(order(10, moisture: at_most(10)), lots) == [(1, 10)]
+}
+
+test "a point to spare is worth ten days" {
+  plain = lot(1, 10, moisture: 13)
+  expect drawn(dry_enough, [plain, lot(2, 10, moisture: 12, age: 9)]) == [(1, 10)]
+  expect drawn(dry_enough, [plain, lot(2, 10, moisture: 12, age: 11)]) == [(2, 10)]
+}
+
+test "good flour is stretched with flour that would fail alone" {
+  expect drawn(dry_enough, [lot(1, 10, moisture: 10), lot(2, 10, moisture: 15)]) == [(1, 4), (2, 6)]
+}
+
+test "a single lot wins a tie with a blend" {
+  lots = [lot(1, 10, moisture: 12), lot(2, 10, moisture: 14), lot(3, 10, moisture: 13)]
+  expect drawn(dry_enough, lots) == [(3, 10)]
+}
+
+test "three lots make up for each other" {
+  lots = [lot(1, 9, 14, 76, 1), lot(2, 9, 11, 73, 1), lot(3, 9, 11, 76, 4)]
+  expect drawn(order(9, at_most(12), at_least(75), at_most(2)), lots) == [(1, 3), (2, 3), (3, 3)]
+}
+
+test "a blend that needs part of a bag isn't one" {
+  (lots, exactly) = ([lot(1, 9, moisture: 11), lot(2, 9, moisture: 13)], Range { min: 12, max: 12 })
+  expect drawn(order(4, exactly), lots) == [(1, 2), (2, 2)]
+  expect drawn(order(5, exactly), lots) == []
+}
+
+test "the most bags and the widest values don't overflow" {
+  lots = [
+    lot(1, 10_000, 0, 100, 0, age: 700_000),
+    lot(2, 10_000, 100, 0, 0, age: -2_900_000),
+    lot(3, 10_000, 0, 0, 100),
+  ]
+  third = Range { min: 33.33, max: 33.34 }
+  expect drawn(order(10_000, third, third, third), lots) == [(1, 3_334), (2, 3_333), (3, 3_333)]
+}
+
+fn agrees_with_model(seed: u64) {
+  (wanted, lots) = model.small_world(seed)
+  fitting = model.all_draws(lots, wanted.bags)
+    .filter(counts => not model.in_range(wanted, lots, counts).has(false))
+  found = drawn(wanted, lots)
+  expect found.is_empty() == fitting.is_empty()
+  if found.is_empty() { return }
+
+  counts = lots.map(one => found.sum(((id, bags)) => if id == one.id { bags } else { 0 }))
+  expect fitting.has(counts)
+  ranks = fitting.map(other => model.rank(wanted, lots, other))
+  expect ranks.min() == model.rank(wanted, lots, counts)
+}
+
+test "finds a blend whenever there is one, and none is better" (seed: u64) {
+  agrees_with_model(seed)
+}
+
+test "agrees with the model on the same 2,000 worlds each time" {
+  set_time_limit(120s)
+  for seed in 0..2_000 { agrees_with_model(u64(seed)) }
+}
