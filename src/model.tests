@@ -82,6 +82,7 @@ fn some_range(edit rng: random.Rng, middle: Int, step: Int) -> Range {
 pub fn small_world(seed: u64) -> (Wanted, List<Lot>) {
   var rng = random.new(seed), lots = List<Lot>()
   (step, ages) = ([1, 7, 50][rng.below(3)], [1, 3, 40][rng.below(3)])
+  lab_step = step * (1 + rng.below(2))  // A limit may fall between the values that the lab reports.
   for id in 0..rng.below(11) {
     checks: List<Verdict> = match rng.below(12) {
       0 => []
@@ -92,9 +93,9 @@ pub fn small_world(seed: u64) -> (Wanted, List<Lot>) {
     made = lot(
       id,
       rng.below(7),
-      near(edit rng, 1_200, step),
-      near(edit rng, 7_500, step),
-      near(edit rng, 200, step),
+      near(edit rng, 1_200, lab_step),
+      near(edit rng, 7_500, lab_step),
+      near(edit rng, 500, lab_step),
       rng.below(ages),
     )
     lots.push(Lot { ..made, checks })
@@ -104,7 +105,7 @@ pub fn small_world(seed: u64) -> (Wanted, List<Lot>) {
     1 + rng.below(12),
     some_range(edit rng, 1_200, step),
     some_range(edit rng, 7_500, step),
-    some_range(edit rng, 200, step),
+    some_range(edit rng, 500, step),
   )
   (wanted, lots)
 }

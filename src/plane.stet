@@ -15,6 +15,13 @@ pub fn Linear.at_most(self, bound: Int) -> Linear {
   Linear { per_x: -@per_x, per_y: -@per_y, constant: bound - @constant }
 }
 
+// Moves a side inward until it touches a whole point, which empties many thin polygons.
+fn Linear.tightened(self) -> Linear {
+  step = @per_x.gcd(@per_y)
+  if step == 0 { return self }
+  Linear { per_x: @per_x / step, per_y: @per_y / step, constant: @constant.floor_div(step) }
+}
+
 // The whole numbers from `low` to `high`, both included.
 pub data Span { low: Int, high: Int }
 
@@ -70,7 +77,7 @@ pub data Point { x: Int, y: Int }
 // Returns the point of the polygon, within `xs` and `ys`, at which `cost` is least.
 pub fn cheapest(sides: [Linear], xs: Span, ys: Span, cost: Linear) -> Point? {
   var best: Point? = none
-  span = shadow(sides, xs)
+  span = shadow(sides.map(side => side.tightened()), xs)
   for x in span.low..=span.high {
     fitting = column(sides, x, ys)
     if fitting.is_empty() { continue }

@@ -3,6 +3,7 @@
 // Each bag has a cost, which is the quality that it gives away beyond the buyer's limits, plus a
 // charge for being fresh. The cheapest blend wins, and of those that tie, one with the fewest lots.
 import ./blend { Blend, Draw, Lot, Wanted }
+import ./groups { Group }
 import ./quality { Limits, Measure, Percent }
 import ./split { Source, Split }
 
@@ -40,9 +41,11 @@ fn limits_set(limits: Limits) -> List<Limit> {
 
 fn as_source(lot: Lot, limits: [Limit]) -> Source {
   spare = limits.sum(limit => if limit.is_demand { limit.margin(lot) } else { 0 })
+  freshness = cost_per_day * lot.delivered_on.day_number()
   Source {
     margins: limits.map(limit => limit.margin(lot)),
-    cost: spare + cost_per_day * lot.delivered_on.day_number(),
+    cost: freshness + spare,
+    base_cost: freshness,
     bags_left: lot.bags_left,
   }
 }
@@ -54,20 +57,76 @@ fn usable(lots: [Lot]) -> List<Lot> {
 // `positions` says which sources the split is among.
 data Choice { positions: List<Int>, split: Split }
 
-// Tries every way to add later sources to `positions`, until there are `size` of them.
-fn try_sets(sources: [Source], total: Int, positions: [Int], size: Int, edit best: Choice?) {
-  if positions.size == size {
-    to_beat = best.map(choice => choice.split.cost)
-    if split.cheapest(positions.map(at => sources[at]), total, to_beat) is some(cheaper) {
-      best = Choice { positions: copy positions, split: cheaper }
+// Sums of equally many of these values differ by a multiple of the result. It's above 1 if the lab
+// reports round numbers, and the search would take long to find that out lot by lot.
+fn grain(values: [Int]) -> Int {
+  var step = 0
+  for value in values { step = step.gcd(value - values[0]) }
+  max(step, 1)
+}
+
+// Whether the range is so narrow that it lies between two averages that whole bags can make.
+fn is_too_narrow(wanted: Wanted, stock: [Lot], measure: Measure) -> Bool {
+  (range, values) = (wanted.limits.on(measure), stock.map(lot => lot.results.of(measure).units))
+  first = values.first() else return false
+  step_up = ((first - range.min.units) * wanted.bags).floor_mod(grain(values))
+  step_up > (range.max.units - range.min.units) * wanted.bags
+}
+
+// A branch and bound search, which picks a group of sources for each place in the blend.
+data Search { tree: List<Group>, total: Int, cost_grain: Int }
+
+// Whether a source can be taken from each picked group, going from left to right. Only such picks
+// are searched, so that each set of sources comes up once.
+fn Search.is_in_order(self, picked: [Int]) -> Bool {
+  var next = 0
+  for at in picked {
+    next = max(next, @tree[at].start) + 1
+    if next > @tree[at].end { return false }
+  }
+
+  true
+}
+
+// Replaces `best` if a cheaper blend has one source from each picked group.
+fn Search.improve(self, edit picked: [Int], edit best: Choice?) {
+  if not @is_in_order(picked) { return }
+  ideals = picked.map(at => @tree[at].ideal)
+  budget = best.map(choice => choice.split.cost - @cost_grain)
+  if not split.may_fit(ideals, @total, budget) { return }
+
+  largest = picked.find_max_by(at => @tree[at].size()) else panic("a group is picked")
+  whole = picked[largest]
+  match @tree[whole].contents {
+    :halves(left, right) => {
+      for half in [left, right] {
+        picked[largest] = half
+        @improve(edit picked, edit best)
+      }
+
+      picked[largest] = whole
     }
+    :single(_) => if split.cheapest(ideals, @total, budget) is some(cheaper) {
+      positions = picked.map(at => {
+        :single(position) = @tree[at].contents else panic("no group is larger than the largest")
+        position
+      })
 
-    return
+      best = Choice { positions, split: cheaper }
+    }
+  }
+}
+
+fn cheapest_choice(sources: [Source], total: Int) -> Choice? {
+  cost_grain = grain(sources.map(source => source.cost))
+  search = Search { tree: groups.tree(sources), total, cost_grain }
+  var best: Choice? = none
+  for size in 1..=min(3, sources.size) {
+    var picked = List.filled(size, search.tree.size - 1)
+    search.improve(edit picked[..], edit best)
   }
 
-  for next in (positions.last() else -1) + 1..sources.size {
-    try_sets(sources, total, positions + [next], size, edit best)
-  }
+  best
 }
 
 // Returns the best blend of these lots, whose ids have to differ, or none if no blend fills the
@@ -76,11 +135,8 @@ pub fn best_blend(wanted: Wanted, lots: [Lot]) -> Blend? {
   claim if result is some(found) { found.wanted == wanted }
 
   (stock, limits) = (usable(lots), limits_set(wanted.limits))
-  sources = stock.map(lot => as_source(lot, limits))
-  var best: Choice? = none
-  for size in 1..=3 { try_sets(sources, wanted.bags, [], size, edit best) }
-
-  choice = try best
+  if Measure.all.any(measure => is_too_narrow(wanted, stock, measure)) { return none }
+  choice = try cheapest_choice(stock.map(lot => as_source(lot, limits)), wanted.bags)
   draws = List.filled_by(choice.positions.size, at => {
     Draw { lot: stock[choice.positions[at]], bags: choice.split.bags[at] }
   })

@@ -57,6 +57,16 @@ test "the most bags and the widest values don't overflow" {
   expect drawn(order(10_000, third, third, third), lots) == [(1, 3_334), (2, 3_333), (3, 3_333)]
 }
 
+test "the one blend that works is found among 500 lots" {
+  var lots = List.filled_by(497, id => {
+    lot(id, 50, Percent.units(1_500 + id), Percent.units(7_000 - id * 7 % 500), 5, age: id % 90)
+  })
+
+  lots.append([lot(500, 3, 14, 76, 1), lot(501, 3, 11, 73, 1), lot(502, 3, 11, 76, 4)])
+  found = drawn(order(9, at_most(12), at_least(75), at_most(2)), lots)
+  expect found == [(500, 3), (501, 3), (502, 3)]
+}
+
 fn agrees_with_model(seed: u64) {
   (wanted, lots) = model.small_world(seed)
   fitting = model.all_draws(lots, wanted.bags)

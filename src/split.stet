@@ -7,7 +7,19 @@ pub data Source {
   // side. A blend meets the limit if its bags' margins add up to zero or more.
   margins: List<Int>,
   cost: Int,
+  // The cost less the margins that count toward it. A blend that meets the limits costs at least
+  // the sum of these, which rules out fresh lots early.
+  base_cost: Int,
   bags_left: Int,
+}
+
+pub fn Source.best_of_both(self, other: Source) -> Source {
+  Source {
+    margins: List.filled_by(@margins.size, at => max(@margins[at], other.margins[at])),
+    cost: min(@cost, other.cost),
+    base_cost: min(@base_cost, other.base_cost),
+    bags_left: max(@bags_left, other.bags_left),
+  }
 }
 
 // `bags` has a count for each source, which is at least 1.
@@ -32,10 +44,14 @@ fn cost_of(sources: [Source], total: Int) -> Linear {
   summed(sources, total, at => sources[at].cost)
 }
 
-// The splits that meet every limit, draw what the lots have and cost less than `to_beat`.
-fn polygon(sources: [Source], total: Int, to_beat: Int?) -> List<Linear> {
+// The splits that meet every limit, draw what the lots have and cost at most `budget`.
+fn polygon(sources: [Source], total: Int, budget: Int?) -> List<Linear> {
   var sides = List<Linear>()
-  if to_beat is some(cost) { sides.push(cost_of(sources, total).at_most(cost - 1)) }
+  if budget is some(cost) {
+    sides.push(cost_of(sources, total).at_most(cost))
+    sides.push(summed(sources, total, at => sources[at].base_cost).at_most(cost))
+  }
+
   for limit in 0..sources[0].margins.size {
     sides.push(summed(sources, total, at => sources[at].margins[limit]))
   }
@@ -49,13 +65,20 @@ fn polygon(sources: [Source], total: Int, to_beat: Int?) -> List<Linear> {
   sides
 }
 
-// Returns the cheapest way to take `total` bags from the sources, if it costs less than `to_beat`.
-pub fn cheapest(sources: [Source], total: Int, to_beat: Int?) -> Split? {
+// A quick test, which is only false if `cheapest` would find nothing.
+pub fn may_fit(sources: [Source], total: Int, budget: Int?) -> Bool {
+  require 1 <= sources.size <= 3
+
+  not plane.shadow(polygon(sources, total, budget), Span { low: 1, high: total }).is_empty()
+}
+
+// Returns the cheapest way to take `total` bags from the sources, if it costs at most `budget`.
+pub fn cheapest(sources: [Source], total: Int, budget: Int?) -> Split? {
   require 1 <= sources.size <= 3
 
   span = Span { low: 1, high: total }
   cost = cost_of(sources, total)
-  point = try plane.cheapest(polygon(sources, total, to_beat), span, span, cost)
+  point = try plane.cheapest(polygon(sources, total, budget), span, span, cost)
   Split {
     bags: List.filled_by(sources.size, at => bags_from(sources, total, at).at(point.x, point.y)),
     cost: cost.at(point.x, point.y),
