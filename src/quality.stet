@@ -34,3 +34,12 @@ pub fn Limits.on(self, measure: Measure) -> Range {
     :fiber => @fiber
   }
 }
+
+// Returns these limits without those on any other measure.
+pub fn Limits.only(self, measures: [Measure]) -> Limits {
+  Limits {
+    moisture: if measures.has(:moisture) { @moisture } else { Range {} },
+    starch: if measures.has(:starch) { @starch } else { Range {} },
+    fiber: if measures.has(:fiber) { @fiber } else { Range {} },
+  }
+}

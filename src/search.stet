@@ -117,9 +117,11 @@ fn Search.improve(self, edit picked: [Int], edit best: Choice?) {
   }
 }
 
-fn cheapest_choice(sources: [Source], total: Int) -> Choice? {
+// `sources` has an item for each lot of `stock`.
+fn cheapest_choice(wanted: Wanted, stock: [Lot], sources: [Source]) -> Choice? {
+  if Measure.all.any(measure => is_too_narrow(wanted, stock, measure)) { return none }
   cost_grain = grain(sources.map(source => source.cost))
-  search = Search { tree: groups.tree(sources), total, cost_grain }
+  search = Search { tree: groups.tree(sources), total: wanted.bags, cost_grain }
   var best: Choice? = none
   for size in 1..=min(3, sources.size) {
     var picked = List.filled(size, search.tree.size - 1)
@@ -135,12 +137,18 @@ pub fn best_blend(wanted: Wanted, lots: [Lot]) -> Blend? {
   claim if result is some(found) { found.wanted == wanted }
 
   (stock, limits) = (usable(lots), limits_set(wanted.limits))
-  if Measure.all.any(measure => is_too_narrow(wanted, stock, measure)) { return none }
-  choice = try cheapest_choice(stock.map(lot => as_source(lot, limits)), wanted.bags)
+  choice = try cheapest_choice(wanted, stock, stock.map(lot => as_source(lot, limits)))
   draws = List.filled_by(choice.positions.size, at => {
     Draw { lot: stock[choice.positions[at]], bags: choice.split.bags[at] }
   })
 
   Blend.of(wanted, draws.sorted_by(draw => draw.lot.id))
     else panic("the search proposed a blend that breaks a rule")
+}
+
+// Whether `best_blend` would find one. Every bag is free here, so the first blend ends the search.
+pub fn has_blend(wanted: Wanted, lots: [Lot]) -> Bool {
+  (stock, limits) = (usable(lots), limits_set(wanted.limits))
+  sources = stock.map(lot => Source { ..as_source(lot, limits), cost: 0, base_cost: 0 })
+  cheapest_choice(wanted, stock, sources) is not none
 }
