@@ -1,27 +1,55 @@
 // Who is calling, and which tables they may change. A statement takes each table from one of these
 // functions, so a handler can't write to one without the right caller.
+import json { Json }
 import keys
-import sql
+import sql { Row }
 import server/auth
-import server/http { Staff }
+import server/http { SignedIn, Staff }
 import server/row_ids
 import server/tables
 
-// In order of rank, since the library knows a role by its number.
-pub type Role = lab | sales | manager
+// ## Callers
+// Anyone who is signed in may read the members, lots and orders. A `Staff` is a manager, who may
+// also do the work of the other two roles.
 
+// The library knows a role by its number, and takes the last for staff.
+pub type Role = lab | sales | manager
+pub Role is Json
+pub Role is Row
+
+// The migrations add this account, which is a manager's.
 const admin_id: Str = "1"
 
-// The first manager's token is a setting.
+data TokenOwner is Row { id: Int, role: Role }
+
+// The admin's token is a setting. Every other is stored, as its hash.
 pub fn sign_in(request: http.SignInRequest, admin_token: keys.Key) -> auth.SignIn<Text> {
   proof = auth.verify_key("ADMIN_TOKEN", request.bearer(), admin_token) catch e {
     return auth.key_unavailable(e)
   }
 
-  auth.by_proof_lookup(proof, _ => :found(copy admin_id, Int(Role.manager)))
+  if proof is not none {
+    return auth.by_proof_lookup(proof, _ => :found(copy admin_id, Int(Role.manager)))
+  }
+
+  auth.by_hash(request.bearer(), hash => {
+    owner = Accounts.whole().find_by_token<TokenOwner>("token_hash", hash) else return :unknown
+    :found("{owner.id}", Int(owner.role))
+  })
 }
 
 // ## Tables
+
+pub type Accounts {}
+
+Accounts is tables.OfMember {
+  name = "account"
+  member_column = "id"
+}
+
+pub fn accounts_for(manager: Staff<Text>) -> sql.Writable<Accounts, sql.Everyone> {
+  Accounts.whole().for_staff(manager)
+}
 
 pub type Members {}
 Members is tables.Shared { name = "member" }
@@ -31,4 +59,5 @@ pub Members is row_ids.Table {
   fn column() -> row_ids.Column { Members.whole().ids_in("id") }
 }
 
+pub fn members(_: SignedIn<Text>) -> sql.Rows<Members> { Members.rows().read_only() }
 pub fn members_for(_: Staff<Text>) -> sql.Writable<Members, sql.Everyone> { Members.rows() }

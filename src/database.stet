@@ -11,5 +11,16 @@ pub Migrations is db.Schema {
     db.app_id("cc095533195895e7"),
     idempotency_sql.create_table,
     db.step("create_member", "create table member (id bigserial primary key, name text not null)"),
+    db.step(
+      "create_account",
+      """
+        create table account (
+          id bigserial primary key,
+          name text not null,
+          role text not null check (role in ('lab', 'sales', 'manager')),
+          token_hash bytea unique);
+        insert into account (name, role) values ('admin', 'manager')
+        """,
+    ),
   ]
 }

@@ -9,10 +9,12 @@ import server/config
 import server/db { Db }
 import server/http
 import ./access { Role }
+import ./accounts
 import ./database
 import ./members
 
 fn add_routes(edit router: http.Router<Text>) {
+  accounts.add_routes(edit router)
   members.add_routes(edit router)
   router.health("/healthz", () => true)
 }
