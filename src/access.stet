@@ -1,5 +1,6 @@
 // Who is calling, and which tables they may change. A statement takes each table from one of these
 // functions, so a handler can't write to one without the right caller.
+import error
 import json { Json }
 import keys
 import sql { Row }
@@ -7,6 +8,7 @@ import server/auth
 import server/http { SignedIn, Staff }
 import server/row_ids
 import server/tables
+import server/verbs
 
 // ## Callers
 // Anyone who is signed in may read the members, lots and orders. A `Staff` is a manager, who may
@@ -38,6 +40,20 @@ pub fn sign_in(request: http.SignInRequest, admin_token: keys.Key) -> auth.SignI
   })
 }
 
+fn require_role(user: SignedIn<Text>, role: Role) {
+  if user.role != Int(role) and user.role != Int(Role.manager) { fail error.forbidden() }
+}
+
+pub check LabWorker { pub readonly user: SignedIn<Text> }
+
+pub LabWorker is verbs.Caller<Text> {
+  checks = ["not sales"]
+  fn admit(take by: SignedIn<Text>, _given: (), edit _tx: verbs.NoDatabase) -> LabWorker {
+    require_role(by, :lab)
+    LabWorker { user: by }
+  }
+}
+
 // ## Tables
 
 pub type Accounts {}
@@ -61,3 +77,18 @@ pub Members is row_ids.Table {
 
 pub fn members(_: SignedIn<Text>) -> sql.Rows<Members> { Members.rows().read_only() }
 pub fn members_for(_: Staff<Text>) -> sql.Writable<Members, sql.Everyone> { Members.rows() }
+
+pub type Lots {}
+
+Lots is tables.Shared {
+  name = "lot"
+  fixed = ["member_id"]
+}
+
+pub Lots is row_ids.Table {
+  Key = Int
+  fn column() -> row_ids.Column { Lots.whole().ids_in("id") }
+}
+
+pub fn lots(_: SignedIn<Text>) -> sql.Rows<Lots> { Lots.rows().read_only() }
+pub fn lots_for(_: LabWorker) -> sql.Writable<Lots, sql.Everyone> { Lots.rows() }

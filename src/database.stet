@@ -22,5 +22,19 @@ pub Migrations is db.Schema {
         insert into account (name, role) values ('admin', 'manager')
         """,
     ),
+    db.step(
+      "create_lot",
+      """
+        create table lot (
+          id bigserial primary key,
+          member_id bigint not null references member,
+          delivered_on date not null,
+          bags bigint not null check (bags between 0 and 10000),
+          bags_drawn bigint not null default 0,
+          constraint never_overdrawn check (bags_drawn between 0 and bags));
+        create index lot_by_member on lot (member_id, id);
+        create index lot_in_stock on lot (id) where bags_drawn < bags
+        """,
+    ),
   ]
 }

@@ -11,11 +11,13 @@ import server/http
 import ./access { Role }
 import ./accounts
 import ./database
+import ./lots
 import ./members
 
 fn add_routes(edit router: http.Router<Text>) {
   accounts.add_routes(edit router)
   members.add_routes(edit router)
+  lots.add_routes(edit router)
   router.health("/healthz", () => true)
 }
 

@@ -2,7 +2,7 @@
 import json
 import keys { FakeKeys }
 import server/db { Schema }
-import server/scenarios { TestClient, anonymous, as_user }
+import server/scenarios { Reply, TestClient, anonymous, as_user, wait }
 import server/test_db
 
 with scenarios
@@ -51,5 +51,65 @@ test "a manager adds a member, and a stranger can't" {
     expect admin().post("/members", `{"name":" "}`).status() == 400
     expect anonymous().post("/members", `{"name":"Bola"}`).status() == 401
     expect with_token("guess", "not the admin's token").post("/members", "\{}").status() == 401
+  })
+}
+
+// ## Lots
+
+fn add_member(name: Str) -> Int {
+  admin().post("/members", json.object().put("name", name).finish()).int_at("id")
+}
+
+fn deliver(lab: TestClient, member_id: Int, bags: Int, on: Str = "2027-03-01") -> Reply {
+  body = json.object().put("member_id", member_id).put("bags", bags).put("delivered_on", on)
+  lab.post("/lots", body.finish())
+}
+
+test "the lab records deliveries, and sales can only read them" {
+  with_server(() => {
+    (lab, sales) = (hire("lab"), hire("sales"))
+    (ada, bola) = (add_member("Adaeze"), add_member("Bola"))
+    expect deliver(lab, ada, 40, "2027-02-10").status() == 201
+    expect deliver(lab, bola, 25).int_at("bags_left") == 25
+    expect deliver(sales, bola, 25).status() == 403
+    expect sales.get("/lots/1").text_at("delivered_on") == "2027-02-10"
+    expect sales.get("/lots/3").status() == 404
+    expect sales.get("/lots").int_at("items.size") == 2
+    expect sales.get("/lots?member_id={bola}").int_at("items.0.id") == 2
+  })
+}
+
+test "a delivery needs a member, whole bags and a day that has come" {
+  with_server(() => {
+    ada = add_member("Adaeze")
+    expect deliver(admin(), 99, 1).text_at("field") == "member_id"
+    for bags in [-1, 0, 10_001] { expect deliver(admin(), ada, bags).status() == 400 }
+    expect admin().post("/lots", `{"member_id":1,"bags":2.5}`).status() == 400
+    for on in ["2027-03-02", "0227-03-01"] {
+      expect deliver(admin(), ada, 1, on).text_at("field") == "delivered_on"
+    }
+
+    wait(14h + 30m)  // It's now 23:30 in UTC, and tomorrow in Nigeria.
+    expect admin().post("/lots", `{"member_id":1,"bags":1}`).text_at("delivered_on") == "2027-03-02"
+  })
+}
+
+test "a lot can be recounted, or written off" {
+  with_server(() => {
+    _ = deliver(admin(), add_member("Adaeze"), 40)
+    expect admin().patch("/lots/1", `{"delivered_on":"2027-02-01"}`).int_at("bags") == 40
+    expect admin().patch("/lots/1", `{"delivered_on":"2028-02-01"}`).status() == 400
+    expect admin().get("/lots?in_stock=true").int_at("items.size") == 1
+    expect admin().patch("/lots/1", `{"bags":0}`).text_at("delivered_on") == "2027-02-01"
+    expect admin().get("/lots?in_stock=true").int_at("items.size") == 0
+  })
+}
+
+test "a retried delivery isn't counted twice" {
+  with_server(() => {
+    (lab, ada) = (hire("lab").with_header("idempotency-key", "k"), add_member("Adaeze"))
+    _ = simulate(only: [:lost_reply], () => deliver(lab, ada, 40))
+    expect deliver(lab, ada, 40).status() == 201
+    expect admin().get("/lots").int_at("items.size") == 1
   })
 }
