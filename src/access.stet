@@ -92,3 +92,19 @@ pub Lots is row_ids.Table {
 
 pub fn lots(_: SignedIn<Text>) -> sql.Rows<Lots> { Lots.rows().read_only() }
 pub fn lots_for(_: LabWorker) -> sql.Writable<Lots, sql.Everyone> { Lots.rows() }
+
+pub type SafetyChecks {}
+SafetyChecks is tables.Shared { name = "safety_check" }
+
+pub SafetyChecks is row_ids.Table {
+  Key = Int
+  fn column() -> row_ids.Column { SafetyChecks.whole().ids_in("id") }
+}
+
+pub fn safety_checks(_: SignedIn<Text>) -> sql.Rows<SafetyChecks> {
+  SafetyChecks.rows().read_only()
+}
+
+pub fn safety_checks_for(_: LabWorker) -> sql.Writable<SafetyChecks, sql.Everyone> {
+  SafetyChecks.rows()
+}

@@ -1,5 +1,6 @@
 // The tables, and the rules that Postgres keeps about them, whoever writes.
 import server/db
+import server/db_rules
 import server/idempotency_sql
 
 pub type Migrations {}
@@ -36,5 +37,24 @@ pub Migrations is db.Schema {
         create index lot_in_stock on lot (id) where bags_drawn < bags
         """,
     ),
+    db.step(
+      "add_lab_results",
+      """
+        alter table lot
+          add moisture numeric(5, 2) check (moisture between 0 and 100),
+          add starch numeric(5, 2) check (starch between 0 and 100),
+          add fiber numeric(5, 2) check (fiber between 0 and 100),
+          add constraint all_results_or_none check (num_nulls(moisture, starch, fiber) in (0, 3));
+        create table safety_check (
+          id bigserial primary key,
+          lot_id bigint not null references lot,
+          name text not null,
+          verdict text not null check (verdict in ('passed', 'failed')),
+          recorded_at timestamptz not null default now());
+        create index safety_check_by_lot on safety_check (lot_id, id)
+        """,
+    ),
+    db_rules.on_update("safety_check_is_final", "safety_check", "false"),
+    db_rules.on_delete("safety_check_is_kept", "safety_check", "false"),
   ]
 }

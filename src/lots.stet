@@ -1,4 +1,4 @@
-// The lab records each delivery as a lot.
+// The lab records each delivery as a lot, and then its results and safety checks.
 import error
 import json { Json }
 import sql { Row }
@@ -9,28 +9,68 @@ import server/owned
 import server/row
 import server/row_ids { Id }
 import server/verbs { Verbs }
-import ./access { LabWorker, Lots }
-import ./blend { Bags, BagsLeft }
+import ./access { LabWorker, Lots, SafetyChecks }
+import ./blend { Bags, BagsLeft, Safety, Verdict }
+import ./name { Name }
+import ./quality { Percent, Results }
 
 pub fn add_routes(edit router: http.Router<Text>) {
   router.query("GET /lots", list_lots)
   router.query("GET /lots/:id", show_lot)
   router.change("POST /lots", add_lot)
   router.change("PATCH /lots/:id", correct_lot)
+  router.change("PUT /lots/:id/results", record_results)
+  router.change("POST /lots/:id/safety-checks", record_check)
 }
 
-data LotRow is Row { id: Id<Lots>, member_id: Int, delivered_on: Date, bags: Int, bags_drawn: Int }
+data LotRow is Row {
+  id: Id<Lots>,
+  member_id: Int,
+  delivered_on: Date,
+  bags: Int,
+  bags_drawn: Int,
+  moisture: Percent?,
+  starch: Percent?,
+  fiber: Percent?,
+}
 
-data LotView is Json { id: Id<Lots>, member_id: Int, delivered_on: Date, bags: Int, bags_left: Int }
+fn LotRow.results(self) -> Results? {
+  Results { moisture: try @moisture, starch: try @starch, fiber: try @fiber }
+}
 
-fn LotRow.view(self) -> LotView {
-  LotView {
-    id: @id,
-    member_id: @member_id,
-    delivered_on: @delivered_on,
-    bags: @bags,
-    bags_left: @bags - @bags_drawn,
-  }
+data Check is Json, Row { id: Id<SafetyChecks>, name: Text, verdict: Verdict, recorded_at: Moment }
+data CheckRow is Row { lot_id: Id<Lots>, made: Check }
+
+data LotView is Json {
+  id: Id<Lots>,
+  member_id: Int,
+  delivered_on: Date,
+  bags: Int,
+  bags_left: Int,
+  results: Results?,
+  safety: Safety,
+  safety_checks: List<Check>,
+}
+
+fn views(user: SignedIn<Text>, edit tx: Tx, lots: [LotRow]) -> List<LotView> {
+  ids = lots.map(lot => lot.id)
+  all_checks = tx.all<CheckRow>(
+    "select * from {access.safety_checks(user)} where lot_id = any({ids}) order by id"
+  )
+
+  lots.map(lot => {
+    checks = all_checks.filter(found => found.lot_id == lot.id).map(found => found.made)
+    LotView {
+      id: lot.id,
+      member_id: lot.member_id,
+      delivered_on: lot.delivered_on,
+      bags: lot.bags,
+      bags_left: lot.bags - lot.bags_drawn,
+      results: lot.results(),
+      safety: blend.safety(checks.map(made => made.verdict)),
+      safety_checks: checks,
+    }
+  })
 }
 
 data Filter is http.Query { member_id: Int? = none, in_stock: Bool? = none }
@@ -45,11 +85,12 @@ fn list_lots(
   if filter.member_id is some(id) { rows = rows.where("member_id = {id}") }
   if filter.in_stock is some(in_stock) { rows = rows.where("(bags_drawn < bags) = {in_stock}") }
   page = tx.page<LotRow>(rows, "id", paging.page())
-  Page { items: page.items.map(lot => lot.view()), next: page.next }
+  Page { items: views(user, edit tx, page.items), next: page.next }
 }
 
 fn show_lot(user: SignedIn<Text>, edit tx: Tx, id: Int) -> LotView {
-  error.found(tx.find<LotRow>(access.lots(user), id)).view()
+  lot = error.found(tx.find<LotRow>(access.lots(user), id))
+  views(user, edit tx, [lot])[0]
 }
 
 // Nigeria is an hour ahead of UTC all year.
@@ -92,4 +133,25 @@ fn correct_lot(lab: LabWorker, edit tx: Tx, id: Int, patch: http.Patch<Delivery>
     where id = {id}
     """)
   show_lot(lab.user, edit tx, id)
+}
+
+// These replace any earlier results.
+fn record_results(lab: LabWorker, edit tx: Tx, id: Int, results: Results) -> LotView {
+  tx.must_change("""
+    update {access.lots_for(lab)}
+    set moisture = {results.moisture}, starch = {results.starch}, fiber = {results.fiber}
+    where id = {id}
+    """)
+  show_lot(lab.user, edit tx, id)
+}
+
+data NewCheck is Json { name: Name, verdict: Verdict }
+
+fn record_check(lab: LabWorker, edit tx: Tx, id: Int, new: NewCheck) -> Created<LotView> {
+  _ = error.found(tx.find<LotRow>(access.lots(lab.user), id))
+  tx.execute("""
+    insert into {access.safety_checks_for(lab)} (lot_id, name, verdict)
+    values ({id}, {new.name}, {new.verdict})
+    """)
+  Created(show_lot(lab.user, edit tx, id))
 }

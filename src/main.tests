@@ -1,6 +1,7 @@
 // These tests run the real server beside an empty database, on a simulated network and clock.
 import json
 import keys { FakeKeys }
+import sql
 import server/db { Schema }
 import server/scenarios { Reply, TestClient, anonymous, as_user, wait }
 import server/test_db
@@ -111,5 +112,62 @@ test "a retried delivery isn't counted twice" {
     _ = simulate(only: [:lost_reply], () => deliver(lab, ada, 40))
     expect deliver(lab, ada, 40).status() == 201
     expect admin().get("/lots").int_at("items.size") == 1
+  })
+}
+
+// ## Results and safety checks
+
+fn measure(
+  lab: TestClient,
+  lot: Int,
+  moisture: Str,
+  starch: Str = "75",
+  fiber: Str = "2",
+) -> Reply {
+  lab.put("/lots/{lot}/results", "\{\"moisture\":{moisture},\"starch\":{starch},\"fiber\":{fiber}}")
+}
+
+fn record_check(lab: TestClient, lot: Int, verdict: Str) -> Reply {
+  body = json.object().put("name", "cyanide").put("verdict", verdict)
+  lab.post("/lots/{lot}/safety-checks", body.finish())
+}
+
+test "results are kept exactly, and any that would need rounding are refused" {
+  with_server(() => {
+    lab = hire("lab")
+    lot = deliver(lab, add_member("Adaeze"), 40).int_at("id")
+    expect measure(lab, lot, "12.01").json_at("results")
+      == `{"moisture":12.01,"starch":75.00,"fiber":2.00}`
+    for bad in ["12.004", "-0.01", "100.01", "null"] {
+      expect measure(lab, lot, bad).status() == 400
+    }
+
+    expect measure(lab, 99, "12").status() == 404
+    expect measure(hire("sales"), lot, "9").status() == 403
+    expect lab.get("/lots/{lot}").json_at("results.moisture") == "12.01"
+  })
+}
+
+// Whether that rule of the database rejects a write that doesn't come through the server.
+fn breaks(rule: Str, statement: sql.Statement) -> Bool {
+  with db.Pool = db.new_pool(), db.Db = test_db.of_scene() {
+    _ = db.execute(statement) catch e { return e.operator_message().contains(rule) }
+  }
+
+  false
+}
+
+test "a failed safety check is final" {
+  with_server(() => {
+    lab = hire("lab")
+    expect deliver(lab, add_member("Adaeze"), 40).text_at("safety") == "unchecked"
+    expect record_check(hire("sales"), 1, "passed").status() == 403
+    expect record_check(lab, 99, "passed").status() == 404
+    expect record_check(lab, 1, "passed").text_at("safety") == "passed"
+    expect record_check(lab, 1, "failed").text_at("safety") == "failed"
+    expect record_check(lab, 1, "passed").text_at("safety") == "failed"
+    expect breaks("safety_check_is_final", "update safety_check set verdict = 'passed'")
+    expect breaks("safety_check_is_kept", "delete from safety_check")
+    expect lab.get("/lots").int_at("items.0.safety_checks.size") == 3
   })
 }
