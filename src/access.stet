@@ -54,6 +54,16 @@ pub LabWorker is verbs.Caller<Text> {
   }
 }
 
+pub check SalesOfficer { pub readonly user: SignedIn<Text> }
+
+pub SalesOfficer is verbs.Caller<Text> {
+  checks = ["not lab"]
+  fn admit(take by: SignedIn<Text>, _given: (), edit _tx: verbs.NoDatabase) -> SalesOfficer {
+    require_role(by, :sales)
+    SalesOfficer { user: by }
+  }
+}
+
 // ## Tables
 
 pub type Accounts {}
@@ -108,3 +118,14 @@ pub fn safety_checks(_: SignedIn<Text>) -> sql.Rows<SafetyChecks> {
 pub fn safety_checks_for(_: LabWorker) -> sql.Writable<SafetyChecks, sql.Everyone> {
   SafetyChecks.rows()
 }
+
+pub type Orders {}
+Orders is tables.Shared { name = "sales_order" }
+
+pub Orders is row_ids.Table {
+  Key = Int
+  fn column() -> row_ids.Column { Orders.whole().ids_in("id") }
+}
+
+pub fn orders(_: SignedIn<Text>) -> sql.Rows<Orders> { Orders.rows().read_only() }
+pub fn orders_for(_: SalesOfficer) -> sql.Writable<Orders, sql.Everyone> { Orders.rows() }

@@ -56,5 +56,27 @@ pub Migrations is db.Schema {
     ),
     db_rules.on_update("safety_check_is_final", "safety_check", "false"),
     db_rules.on_delete("safety_check_is_kept", "safety_check", "false"),
+    db.step(
+      "create_sales_order",
+      """
+        create table sales_order (
+          id bigserial primary key,
+          buyer text not null,
+          bags bigint not null check (bags between 1 and 10000),
+          moisture_min numeric(5, 2) not null,
+          moisture_max numeric(5, 2) not null,
+          starch_min numeric(5, 2) not null,
+          starch_max numeric(5, 2) not null,
+          fiber_min numeric(5, 2) not null,
+          fiber_max numeric(5, 2) not null,
+          status text not null default 'open' check (status in ('open', 'filled', 'canceled')),
+          created_at timestamptz not null default now(),
+          check (0 <= moisture_min and moisture_min <= moisture_max and moisture_max <= 100),
+          check (0 <= starch_min and starch_min <= starch_max and starch_max <= 100),
+          check (0 <= fiber_min and fiber_min <= fiber_max and fiber_max <= 100));
+        create index sales_order_by_status on sales_order (status, id)
+        """,
+    ),
+    db_rules.on_update("closed_order_is_final", "sales_order", "old.status = 'open'"),
   ]
 }

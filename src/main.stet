@@ -13,11 +13,13 @@ import ./accounts
 import ./database
 import ./lots
 import ./members
+import ./orders
 
 fn add_routes(edit router: http.Router<Text>) {
   accounts.add_routes(edit router)
   members.add_routes(edit router)
   lots.add_routes(edit router)
+  orders.add_routes(edit router)
   router.health("/healthz", () => true)
 }
 

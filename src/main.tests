@@ -171,3 +171,42 @@ test "a failed safety check is final" {
     expect lab.get("/lots").int_at("items.0.safety_checks.size") == 3
   })
 }
+
+// ## Orders
+
+fn place(sales: TestClient, bags: Int, limits: Str = `{"moisture":{"max":13}}`) -> Reply {
+  sales.post("/orders", "\{\"buyer\":\"Ibadan Bakery\",\"bags\":{bags},\"limits\":{limits}}")
+}
+
+test "sales enters an order, and may cancel it" {
+  with_server(() => {
+    (lab, sales) = (hire("lab"), hire("sales"))
+    limits = `{"moisture":{"min":8.00,"max":12.50},"starch":{"min":70.00,"max":90.00},`
+      + `"fiber":{"min":0.50,"max":2.00}}`
+    expect place(sales, 30, limits).status() == 201
+    expect lab.get("/orders/1").json_at("limits") == limits
+    expect place(sales, 5).json_at("limits.fiber") == `{"min":0.00,"max":100.00}`
+    expect place(lab, 5).status() == 403 and lab.post("/orders/1/cancel", "").status() == 403
+
+    expect sales.post("/orders/1/cancel", "").text_at("status") == "canceled"
+    expect sales.post("/orders/1/cancel", "").text_at("code") == "canceled"
+    expect sales.get("/orders?status=open").int_at("items.0.id") == 2
+    expect breaks("closed_order_is_final", "update sales_order set status = 'open'")
+  })
+}
+
+test "a limit that's backward, misspelled or too fine is refused, and not ignored" {
+  with_server(() => {
+    for limits in [
+      `{"moisture":{"min":13,"max":12}}`,
+      `{"fibre":{"max":2}}`,
+      `{"fiber":{"maximum":2}}`,
+      `{"fiber":{"max":1.999}}`,
+      `{"starch":{"min":101}}`,
+    ] {
+      expect place(admin(), 5, limits).status() == 400
+    }
+
+    for bags in [0, 10_001] { expect place(admin(), bags).status() == 400 }
+  })
+}

@@ -1,0 +1,100 @@
+// The sales officer enters buyers' orders.
+import error
+import json { Json }
+import sql { Row }
+import server/db { Page, Tx }
+import server/http { Created, SignedIn }
+import server/owned
+import server/row
+import server/row_ids { Id }
+import server/verbs { Verbs }
+import ./access { Orders, SalesOfficer }
+import ./blend { Bags }
+import ./name { Name }
+import ./quality { Limits, Percent, Range }
+
+pub fn add_routes(edit router: http.Router<Text>) {
+  router.read("GET /orders", list_orders)
+  router.query("GET /orders/:id", find)
+  router.change("POST /orders", add_order)
+  router.change("POST /orders/:id/cancel", cancel)
+}
+
+pub type Status = open | filled | canceled
+pub Status is Json
+pub Status is Row
+
+pub data Order is Json {
+  id: Id<Orders>,
+  buyer: Text,
+  bags: Bags,
+  limits: Limits,
+  status: Status,
+  created_at: Moment,
+}
+
+data OrderRow is Row {
+  id: Id<Orders>,
+  buyer: Text,
+  bags: Bags,
+  moisture_min: Percent,
+  moisture_max: Percent,
+  starch_min: Percent,
+  starch_max: Percent,
+  fiber_min: Percent,
+  fiber_max: Percent,
+  status: Status,
+  created_at: Moment,
+}
+
+fn OrderRow.order(self) -> Order {
+  limits = Limits {
+    moisture: Range { min: @moisture_min, max: @moisture_max },
+    starch: Range { min: @starch_min, max: @starch_max },
+    fiber: Range { min: @fiber_min, max: @fiber_max },
+  }
+
+  Order { id: @id, buyer: @buyer, bags: @bags, limits, status: @status, created_at: @created_at }
+}
+
+pub fn Order.require_open(self) {
+  match @status {
+    :open => {}
+    :filled => fail error.conflict("That order has been filled.", code: "filled")
+    :canceled => fail error.conflict("That order has been canceled.", code: "canceled")
+  }
+}
+
+pub fn find(user: SignedIn<Text>, edit tx: Tx, id: Int) -> Order {
+  error.found(tx.find<OrderRow>(access.orders(user), id)).order()
+}
+
+data Filter is http.Query { status: Status? = none }
+
+fn list_orders(user: SignedIn<Text>, filter: Filter, paging: owned.Wanted<100>) -> Page<Order> {
+  var rows = access.orders(user)
+  if filter.status is some(status) { rows = rows.where("status = {status}") }
+  page = db.page<OrderRow>(rows, "id", paging.page())
+  Page { items: page.items.map(found => found.order()), next: page.next }
+}
+
+data NewOrder is Json { buyer: Name, bags: Bags, limits: Limits }
+
+fn add_order(sales: SalesOfficer, edit tx: Tx, new: NewOrder) -> Created<Order> {
+  Limits { moisture, starch, fiber } = new.limits
+  added = tx.execute_one<OrderRow>("""
+    insert into {access.orders_for(sales)}
+      (buyer, bags, moisture_min, moisture_max, starch_min, starch_max, fiber_min, fiber_max)
+    values ({new.buyer}, {new.bags}, {moisture.min}, {moisture.max}, {starch.min}, {starch.max},
+      {fiber.min}, {fiber.max})
+    returning *
+    """)
+  Created(row.required(added).order())
+}
+
+fn cancel(sales: SalesOfficer, edit tx: Tx, id: Int) -> Order {
+  order = find(sales.user, edit tx, id)
+  order.require_open()
+  tx.must_change("update {access.orders_for(sales)} set status = 'canceled' where id = {id}")
+  Order { ..order, status: :canceled }
+}
