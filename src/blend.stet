@@ -25,9 +25,12 @@ pub fn safety(checks: [Verdict]) -> Safety {
   if checks.is_empty() { :unchecked } else if checks.has(:failed) { :failed } else { :passed }
 }
 
+pub data Member is Json { id: Int, name: Text }
+
 // A lot that the lab has measured.
 pub data Lot {
   id: Int,
+  member: Member,
   delivered_on: Date,
   bags_left: BagsLeft,
   results: Results,
@@ -40,7 +43,7 @@ pub data Wanted { bags: Bags, limits: Limits }
 pub data Draw { lot: Lot, bags: Bags }
 
 // The weighted average lies between `min` and `max` just if this is true, with nothing divided.
-spec fn is_within(range: Range, weighted_sum: Int, bags: Int) -> Bool {
+pub spec fn is_within(range: Range, weighted_sum: Int, bags: Int) -> Bool {
   range.min.units * bags <= weighted_sum <= range.max.units * bags
 }
 
@@ -65,6 +68,16 @@ pub spec fn fills(draws: [Draw], wanted: Wanted) -> Bool {
 
 pub type Blend { pub readonly wanted: Wanted, pub readonly draws: List<Draw> }
   claim fills(@draws, @wanted)
+
+pub proof fn meets_limit(blend: Blend, measure: Measure) {
+  claim is_within(
+    blend.wanted.limits.on(measure),
+    blend.draws.sum(draw => draw.bags * draw.lot.results.of(measure).units),
+    blend.wanted.bags,
+  ) by {
+    cases measure
+  }
+}
 
 // Returns the draws as a Blend, or none if they break a rule.
 pub fn Blend.of(wanted: Wanted, draws: [Draw]) -> Blend? {

@@ -1,6 +1,6 @@
 // Short ways to write lots and orders in tests.
 import time { Date }
-import ./blend { Bags, BagsLeft, Lot, Wanted }
+import ./blend { Bags, BagsLeft, Lot, Member, Wanted }
 import ./quality { Limits, Percent, Range, Results }
 
 pub fn days_ago(days: Int) -> Date {
@@ -18,6 +18,7 @@ pub fn lot(
 ) -> Lot {
   Lot {
     id,
+    member: Member { id, name: "member {id}" },
     delivered_on: days_ago(age),
     bags_left,
     results: Results { moisture, starch, fiber },
