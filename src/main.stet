@@ -12,6 +12,7 @@ import ./access { Role }
 import ./accounts
 import ./database
 import ./lots
+import ./matching
 import ./members
 import ./orders
 
@@ -20,6 +21,7 @@ fn add_routes(edit router: http.Router<Text>) {
   members.add_routes(edit router)
   lots.add_routes(edit router)
   orders.add_routes(edit router)
+  matching.add_routes(edit router)
   router.health("/healthz", () => true)
 }
 

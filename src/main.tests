@@ -210,3 +210,50 @@ test "a limit that's backward, misspelled or too fine is refused, and not ignore
     for bags in [0, 10_001] { expect place(admin(), bags).status() == 400 }
   })
 }
+
+// ## Matching
+
+// Adds a lot that's measured and has passed its check, and returns its id.
+fn stock_lot(member: Int, bags: Int, moisture: Str, on: Str = "2027-03-01") -> Int {
+  lot = deliver(admin(), member, bags, on).int_at("id")
+  expect measure(admin(), lot, moisture).status() == 200
+  expect record_check(admin(), lot, "passed").status() == 201
+  lot
+}
+
+test "a match shows the mixing sheet, and draws nothing" {
+  with_server(() => {
+    (ada, bola) = (add_member("Adaeze"), add_member("Bola"))
+    _ = (stock_lot(ada, 20, "10"), stock_lot(bola, 20, "15", "2027-02-01"), place(admin(), 10))
+    found = hire("sales").get("/orders/1/match")
+    expect found.text_at("outcome") == "blend"
+    expect found.json_at("averages") == `{"moisture":13.00,"starch":75.00,"fiber":2.00}`
+    expect found.json_at("contributions")
+      == `[{"member":{"id":1,"name":"Adaeze"},"bags":4},{"member":{"id":2,"name":"Bola"},"bags":6}]`
+    expect found.text_at("lots.1.delivered_on") == "2027-02-01"
+    expect admin().get("/lots/1").int_at("bags_left") == 20
+    expect admin().get("/orders/2/match").status() == 404
+  })
+}
+
+test "with no match, the measure at fault is named" {
+  with_server(() => {
+    _ = (stock_lot(add_member("Adaeze"), 20, "13.01"), place(admin(), 10))
+    expect admin().get("/orders/1/match").body
+      == `{"outcome":"no_match","reason":"out_of_reach","measures":["moisture"],`
+        + `"message":"No blend is within the limits on moisture."}`
+  })
+}
+
+test "a lot is only offered once it has results and a pass, and until it fails" {
+  with_server(() => {
+    ada = add_member("Adaeze")
+    _ = (deliver(admin(), ada, 20), deliver(admin(), ada, 20), place(admin(), 10))
+    _ = (measure(admin(), 1, "12"), record_check(admin(), 2, "passed"))
+    expect admin().get("/orders/1/match").text_at("reason") == "too_few_bags"
+    _ = record_check(admin(), 1, "passed")
+    expect admin().get("/orders/1/match").int_at("lots.0.lot_id") == 1
+    _ = (record_check(admin(), 1, "failed"), record_check(admin(), 1, "passed"))
+    expect admin().get("/orders/1/match").text_at("reason") == "too_few_bags"
+  })
+}

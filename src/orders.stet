@@ -9,7 +9,7 @@ import server/row
 import server/row_ids { Id }
 import server/verbs { Verbs }
 import ./access { Orders, SalesOfficer }
-import ./blend { Bags }
+import ./blend { Bags, Wanted }
 import ./name { Name }
 import ./quality { Limits, Percent, Range }
 
@@ -56,6 +56,8 @@ fn OrderRow.order(self) -> Order {
 
   Order { id: @id, buyer: @buyer, bags: @bags, limits, status: @status, created_at: @created_at }
 }
+
+pub fn Order.wanted(self) -> Wanted { Wanted { bags: @bags, limits: @limits } }
 
 pub fn Order.require_open(self) {
   match @status {

@@ -1,5 +1,6 @@
 // What the lab measures, and what a buyer accepts. Every measure is an exact percentage.
 import json { Json }
+import sql { Row }
 
 pub type Hundredths = Decimal(2)
 pub type Percent = Hundredths where 0 <= it <= 100
@@ -7,7 +8,7 @@ pub type Percent = Hundredths where 0 <= it <= 100
 pub type Measure = moisture | starch | fiber
 pub Measure is Json
 
-pub data Results is Json { moisture: Percent, starch: Percent, fiber: Percent }
+pub data Results is Json, Row { moisture: Percent, starch: Percent, fiber: Percent }
 
 pub fn Results.of(self, measure: Measure) -> Percent {
   match measure {
