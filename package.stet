@@ -7,4 +7,5 @@ limits src/main.stet
 
   // One file says which rows a statement can reach.
   only src/access may use server/tables
+  only src/stock may use src/access.draws_for, src/access.lots_to_draw
   nobody may use db.unchecked

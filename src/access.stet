@@ -129,3 +129,12 @@ pub Orders is row_ids.Table {
 
 pub fn orders(_: SignedIn<Text>) -> sql.Rows<Orders> { Orders.rows().read_only() }
 pub fn orders_for(_: SalesOfficer) -> sql.Writable<Orders, sql.Everyone> { Orders.rows() }
+
+pub type Draws {}
+Draws is tables.Shared { name = "draw" }
+
+pub fn draws(_: SignedIn<Text>) -> sql.Rows<Draws> { Draws.rows().read_only() }
+
+// package.stet lets only stock.stet call these two.
+pub fn draws_for(_: SalesOfficer) -> sql.Writable<Draws, sql.Everyone> { Draws.rows() }
+pub fn lots_to_draw(_: SalesOfficer) -> sql.Writable<Lots, sql.Everyone> { Lots.rows() }

@@ -78,5 +78,20 @@ pub Migrations is db.Schema {
         """,
     ),
     db_rules.on_update("closed_order_is_final", "sales_order", "old.status = 'open'"),
+    // A draw keeps the results that its blend was worked out from, since a lot's can be corrected.
+    db.step(
+      "create_draw",
+      """
+        create table draw (
+          order_id bigint not null references sales_order,
+          lot_id bigint not null references lot,
+          bags bigint not null check (bags >= 1),
+          moisture numeric(5, 2) not null,
+          starch numeric(5, 2) not null,
+          fiber numeric(5, 2) not null,
+          primary key (order_id, lot_id));
+        create index draw_by_lot on draw (lot_id)
+        """,
+    ),
   ]
 }

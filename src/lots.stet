@@ -148,6 +148,8 @@ fn record_results(lab: LabWorker, edit tx: Tx, id: Int, results: Results) -> Lot
 data NewCheck is Json { name: Name, verdict: Verdict }
 
 fn record_check(lab: LabWorker, edit tx: Tx, id: Int, new: NewCheck) -> Created<LotView> {
+  // Reading the lot also makes this conflict with a fill that's drawing from it, so that the fill
+  // can't commit on the checks as they were.
   _ = error.found(tx.find<LotRow>(access.lots(lab.user), id))
   tx.execute("""
     insert into {access.safety_checks_for(lab)} (lot_id, name, verdict)

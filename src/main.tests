@@ -2,6 +2,7 @@
 import json
 import keys { FakeKeys }
 import sql
+import tasks
 import server/db { Schema }
 import server/scenarios { Reply, TestClient, anonymous, as_user, wait }
 import server/test_db
@@ -255,5 +256,74 @@ test "a lot is only offered once it has results and a pass, and until it fails" 
     expect admin().get("/orders/1/match").int_at("lots.0.lot_id") == 1
     _ = (record_check(admin(), 1, "failed"), record_check(admin(), 1, "passed"))
     expect admin().get("/orders/1/match").text_at("reason") == "too_few_bags"
+  })
+}
+
+// ## Filling
+
+fn fill(sales: TestClient, order: Int) -> Reply { sales.post("/orders/{order}/fill", "") }
+
+fn bags_left(lot: Int) -> Int { admin().get("/lots/{lot}").int_at("bags_left") }
+
+test "filling an order draws the bags that the match showed, once" {
+  with_server(() => {
+    (ada, sales) = (add_member("Adaeze"), hire("sales"))
+    _ = (stock_lot(ada, 20, "10"), stock_lot(ada, 20, "15"), place(sales, 10))
+    shown = sales.get("/orders/1/match").body
+    expect sales.get("/orders/1/sheet").text_at("code") == "not_filled"
+    expect fill(hire("lab"), 1).status() == 403
+    expect fill(sales, 1).body == shown and fill(sales, 1).body == shown
+    expect sales.get("/orders/1/sheet").body == shown
+    expect (bags_left(1), bags_left(2)) == (16, 14)
+    expect sales.get("/orders/1").text_at("status") == "filled"
+    expect sales.post("/orders/1/cancel", "").text_at("code") == "filled"
+    expect sales.get("/orders/1/match").text_at("code") == "filled"
+    expect admin().patch("/lots/1", `{"bags":3}`).text_at("code") == "already_drawn"
+    expect admin().patch("/lots/1", `{"bags":4}`).int_at("bags_left") == 0
+  })
+}
+
+test "an order with no match stays open until flour comes, and a canceled one isn't filled" {
+  with_server(() => {
+    ada = add_member("Adaeze")
+    _ = (stock_lot(ada, 20, "14"), place(admin(), 10), place(admin(), 10))
+    refused = fill(admin(), 1)
+    expect refused.status() == 422 and refused.text_at("measures.0") == "moisture"
+    expect bags_left(1) == 20
+
+    _ = (stock_lot(ada, 20, "12"), admin().post("/orders/2/cancel", ""))
+    expect fill(admin(), 1).status() == 200
+    expect fill(admin(), 2).text_at("code") == "canceled"
+    expect (bags_left(1), bags_left(2)) == (15, 15)
+  })
+}
+
+test "a sheet keeps the results that it was mixed by, but shows a later failure" {
+  with_server(() => {
+    _ = (stock_lot(add_member("Adaeze"), 20, "12"), place(admin(), 10), fill(admin(), 1))
+    _ = (measure(admin(), 1, "14"), record_check(admin(), 1, "failed"))
+    sheet = admin().get("/orders/1/sheet")
+    expect sheet.json_at("lots.0.results.moisture") == "12.00"
+    expect sheet.text_at("lots.0.safety") == "failed"
+  })
+}
+
+test "orders that are filled at once share out the stock, and take no more than there is" {
+  with_server(() => {
+    ada = add_member("Adaeze")
+    for on in ["2027-02-01", "2027-02-02", "2027-02-03"] { _ = stock_lot(ada, 10, "12", on) }
+    for _ in 0..6 { _ = place(admin(), 7) }
+    statuses = tasks.map_index(6, at => fill(admin(), at + 1).status())
+    expect statuses.sorted() == [200, 200, 200, 200, 422, 422]
+    expect (bags_left(1), bags_left(2), bags_left(3)) == (0, 0, 2)
+  })
+}
+
+test "an order that's filled twice at once is drawn once" {
+  with_server(() => {
+    _ = (stock_lot(add_member("Adaeze"), each(10, 30), "12"), place(admin(), 10))
+    before = bags_left(1)
+    expect tasks.map_index(3, _ => fill(admin(), 1).status()) == [200, 200, 200]
+    expect bags_left(1) == before - 10
   })
 }

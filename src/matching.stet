@@ -1,10 +1,12 @@
 // Matches an order with the stock.
 //
 // A search can take seconds, so it runs outside any transaction, on a snapshot of the stock.
+import error
 import json { Json }
-import server/db
+import server/db { Tx }
 import server/http { SignedIn }
 import server/verbs { Verbs }
+import ./access { SalesOfficer }
 import ./blend { Blend, Lot, Wanted }
 import ./obstacle { Obstacle }
 import ./orders
@@ -12,7 +14,11 @@ import ./search
 import ./sheet { Sheet }
 import ./stock
 
-pub fn add_routes(edit router: http.Router<Text>) { router.read("GET /orders/:id/match", preview) }
+pub fn add_routes(edit router: http.Router<Text>) {
+  router.read("GET /orders/:id/match", preview)
+  router.write("POST /orders/:id/fill", fill)
+  router.query("GET /orders/:id/sheet", show_sheet)
+}
 
 type Found = blend(Blend) | no_match(Obstacle)
 
@@ -35,4 +41,38 @@ fn preview(user: SignedIn<Text>, request: http.Request, id: Int) -> Outcome {
     :blend(best) => :blend(sheet.for_blend(best))
     :no_match(why) => :no_match(why)
   }
+}
+
+// Draws the best blend. An order is only filled once, so a repeat gets the same sheet.
+fn fill(sales: SalesOfficer, request: http.Request, id: Int) -> http.Response {
+  // This only goes around again if another request has changed the chosen lots or the order.
+  loop {
+    (order, lots) = db.snapshot(tx => {
+      (orders.find(sales.user, edit tx, id), stock.on_hand(sales.user, edit tx))
+    })
+
+    if order.status == :filled { break }
+    order.require_open()
+    match find_match(request, order.wanted(), lots) {
+      :no_match(why) => return http.json(422, json.encode(Outcome.no_match(why)))
+      :blend(best) => if db.transaction(tx => draw_if_open(sales, edit tx, id, best)) { break }
+    }
+  }
+
+  drawn = db.snapshot(tx => show_sheet(sales.user, edit tx, id))
+  http.json(200, json.encode(drawn))
+}
+
+fn draw_if_open(sales: SalesOfficer, edit tx: Tx, id: Int, best: Blend) -> Bool {
+  order = orders.find(sales.user, edit tx, id)
+  order.status == :open and stock.fill(sales, edit tx, order, best)
+}
+
+fn show_sheet(user: SignedIn<Text>, edit tx: Tx, id: Int) -> Outcome {
+  order = orders.find(user, edit tx, id)
+  if order.status != :filled {
+    fail error.conflict("That order hasn't been filled.", code: "not_filled")
+  }
+
+  :blend(stock.sheet_of(user, edit tx, order))
 }

@@ -48,7 +48,7 @@ pub fn for_blend(found: Blend) -> Sheet {
   made
 }
 
-fn line_for(draw: Draw) -> Line {
+pub fn line_for(draw: Draw) -> Line {
   Line {
     lot_id: draw.lot.id,
     member: draw.lot.member,

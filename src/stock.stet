@@ -1,11 +1,13 @@
-// Reads the lots as the search sees them.
+// Reads the lots as the search sees them, and draws bags from them.
 import sql { Row }
 import time { Date }
 import server/db { Tx }
 import server/http { SignedIn }
-import ./access { Lots }
-import ./blend { BagsLeft, Lot, Member, Verdict }
+import ./access { Lots, SalesOfficer }
+import ./blend { Bags, BagsLeft, Blend, Draw, Lot, Member, Verdict }
+import ./orders { Order }
 import ./quality { Results }
+import ./sheet { Line, Sheet }
 
 data StockRow is Row {
   id: Int,
@@ -41,4 +43,52 @@ fn measured(user: SignedIn<Text>, edit tx: Tx, lots: sql.Rows<Lots>) -> List<Lot
 // Unsafe lots are included. It's for blend.stet to refuse them.
 pub fn on_hand(user: SignedIn<Text>, edit tx: Tx) -> List<Lot> {
   measured(user, edit tx, access.lots(user).where("bags_drawn < bags"))
+}
+
+// Fills an open order with a blend that was found earlier, if that still meets every rule with its
+// lots as they are now. Returns whether it did.
+pub fn fill(sales: SalesOfficer, edit tx: Tx, order: Order, proposed: Blend) -> Bool {
+  ids = proposed.draws.map(draw => draw.lot.id)
+  current = measured(sales.user, edit tx, access.lots(sales.user).where("id = any({ids})"))
+  draws = proposed.draws.map(draw => {
+    lot = current.first_where(lot => lot.id == draw.lot.id) else panic("a measured lot stays")
+    Draw { lot, bags: draw.bags }
+  })
+
+  save(sales, edit tx, order, Blend.of(order.wanted(), draws) else return false)
+  true
+}
+
+fn save(sales: SalesOfficer, edit tx: Tx, order: Order, checked: Blend) {
+  proved require checked.wanted == order.wanted()
+
+  // This comes first, so that a second fill of the order conflicts here and is run again, instead
+  // of failing on a duplicate draw.
+  tx.must_change("update {access.orders_for(sales)} set status = 'filled' where id = {order.id}")
+  for draw in checked.draws {
+    Results { moisture, starch, fiber } = draw.lot.results
+    tx.execute("""
+      insert into {access.draws_for(sales)} (order_id, lot_id, bags, moisture, starch, fiber)
+      values ({order.id}, {draw.lot.id}, {draw.bags}, {moisture}, {starch}, {fiber})
+      """)
+    tx.must_change("""
+      update {access.lots_to_draw(sales)} set bags_drawn = bags_drawn + {draw.bags}
+      where id = {draw.lot.id}
+      """)
+  }
+}
+
+data DrawRow is Row { lot_id: Int, bags: Bags, results: Results }
+
+// The sheet of a filled order. It has the results as they were then, and safety as it is now.
+pub fn sheet_of(user: SignedIn<Text>, edit tx: Tx, order: Order) -> Sheet {
+  drawn = tx.all<DrawRow>(
+    "select * from {access.draws(user)} where order_id = {order.id} order by lot_id"
+  )
+  ids = drawn.map(draw => draw.lot_id)
+  lots = measured(user, edit tx, access.lots(user).where("id = any({ids})"))
+  sheet.of_lines(drawn.map(draw => {
+    lot = lots.first_where(lot => lot.id == draw.lot_id) else panic("a measured lot stays")
+    Line { ..sheet.line_for(Draw { lot, bags: draw.bags }), results: draw.results }
+  }))
 }
