@@ -93,5 +93,58 @@ pub Migrations is db.Schema {
         create index draw_by_lot on draw (lot_id)
         """,
     ),
+    db_rules.on_update("draw_is_final", "draw", "false"),
+    db_rules.on_delete("draw_is_kept", "draw", "false"),
+    db_rules.always(
+      "lot_adds_up",
+      "lot",
+      "bags_drawn = (select coalesce(sum(draw.bags), 0) from draw where draw.lot_id = lot.id)",
+    ),
+    db_rules.always(
+      "order_adds_up",
+      "sales_order",
+      """
+        (select coalesce(sum(draw.bags), 0) from draw where draw.order_id = sales_order.id)
+          = case when status = 'filled' then bags else 0 end
+        """,
+    ),
+    db_rules.always(
+      "at_most_three_lots",
+      "sales_order",
+      "(select count(*) from draw where draw.order_id = sales_order.id) <= 3",
+    ),
+    db_rules.always(
+      "blend_meets_limits",
+      "sales_order",
+      """
+        status <> 'filled' or (
+          (select sum(draw.bags * draw.moisture) from draw where draw.order_id = sales_order.id)
+            between bags * moisture_min and bags * moisture_max
+          and (select sum(draw.bags * draw.starch) from draw where draw.order_id = sales_order.id)
+            between bags * starch_min and bags * starch_max
+          and (select sum(draw.bags * draw.fiber) from draw where draw.order_id = sales_order.id)
+            between bags * fiber_min and bags * fiber_max)
+        """,
+    ),
+    db_rules.on_insert(
+      "draw_has_lots_results",
+      "draw",
+      """
+        exists (
+          select 1 from lot where lot.id = new.lot_id
+            and lot.moisture = new.moisture and lot.starch = new.starch and lot.fiber = new.fiber)
+        """,
+    ),
+
+    // This isn't an `always`, since the lab has to be able to record a failure after a draw.
+    db_rules.on_insert(
+      "drawn_lot_is_safe",
+      "draw",
+      """
+        exists (select 1 from safety_check where lot_id = new.lot_id and verdict = 'passed')
+          and not exists (
+            select 1 from safety_check where lot_id = new.lot_id and verdict = 'failed')
+        """,
+    ),
   ]
 }

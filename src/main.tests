@@ -327,3 +327,55 @@ test "an order that's filled twice at once is drawn once" {
     expect bags_left(1) == before - 10
   })
 }
+
+// ## What the database refuses, even if the server's own checks were skipped
+
+// Whether filling order 1 by hand, with these bags from lots 1, 2 and so on, breaks that rule.
+fn fill_breaks(rule: Str, bags: [Int], moisture_error: Int = 0) -> Bool {
+  breaks(rule, """
+    with taken as (select * from unnest({bags}::bigint[]) with ordinality as t(bags, lot_id)),
+      drawn as (
+        update lot set bags_drawn = bags_drawn + taken.bags from taken
+        where lot.id = taken.lot_id and taken.bags > 0
+        returning lot.id, taken.bags, moisture, starch, fiber),
+      filled as (update sales_order set status = 'filled' where id = 1)
+    insert into draw select 1, id, bags, moisture + {moisture_error}, starch, fiber from drawn
+    """)
+}
+
+test "the database refuses a blend that breaks any rule" {
+  with_server(() => {
+    ada = add_member("Adaeze")
+    for moisture in ["13", "13", "13", "13", "13.01", "13"] { _ = stock_lot(ada, 9, moisture) }
+    _ = (record_check(admin(), 6, "failed"), deliver(admin(), ada, 9), measure(admin(), 7, "13"))
+    _ = place(admin(), 10)
+
+    expect fill_breaks("never_overdrawn", [10])
+    expect fill_breaks("order_adds_up", [9]) and fill_breaks("order_adds_up", [9, 2])
+    expect fill_breaks("at_most_three_lots", [7, 1, 1, 1])
+    expect fill_breaks("blend_meets_limits", [9, 0, 0, 0, 1])
+    expect fill_breaks("draw_has_lots_results", [9, 0, 0, 0, 1], moisture_error: -1)
+    expect fill_breaks("drawn_lot_is_safe", [9, 0, 0, 0, 0, 1])
+    expect fill_breaks("drawn_lot_is_safe", [9, 0, 0, 0, 0, 0, 1])
+
+    expect fill(admin(), 1).status() == 200
+    expect breaks("lot_adds_up", "update lot set bags_drawn = 0")
+    expect breaks("draw_is_final", "update draw set moisture = 12")
+    expect breaks("draw_is_kept", "delete from draw")
+  })
+}
+
+test "the database tests each end of each range" {
+  with_server(() => {
+    _ = stock_lot(add_member("Adaeze"), 10, "12")
+    limits = each(
+      `{"moisture":{"min":12.01}}`,
+      `{"starch":{"min":75.01}}`,
+      `{"starch":{"max":74.99}}`,
+      `{"fiber":{"min":2.01}}`,
+      `{"fiber":{"max":1.99}}`,
+    )
+    _ = place(admin(), 10, limits)
+    expect fill_breaks("blend_meets_limits", [10])
+  })
+}
