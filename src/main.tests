@@ -308,6 +308,16 @@ test "a sheet keeps the results that it was mixed by, but shows a later failure"
   })
 }
 
+test "the orders that drew from a lot can be listed" {
+  with_server(() => {
+    ada = add_member("Adaeze")
+    _ = (stock_lot(ada, 10, "12", "2027-02-01"), stock_lot(ada, 10, "12"))
+    for order in 1..=2 { _ = (place(admin(), 10), fill(admin(), order)) }
+    listed = admin().get("/orders?lot_id=2")
+    expect listed.int_at("items.size") == 1 and listed.int_at("items.0.id") == 2
+  })
+}
+
 test "orders that are filled at once share out the stock, and take no more than there is" {
   with_server(() => {
     ada = add_member("Adaeze")

@@ -71,11 +71,18 @@ pub fn find(user: SignedIn<Text>, edit tx: Tx, id: Int) -> Order {
   error.found(tx.find<OrderRow>(access.orders(user), id)).order()
 }
 
-data Filter is http.Query { status: Status? = none }
+// `lot_id` finds the buyers who got a lot, as when it fails a later check.
+data Filter is http.Query { status: Status? = none, lot_id: Int? = none }
 
 fn list_orders(user: SignedIn<Text>, filter: Filter, paging: owned.Wanted<100>) -> Page<Order> {
   var rows = access.orders(user)
   if filter.status is some(status) { rows = rows.where("status = {status}") }
+  if filter.lot_id is some(lot_id) {
+    rows = rows.where(
+      "id in (select draw.order_id from {access.draws(user)} where draw.lot_id = {lot_id})"
+    )
+  }
+
   page = db.page<OrderRow>(rows, "id", paging.page())
   Page { items: page.items.map(found => found.order()), next: page.next }
 }
