@@ -3,8 +3,9 @@ import json
 import keys { FakeKeys }
 import sql
 import tasks
+import server/access_test { Customer }
 import server/db { Schema }
-import server/scenarios { Reply, TestClient, anonymous, as_user, wait }
+import server/scenarios { Reply, TestClient, anonymous, as_user, becomes_true, wait }
 import server/test_db
 
 with scenarios
@@ -388,4 +389,79 @@ test "the database tests each end of each range" {
     _ = place(admin(), 10, limits)
     expect fill_breaks("blend_meets_limits", [10])
   })
+}
+
+// ## Races, faults and roles
+
+type Upset = failed_check | remeasured | written_off
+
+// Returns whether the lab's reply shows that the lot's 10 bags had already been drawn.
+fn upset(lot: Int, how: Upset) -> Bool {
+  match how {
+    :failed_check => record_check(admin(), lot, "failed").int_at("bags_left") == 0
+    :remeasured => measure(admin(), lot, "99").int_at("bags_left") == 0
+    :written_off => admin().patch("/lots/{lot}", `{"bags":0}`).status() == 409
+  }
+}
+
+test "a lot that's ruled out in the middle of a fill isn't drawn afterward" {
+  set_time_limit(120s)
+  with_server(() => {
+    (how, ada) = (each(Upset.all), add_member("Adaeze"))
+    var outcomes = Set<Bool>()
+    for delay in 0..60 by 2 {
+      (lot, order) = (stock_lot(ada, 10, "12"), place(admin(), 10).int_at("id"))
+      was_drawn = tasks.map_index(2, at => {
+        if at == 0 { return fill(admin(), order).status() == 200 }
+        wait(1ms * delay)
+        upset(lot, how)
+      })
+
+      expect was_drawn[0] == was_drawn[1]
+      outcomes.add(was_drawn[0])
+    }
+
+    expect outcomes.size == 2  // The delays reach from before the draw to after it.
+  })
+}
+
+test "a fill that's retried after any fault draws its bags exactly once" {
+  set_time_limit(120s)
+  with_server(() => {
+    ada = add_member("Adaeze")
+    _ = (stock_lot(ada, 20, "10"), stock_lot(ada, 20, "15"), place(admin(), 10))
+    _ = simulate(() => fill(admin(), 1))
+    expect becomes_true(1m, () => fill(admin(), 1).end is :status(200))
+    expect (bags_left(1), bags_left(2)) == (16, 14)
+  })
+}
+
+fn set_up_workers(name: Str) -> Customer {
+  (lab, sales, member) = (hire("lab"), hire("sales"), add_member(name))
+  lot = deliver(lab, member, 40).int_at("id")
+  _ = (measure(lab, lot, "12"), record_check(lab, lot, "passed"))
+  _ = lab.patch("/lots/{lot}", `{"bags":50}`)
+  filled = place(sales, 5).int_at("id")
+  _ = (
+    sales.get("/orders/{filled}/match"),
+    fill(sales, filled),
+    sales.get("/orders/{filled}/sheet"),
+  )
+  _ = sales.post("/orders/{place(sales, 5).int_at("id")}/cancel", "")
+  _ = place(sales, 5)
+  Customer {
+    people: [admin(), lab, sales],
+    refused: [
+      (lab, "POST PUT PATCH DELETE /* except /lots/*"),
+      (sales, "POST PUT PATCH DELETE /* except /orders/*"),
+      (lab, "GET /accounts"),
+      (sales, "GET /accounts"),
+    ],
+  }
+}
+
+// This finds each route by itself, including any that are added later.
+test "the lab only changes lots, and sales only changes orders" {
+  set_time_limit(5m)
+  access_test.run(with_server, set_up_workers, [:shared("/*")])
 }
