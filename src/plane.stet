@@ -6,6 +6,15 @@ pub data Linear { per_x: Int, per_y: Int, constant: Int }
 
 pub fn Linear.at(self, x: Int, y: Int) -> Int { @per_x * x + @per_y * y + @constant }
 
+spec fn value(line: Linear, x: Int, y: Int) -> Int {
+  line.per_x * x + line.per_y * y + line.constant
+}
+
+// A point is in a polygon if none of its sides is negative there.
+spec fn is_inside(sides: [Linear], x: Int, y: Int) -> Bool {
+  every side in sides { value(side, x, y) >= 0 }
+}
+
 // These two return a side of a polygon, which isn't negative where the bound is met.
 pub fn Linear.at_least(self, bound: Int) -> Linear {
   Linear { ..self, constant: @constant - bound }
@@ -17,6 +26,12 @@ pub fn Linear.at_most(self, bound: Int) -> Linear {
 
 // Moves a side inward until it touches a whole point, which empties many thin polygons.
 fn Linear.tightened(self) -> Linear {
+  claim every x: Int {
+    every y: Int {
+      if value(self, x, y) >= 0 { value(result, x, y) >= 0 }
+    }
+  }
+
   step = @per_x.gcd(@per_y)
   if step == 0 { return self }
   Linear { per_x: @per_x / step, per_y: @per_y / step, constant: @constant.floor_div(step) }
@@ -25,10 +40,16 @@ fn Linear.tightened(self) -> Linear {
 // The whole numbers from `low` to `high`, both included.
 pub data Span { low: Int, high: Int }
 
+spec fn holds(span: Span, n: Int) -> Bool { span.low <= n <= span.high }
+
 pub fn Span.is_empty(self) -> Bool { @low > @high }
 
 // Returns the part of the span where `slope * n + constant` isn't negative.
 fn Span.narrowed(self, slope: Int, constant: Int) -> Span {
+  claim every n: Int {
+    holds(result, n) == (holds(self, n) and slope * n + constant >= 0)
+  }
+
   if slope > 0 {
     return Span { low: max(@low, -constant.floor_div(slope)), high: @high }
   }
@@ -40,9 +61,19 @@ fn Span.narrowed(self, slope: Int, constant: Int) -> Span {
   if constant >= 0 { self } else { Span { low: 1, high: 0 } }
 }
 
-// A point is in the polygon if none of `sides` is negative there. Returns the part of `xs` that the
-// polygon covers, by Fourier-Motzkin elimination. It may be too thin to hold a whole y at each x.
+// Returns the part of `xs` that the polygon covers, by Fourier-Motzkin elimination. It may be too
+// thin to hold a whole y at each x.
 pub fn shadow(sides: [Linear], xs: Span) -> Span {
+  claim every x: Int {
+    every y: Int {
+      if holds(xs, x) and is_inside(sides, x, y) { holds(result, x) }
+    }
+  }
+
+  claim every x: Int {
+    if holds(result, x) { holds(xs, x) }
+  }
+
   var span = xs
   for floor in sides {
     if floor.per_y == 0 { span = span.narrowed(floor.per_x, floor.constant) }
@@ -64,6 +95,10 @@ pub fn shadow(sides: [Linear], xs: Span) -> Span {
 
 // Returns the part of `ys` that's in the polygon at `x`.
 fn column(sides: [Linear], x: Int, ys: Span) -> Span {
+  claim every y: Int {
+    holds(result, y) == (holds(ys, y) and is_inside(sides, x, y))
+  }
+
   var span = ys
   for side in sides {
     span = span.narrowed(side.per_y, side.per_x * x + side.constant)
@@ -76,6 +111,18 @@ pub data Point { x: Int, y: Int }
 
 // Returns the point of the polygon, within `xs` and `ys`, at which `cost` is least.
 pub fn cheapest(sides: [Linear], xs: Span, ys: Span, cost: Linear) -> Point? {
+  claim if result is some(best) {
+    holds(xs, best.x) and holds(ys, best.y) and is_inside(sides, best.x, best.y)
+  }
+
+  claim every x: Int {
+    every y: Int {
+      if holds(xs, x) and holds(ys, y) and is_inside(sides, x, y) {
+        result is some(best) and value(cost, best.x, best.y) <= value(cost, x, y)
+      }
+    }
+  }
+
   var best: Point? = none
   span = shadow(sides.map(side => side.tightened()), xs)
   for x in span.low..=span.high {
