@@ -1,0 +1,138 @@
+#!/usr/bin/env python3
+"""Runs two copies of the built server on one database, with 1,000 lots in stock. Orders are filled
+through both at once, and then every sheet and lot is audited in exact fractions."""
+import datetime
+import json
+import os
+import random
+import subprocess
+import time
+import urllib.error
+import urllib.request
+from collections import Counter
+from concurrent.futures import ThreadPoolExecutor
+from fractions import Fraction
+
+TOKEN = "a token for this script only"
+PORTS = [int(os.environ["PORT"]), int(os.environ["PORT"]) + 1]
+MEASURES = ["moisture", "starch", "fiber"]
+rng = random.Random(1)
+
+
+def call(method, path, body=None, copy=0, allowed=(200, 201)):
+    request = urllib.request.Request(
+        f"http://127.0.0.1:{PORTS[copy]}{path}",
+        method=method,
+        data=None if body is None else json.dumps(body).encode(),
+        headers={"authorization": f"Bearer {TOKEN}", "content-type": "application/json"},
+    )
+    try:
+        reply = urllib.request.urlopen(request, timeout=60)
+    except urllib.error.HTTPError as refusal:
+        reply = refusal
+    text = reply.read()
+    assert reply.status in allowed, (method, path, reply.status, text)
+    return json.loads(text, parse_float=Fraction)
+
+
+def wait_until_up(copy):
+    for _ in range(300):
+        try:
+            urllib.request.urlopen(f"http://127.0.0.1:{PORTS[copy]}/healthz", timeout=5).close()
+            return
+        except OSError:
+            time.sleep(0.1)
+    raise SystemExit("the server didn't start")
+
+
+def add_lot(member, bags, age, results, verdict):
+    day = datetime.date.today() - datetime.timedelta(days=age)
+    lot = call("POST", "/lots", {"member_id": member, "bags": bags, "delivered_on": str(day)})
+    call("PUT", f"/lots/{lot['id']}/results", dict(zip(MEASURES, results)))
+    if verdict:
+        call("POST", f"/lots/{lot['id']}/safety-checks", {"name": "cyanide", "verdict": verdict})
+
+
+def percent(low, high):
+    return rng.randint(low * 100, high * 100) / 100
+
+
+def some_results():
+    return [percent(9, 15), percent(65, 85), percent(1, 4)]
+
+
+def add_order(bags, moisture, starch, fiber):
+    limits = {"moisture": {"max": moisture}, "starch": {"min": starch}, "fiber": {"max": fiber}}
+    return call("POST", "/orders", {"buyer": "Ibadan Bakery", "bags": bags, "limits": limits})
+
+
+def all_lots():
+    lots, query = {}, ""
+    while True:
+        page = call("GET", "/lots" + query)
+        lots.update((lot["id"], lot) for lot in page["items"])
+        if not page.get("next"):
+            return lots
+        query = "?after=" + page["next"]
+
+
+def audit(order, sheet, lots):
+    parts = [(lots[line["lot_id"]], line["bags"]) for line in sheet["lots"]]
+    assert 1 <= len(parts) <= 3 and sum(bags for _, bags in parts) == order["bags"]
+    assert all(lot["safety"] == "passed" for lot, _ in parts)
+    for measure in MEASURES:
+        average = sum(lot["results"][measure] * bags for lot, bags in parts) / order["bags"]
+        assert order["limits"][measure]["min"] <= average <= order["limits"][measure]["max"]
+    owed = Counter()
+    for lot, bags in parts:
+        owed[lot["member_id"]] += bags
+    assert owed == {share["member"]["id"]: share["bags"] for share in sheet["contributions"]}
+
+
+def season():
+    members = [call("POST", "/members", {"name": f"Member {n}"})["id"] for n in range(40)]
+    deliveries = []
+    for n in range(1_000):
+        bags = 10_000 if n % 200 == 199 else rng.randint(5, 100)
+        verdict = rng.choice(["passed"] * 18 + ["failed", None])
+        deliveries.append((rng.choice(members), bags, rng.randint(1, 120), some_results(), verdict))
+    with ThreadPoolExecutor(4) as pool:
+        list(pool.map(lambda delivery: add_lot(*delivery), deliveries))
+
+    orders = [add_order(10_000, 15, 65, 4), add_order(50, 8, 70, 3)]
+    for _ in range(40):
+        orders.append(add_order(rng.randint(1, 150), percent(11, 14), percent(68, 78), percent(2, 4)))
+
+    def fill(job):
+        order, copy = job
+        return call("POST", f"/orders/{order['id']}/fill", copy=copy, allowed=(200, 422))
+
+    began = time.monotonic()
+    with ThreadPoolExecutor(8) as pool:
+        replies = list(pool.map(fill, [(order, copy) for order in orders for copy in (0, 1)]))
+    print(f"{len(replies)} fills took {time.monotonic() - began:.1f} s")
+
+    lots, drawn = all_lots(), Counter()
+    for order, first, second in zip(orders, replies[::2], replies[1::2]):
+        assert first == second, (first, second)
+        if order is orders[1]:
+            assert first["measures"] == ["moisture"], first
+            continue
+        audit(order, first, lots)
+        drawn.update({line["lot_id"]: line["bags"] for line in first["lots"]})
+    assert len(lots) == 1_000
+    assert all(0 <= lot["bags_left"] == lot["bags"] - drawn[id] for id, lot in lots.items())
+
+
+servers = []
+try:
+    for copy, port in enumerate(PORTS):
+        settings = {**os.environ, "PORT": str(port), "ADMIN_TOKEN": TOKEN}
+        with open(f"server{copy}.log", "w") as log:
+            servers.append(subprocess.Popen([os.environ["PROGRAM"]], env=settings, stderr=log))
+        wait_until_up(copy)
+    season()
+finally:
+    for server in servers:
+        server.terminate()
+        server.wait()
