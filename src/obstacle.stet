@@ -37,5 +37,7 @@ fn can_meet(wanted: Wanted, measures: [Measure], lots: [Lot]) -> Bool {
 }
 
 fn names(measures: [Measure], conjunction: Str) -> Text {
-  measures.map(measure => measure.name).join(" {conjunction} ")
+  words = measures.map(measure => measure.name)
+  if words is [first, second, third] { return "{first}, {second} {conjunction} {third}" }
+  words.join(" {conjunction} ")
 }

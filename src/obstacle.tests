@@ -20,6 +20,8 @@ test "each measure that's out of reach is named" {
   expect blamed(usual, [lot(1, 10, 13, 70)]) == (:out_of_reach, [:moisture, :starch])
   expect explain(usual, [lot(1, 10, 13, 70)]).message
     == "No blend is within the limits on moisture or starch."
+  expect explain(usual, [lot(1, 10, 13, 70, 3)]).message
+    == "No blend is within the limits on moisture, starch or fiber."
 }
 
 test "a measure is out of reach if there's too little of the good flour" {
