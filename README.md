@@ -1,3 +1,91 @@
 # Blending cassava flour lots
 
-A cooperative's HTTP service, on Postgres, that finds single lots or small blends of cassava flour that meet a buyer's limits. SPEC.md has the brief.
+A cooperative's HTTP service, on Postgres. The lab records members' lots, and sales enters buyers' orders. For each order the service finds a single lot, or a blend of up to three in whole bags, that meets the buyer's limits on moisture, starch and fiber. It returns a mixing sheet with each member's contribution, or names the measure that prevents a match.
+
+It picks the blend that gives away the least quality and uses the oldest flour, so the best lots are kept for stricter orders. NOTES.md says how the two are weighed, and lists the open questions.
+
+## Running it
+`stet build` writes the program to tmp/main. It needs Postgres 14 or later, and creates its own tables.
+
+    export ADMIN_TOKEN=$(openssl rand -hex 16)
+    kit/bin/with-database tmp/main &
+
+That serves http://127.0.0.1:8080 on a development database. For a real one, set `DATABASE_URL` and run the program by itself. `HOST` and `PORT` say where it listens, and `HOSTS` lists the names that it answers to. Several copies may share a database.
+
+    api() { path=$1; shift; curl -s "127.0.0.1:8080$path" -H "Authorization: Bearer $ADMIN_TOKEN" "$@"; echo; }
+
+    api /members --json '{"name": "Adaeze"}'
+    api /members --json '{"name": "Bola"}'
+    api /lots --json '{"member_id": 1, "bags": 40}'
+    api /lots --json '{"member_id": 2, "bags": 25, "delivered_on": "2026-12-14"}'
+    api /lots/1/results -X PUT --json '{"moisture": 10, "starch": 78, "fiber": 1.5}'
+    api /lots/2/results -X PUT --json '{"moisture": 15, "starch": 71, "fiber": 2.5}'
+    api /lots/1/safety-checks --json '{"name": "cyanide", "verdict": "passed"}'
+    api /lots/2/safety-checks --json '{"name": "cyanide", "verdict": "passed"}'
+
+    api /orders --json '{"buyer": "Ibadan Bakery", "bags": 30, "limits": {"moisture": {"max": 13}, "starch": {"min": 70}}}'
+    api /orders/1/fill -X POST
+
+The sheet has 12 bags of Adaeze's dry flour, stretched with 18 of Bola's. Its `lots` are cut short here.
+
+    {"outcome": "blend", "bags": 30, "averages": {"moisture": 13.00, "starch": 73.80, "fiber": 2.10},
+     "lots": [{"lot_id": 1, "bags": 12, …}, {"lot_id": 2, "bags": 18, …}],
+     "contributions": [{"member": {"id": 1, "name": "Adaeze"}, "bags": 12},
+                       {"member": {"id": 2, "name": "Bola"}, "bags": 18}]}
+
+An order that can't be met is told why:
+
+    api /orders --json '{"buyer": "Lagos Biscuits", "bags": 10, "limits": {"fiber": {"max": 1}}}'
+    api /orders/2/match
+
+    {"outcome": "no_match", "reason": "out_of_reach", "measures": ["fiber"],
+     "message": "No blend is within the limits on fiber."}
+
+| `reason` | Meaning |
+|-|-|
+| `too_few_bags` | No three safe, tested lots hold enough bags, whatever their quality |
+| `out_of_reach` | Each of the `measures` prevents a match by itself |
+| `conflict` | Each of the `measures` can be met, but not all at once |
+
+## Routes
+Every request has a bearer token. An account's role is `lab`, `sales` or `manager`. A manager may call any route, and `ADMIN_TOKEN` is the first manager's.
+
+| Route | Who | What it does |
+|-|-|-|
+| `GET /accounts`, `POST /accounts` | manager | Lists accounts, or adds one from `name` and `role` |
+| `POST /accounts/:id/token`, `DELETE /accounts/:id/token` | manager | Issues a token in place of the last, or revokes it |
+| `POST /members` | manager | Adds a member from `name` |
+| `POST /lots` | lab | Records a delivery from `member_id`, `bags` and `delivered_on`, which defaults to today |
+| `PATCH /lots/:id` | lab | Corrects `bags` or `delivered_on` |
+| `PUT /lots/:id/results` | lab | Records or corrects `moisture`, `starch` and `fiber` |
+| `POST /lots/:id/safety-checks` | lab | Records a `name` and a `verdict`, which is `passed` or `failed` |
+| `POST /orders` | sales | Enters `buyer`, `bags` and `limits`, where each measure may have a `min` and a `max` |
+| `POST /orders/:id/fill` | sales | Draws the best blend and returns its sheet, or 422 with the reason that there's none |
+| `POST /orders/:id/cancel` | sales | Cancels an open order |
+| `GET /orders/:id/match` | any role | Shows what a fill would do now, and draws nothing |
+| `GET /orders/:id/sheet` | any role | Shows a filled order's sheet |
+| `GET /members`, `/lots`, `/lots/:id`, `/orders`, `/orders/:id` | any role | Lots can be filtered by `member_id` and `in_stock`, and orders by `status` and `lot_id` |
+
+Measures are percentages with up to two decimal places, and a lot or an order has up to 10,000 bags. A list has 100 `items` to a page, and its `next` goes in `?after=`. To retry a POST safely, send an `Idempotency-Key` header. A fill needs none, since a repeat gets the same sheet. `GET /healthz` needs no token.
+
+## What's proved, and what's only tested
+**Checked on every call, by a check that's proved.** Every blend that's offered or drawn has passed one check. It's proved to accept exactly the blends in which:
+- the exact weighted averages are within every limit
+- every lot has passed a safety check and failed none
+- one to three different lots give exactly the bags ordered, and none gives more than it has left.
+
+The check runs again in the transaction that draws the bags. Reading the lots and saving the draws are only tested, but Postgres also refuses any commit that breaks one of those rules.
+
+**Proved.**
+- A sheet lists each contributing member once, with exactly the bags on their lines, and those add up to its total.
+- An offered sheet has its blend's lots and bags, and its averages are still within the buyer's limits after they're rounded for display. Reading a filled order's sheet back is only tested.
+- The solver that shares bags among chosen lots finds the cheapest whole-number answer to the inequalities that it's given, whenever there is one. Turning lots into inequalities, and choosing the lots, are only tested.
+
+**Only tested.**
+- That the search finds a blend whenever one exists, that none is better, and that the right measures are blamed. Thousands of small cases are compared with trying every possibility.
+- That fills which race each other or the lab, or meet a crash or a lost reply, draw their bags once and never from a lot that was ruled out first.
+- Who may call each route.
+- Two real servers filling orders at once from 1,000 lots (test/season.py).
+
+## Speed
+The search is exact, and never settles for a worse blend to save time. With 1,000 lots in stock, a usual order takes about 60 ms, and with 10,000 about 2 s. With 1,000 it can take up to 10 s if they all have the same delivery date, or if the buyer pins all three measures to exact values, and those cases grow with nearly the cube of the stock. A request that's still searching after 30 s fails, and draws nothing.
