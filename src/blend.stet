@@ -74,9 +74,7 @@ pub proof fn meets_limit(blend: Blend, measure: Measure) {
     blend.wanted.limits.on(measure),
     blend.draws.sum(draw => draw.bags * draw.lot.results.of(measure).units),
     blend.wanted.bags,
-  ) by {
-    cases measure
-  }
+  )
 }
 
 // Returns the draws as a Blend, or none if they break a rule.

@@ -87,12 +87,6 @@ spec fn is_nearest(shown: Percent, sum: Int, bags: Int) -> Bool {
   -bags <= 2 * (shown.units * bags - sum) <= bags
 }
 
-proof fn rounding_stays_within(range: Range, shown: Percent, sum: Int, bags: Int) {
-  require bags >= 1, is_nearest(shown, sum, bags)
-  require range.min.units * bags <= sum <= range.max.units * bags
-  claim range.min <= shown <= range.max
-}
-
 proof fn shown_within_limits(found: Blend, lines: [Line], measure: Measure, shown: Percent) {
   require lines.size == found.draws.size
   require every at, line in lines {
@@ -102,10 +96,7 @@ proof fn shown_within_limits(found: Blend, lines: [Line], measure: Measure, show
   require is_nearest(shown, weighted_sum(lines, measure), found.wanted.bags)
   claim found.wanted.limits.on(measure).min <= shown <= found.wanted.limits.on(measure).max
 
-  spec sum = found.draws.sum(draw => draw.bags * draw.lot.results.of(measure).units)
-  prove weighted_sum(lines, measure) == sum
   blend.meets_limit(found, measure)
-  rounding_stays_within(found.wanted.limits.on(measure), shown, sum, found.wanted.bags)
 }
 
 fn average(lines: [Line], measure: Measure) -> Percent {
