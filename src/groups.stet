@@ -34,6 +34,8 @@ fn add_group(
     axis = widest_axis(sources, positions)
     positions.sort_by(at => along(sources[at], axis))
     half = positions.size / 2
+
+    // allow(may-not-terminate): each call halves a list that isn't empty.
     left = add_group(edit groups, sources, edit positions[..half], start)
     right = add_group(edit groups, sources, edit positions[half..], start + half)
     ideal = groups[left].ideal.best_of_both(groups[right].ideal)

@@ -101,6 +101,8 @@ fn Search.improve(self, edit picked: [Int], edit best: Choice?) {
     :halves(left, right) => {
       for half in [left, right] {
         picked[largest] = half
+
+        // allow(may-not-terminate): each call halves one of the picked groups.
         @improve(edit picked, edit best)
       }
 
