@@ -216,9 +216,16 @@ test "a limit that's backward, misspelled or too fine is refused, and not ignore
 // ## Matching
 
 // Adds a lot that's measured and has passed its check, and returns its id.
-fn stock_lot(member: Int, bags: Int, moisture: Str, on: Str = "2027-03-01") -> Int {
+fn stock_lot(
+  member: Int,
+  bags: Int,
+  moisture: Str,
+  on: Str = "2027-03-01",
+  starch: Str = "75",
+  fiber: Str = "2",
+) -> Int {
   lot = deliver(admin(), member, bags, on).int_at("id")
-  expect measure(admin(), lot, moisture).status() == 200
+  expect measure(admin(), lot, moisture, starch, fiber).status() == 200
   expect record_check(admin(), lot, "passed").status() == 201
   lot
 }
@@ -281,6 +288,25 @@ test "filling an order draws the bags that the match showed, once" {
     expect sales.get("/orders/1/match").text_at("code") == "filled"
     expect admin().patch("/lots/1", `{"bags":3}`).text_at("code") == "already_drawn"
     expect admin().patch("/lots/1", `{"bags":4}`).int_at("bags_left") == 0
+  })
+}
+
+test "a loose order leaves the best flour for the strict one that follows" {
+  with_server(() => {
+    ada = add_member("Adaeze")
+    (best, plain) = each((1, 2), (2, 1))
+    for lot in 1..=2 {
+      (starch, fiber) = if lot == best { ("84", "1") } else { ("66", "3.5") }
+      _ = stock_lot(ada, 20, "12", starch: starch, fiber: fiber)
+    }
+
+    _ = place(admin(), 20, `{"moisture":{"max":13}}`)
+    _ = place(admin(), 20, `{"moisture":{"max":13},"starch":{"min":80},"fiber":{"max":1.5}}`)
+    for (order, lot) in [(1, plain), (2, best)] {
+      shown = admin().get("/orders/{order}/match")
+      expect shown.int_at("lots.0.lot_id") == lot
+      expect fill(admin(), order).body == shown.body and bags_left(lot) == 0
+    }
   })
 }
 

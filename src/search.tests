@@ -27,6 +27,37 @@ test "a point to spare is worth ten days" {
   expect drawn(dry_enough, [plain, lot(2, 10, moisture: 12, age: 11)]) == [(2, 10)]
 }
 
+test "the best flour is saved on the measures that a buyer leaves open" {
+  (best, plain) = each((1, 2), (2, 1))
+  lots = [lot(best, 20, each(12, 12.10), 84, 1), lot(plain, 20, 12, 66, 3.5)]
+  expect drawn(order(20, at_most(13)), lots.sorted_by(one => one.id)) == [(plain, 20)]
+}
+
+test "an order with no limits gets the plainest flour" {
+  expect drawn(order(20), [lot(1, 20, 9, 84, 1), lot(2, 20, 14, 66, 3.5)]) == [(2, 20)]
+}
+
+test "an order that leaves only fiber open gets the more fibrous flour" {
+  lots = [lot(1, 20, fiber: 1), lot(2, 20, fiber: 3)]
+  expect drawn(order(10, at_most(13), at_least(70)), lots) == [(2, 10)]
+}
+
+test "a point on an open measure is worth ten days too" {
+  plain = lot(2, 20, starch: 75)
+  expect drawn(dry_enough, [lot(1, 20, starch: 76, age: 9), plain]) == [(2, 10)]
+  expect drawn(dry_enough, [lot(1, 20, starch: 76, age: 11), plain]) == [(1, 10)]
+}
+
+test "open measures decide which dry lot is stretched" {
+  lots = [lot(1, 40, 10, 84, 1), lot(2, 40, 10, 70, 2), lot(3, 25, 15, 70, 2)]
+  expect drawn(order(30, at_most(13)), lots) == [(2, 12), (3, 18)]
+}
+
+test "starch with only a maximum isn't open, and counts from that maximum" {
+  lots = [lot(1, 20, starch: 79), lot(2, 20, starch: 66)]
+  expect drawn(order(10, starch: at_most(80)), lots) == [(1, 10)]
+}
+
 test "good flour is stretched with flour that would fail alone" {
   expect drawn(dry_enough, [lot(1, 10, moisture: 10), lot(2, 10, moisture: 15)]) == [(1, 4), (2, 6)]
 }
