@@ -31,7 +31,7 @@ fn total(lots: [Lot], counts: [Int], per_bag: fn(Lot) -> Int) -> Int {
 }
 
 // For moisture, starch and fiber: the buyer's range, and the sum over the blend's bags.
-fn sums(wanted: Wanted, lots: [Lot], counts: [Int]) -> List<(Range, Int)> {
+pub fn sums(wanted: Wanted, lots: [Lot], counts: [Int]) -> List<(Range, Int)> {
   [
     (wanted.limits.moisture, total(lots, counts, one => one.results.moisture.units)),
     (wanted.limits.starch, total(lots, counts, one => one.results.starch.units)),
@@ -46,22 +46,35 @@ pub fn in_range(wanted: Wanted, lots: [Lot], counts: [Int]) -> List<Bool> {
   })
 }
 
-// Lower is better: quality to spare less age, and then the number of lots.
-pub fn rank(wanted: Wanted, lots: [Lot], counts: [Int]) -> (Int, Int) {
+// Every blend that fills the order.
+pub fn all_blends(wanted: Wanted, lots: [Lot]) -> List<List<Int>> {
+  all_draws(lots, wanted.bags).filter(counts => not in_range(wanted, lots, counts).has(false))
+}
+
+// In hundredths of a point, added over the blend's bags.
+pub fn quality_to_spare(wanted: Wanted, lots: [Lot], counts: [Int]) -> Int {
   var spare = 0
   for at, (range, sum) in sums(wanted, lots, counts) {
     (over_min, under_max) =
       (sum - range.min.units * wanted.bags, range.max.units * wanted.bags - sum)
     spare += match (range.min != 0, range.max != 100) {
-      (false, false) => 0
       (true, false) => over_min
       (false, true) => under_max
-      (true, true) => if at == 1 { over_min } else { under_max }
+      (true, true) | (false, false) => if at == 1 { over_min } else { under_max }
     }
   }
 
-  age = total(lots, counts, one => days_ago(0).day_number() - one.delivered_on.day_number())
-  (spare - 10 * age, counts.count(bags => bags > 0))
+  spare
+}
+
+// In days, added over the blend's bags.
+pub fn age(lots: [Lot], counts: [Int]) -> Int {
+  total(lots, counts, one => days_ago(0).day_number() - one.delivered_on.day_number())
+}
+
+// Lower is better: quality to spare less age, and then the number of lots.
+pub fn rank(wanted: Wanted, lots: [Lot], counts: [Int]) -> (Int, Int) {
+  (quality_to_spare(wanted, lots, counts) - 10 * age(lots, counts), counts.count(bags => bags > 0))
 }
 
 // Values are few and close together, so that ties and near misses are common.

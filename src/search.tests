@@ -98,15 +98,19 @@ test "the one blend that works is found among 500 lots" {
   expect found == [(500, 3), (501, 3), (502, 3)]
 }
 
+// The search's blend as the model writes one, with a count of bags for each lot.
+fn chosen_counts(wanted: Wanted, lots: [Lot]) -> List<Int>? {
+  found = drawn(wanted, lots)
+  if found.is_empty() { return none }
+  lots.map(one => found.sum(((id, bags)) => if id == one.id { bags } else { 0 }))
+}
+
 fn agrees_with_model(seed: u64) {
   (wanted, lots) = model.small_world(seed)
-  fitting = model.all_draws(lots, wanted.bags)
-    .filter(counts => not model.in_range(wanted, lots, counts).has(false))
-  found = drawn(wanted, lots)
-  expect found.is_empty() == fitting.is_empty()
-  if found.is_empty() { return }
+  (fitting, found) = (model.all_blends(wanted, lots), chosen_counts(wanted, lots))
+  expect (found is none) == fitting.is_empty()
 
-  counts = lots.map(one => found.sum(((id, bags)) => if id == one.id { bags } else { 0 }))
+  counts = found else return
   expect fitting.has(counts)
   ranks = fitting.map(other => model.rank(wanted, lots, other))
   expect ranks.min() == model.rank(wanted, lots, counts)
@@ -119,4 +123,45 @@ test "finds a blend whenever there is one, and none is better" (seed: u64) {
 test "agrees with the model on the same 2,000 worlds each time" {
   set_time_limit(120s)
   for seed in 0..2_000 { agrees_with_model(u64(seed)) }
+}
+
+// Sets the chosen blend beside each blend that fills the same order, in many small worlds.
+fn for_each_rival(compare: fn(Wanted, [Lot], [Int], [Int])) {
+  for seed in 2_000..3_000 {
+    (wanted, lots) = model.small_world(u64(seed))
+    found = chosen_counts(wanted, lots)
+    for rival in model.all_blends(wanted, lots) {
+      chosen = found else panic("an order that could be filled was turned away")
+      compare(wanted, lots, chosen, rival)
+    }
+  }
+}
+
+test "no blend beats the chosen one on age or on quality to spare, and is as good on the other" {
+  set_time_limit(120s)
+  for_each_rival((wanted, lots, chosen, rival) => {
+    saved =
+      model.quality_to_spare(wanted, lots, chosen) - model.quality_to_spare(wanted, lots, rival)
+    older_by = model.age(lots, rival) - model.age(lots, chosen)
+    expect saved < 0 or older_by < 0 or (saved, older_by) == (0, 0)
+  })
+}
+
+// This looks only at the flour, so it doesn't share a mistake in how quality to spare is counted.
+test "better or fresher flour is never used where plainer or older flour would do" {
+  set_time_limit(120s)
+  for_each_rival((wanted, lots, chosen, rival) => {
+    (used, instead) = (model.sums(wanted, lots, chosen), model.sums(wanted, lots, rival))
+    var savings: List<Int> = [model.age(lots, rival) - model.age(lots, chosen)]
+    for at, measure in Measure.all {
+      (range, rise) = (used[at].0, instead[at].1 - used[at].1)
+
+      // If a measure's one limit caps how good it may be, flour that's nearer the cap goes first.
+      is_only_capped = (range.min > 0, range.max < 100) == (measure != :starch, measure == :starch)
+      if is_only_capped and rise != 0 { return }
+      savings.push(if measure == :starch { -rise } else { rise })
+    }
+
+    expect savings.any(saved => saved < 0) or savings.all(saved => saved == 0)
+  })
 }
