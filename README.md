@@ -2,7 +2,7 @@
 
 A cooperative's HTTP service, on Postgres. The lab records members' lots, and sales enters buyers' orders. For each order the service finds a single lot, or a blend of up to three in whole bags, that meets the buyer's limits on moisture, starch and fiber. It returns a mixing sheet with each member's contribution, or names the measure that prevents a match.
 
-It picks the blend that gives away the least quality and uses the oldest flour, so the best lots are kept for stricter orders. NOTES.md says how the two are weighed, and lists the open questions.
+It picks the blend that gives away the least quality and uses the oldest flour, so the best lots are kept for stricter orders. Quality counts even on a measure that the buyer left open. NOTES.md says how quality and age are weighed.
 
 ## Running it
 `stet build` writes the program to tmp/main. It needs Postgres 14 or later, and creates its own tables.

@@ -1,6 +1,6 @@
 // Finds the blend that the cooperative can best spare for an order.
 //
-// Each bag has a cost, which is the quality that it gives away beyond the buyer's limits, plus a
+// Each bag has a cost, which is the quality that it has beyond what the buyer asked for, plus a
 // charge for being fresh. The cheapest blend wins, and of those that tie, one with the fewest lots.
 import ./blend { Blend, Draw, Lot, Wanted }
 import ./groups { Group }
@@ -39,13 +39,28 @@ fn limits_set(limits: Limits) -> List<Limit> {
   set
 }
 
+// Any flour meets these, so they only add to a bag's cost, and the search needn't test them.
+const loosest_limits = [
+  Limit { measure: :moisture, value: 100, is_max: true, is_demand: true },
+  Limit { measure: :starch, value: 0, is_max: false, is_demand: true },
+  Limit { measure: :fiber, value: 100, is_max: true, is_demand: true },
+]
+
+// The quality that a lot has to spare on the measures that the buyer left open.
+fn open_spare(lot: Lot, limits: [Limit]) -> Int {
+  loosest_limits.sum(loosest => {
+    if limits.any(limit => limit.measure == loosest.measure) { 0 } else { loosest.margin(lot) }
+  })
+}
+
 fn as_source(lot: Lot, limits: [Limit]) -> Source {
   spare = limits.sum(limit => if limit.is_demand { limit.margin(lot) } else { 0 })
   freshness = cost_per_day * lot.delivered_on.day_number()
+  base_cost = freshness + open_spare(lot, limits)
   Source {
     margins: limits.map(limit => limit.margin(lot)),
-    cost: freshness + spare,
-    base_cost: freshness,
+    cost: base_cost + spare,
+    base_cost,
     bags_left: lot.bags_left,
   }
 }
