@@ -3,6 +3,7 @@
 // Each bag has a cost, which is the quality that it has beyond what the buyer asked for, plus a
 // charge for being fresh. The cheapest blend wins, and of those that tie, one with the fewest lots.
 import ./blend { Blend, Draw, Lot, Wanted }
+import ./bound
 import ./groups { Group }
 import ./quality { Limits, Measure, Percent }
 import ./split { Source, Split }
@@ -56,11 +57,11 @@ fn open_spare(lot: Lot, limits: [Limit]) -> Int {
 fn as_source(lot: Lot, limits: [Limit]) -> Source {
   spare = limits.sum(limit => if limit.is_demand { limit.margin(lot) } else { 0 })
   freshness = cost_per_day * lot.delivered_on.day_number()
-  base_cost = freshness + open_spare(lot, limits)
+  cost = freshness + spare + open_spare(lot, limits)
   Source {
     margins: limits.map(limit => limit.margin(lot)),
-    cost: base_cost + spare,
-    base_cost,
+    cost,
+    base_cost: cost,
     bags_left: lot.bags_left,
   }
 }
@@ -154,7 +155,9 @@ pub fn best_blend(wanted: Wanted, lots: [Lot]) -> Blend? {
   claim if result is some(found) { found.wanted == wanted }
 
   (stock, limits) = (usable(lots), limits_set(wanted.limits))
-  choice = try cheapest_choice(wanted, stock, stock.map(lot => as_source(lot, limits)))
+  weights = limits.map(limit => bound.Weight(if limit.is_demand { bound.full_weight } else { 0 }))
+  sources = bound.fitted(stock.map(lot => as_source(lot, limits)), wanted.bags, weights)
+  choice = try cheapest_choice(wanted, stock, sources)
   draws = List.filled_by(choice.positions.size, at => {
     Draw { lot: stock[choice.positions[at]], bags: choice.split.bags[at] }
   })

@@ -98,6 +98,17 @@ test "the one blend that works is found among 500 lots" {
   expect found == [(500, 3), (501, 3), (502, 3)]
 }
 
+// Every blend with exactly 78 of starch ties here, and there are far too many to try.
+test "an order is matched in time from 3,000 lots whose measures go together" {
+  lots = List.filled_by(3_000, id => {
+    (moisture, fiber) = (Percent.units(900 + id * 7 % 601), Percent.units(100 + id * 11 % 301))
+    lot(id, 50, moisture, 92 - moisture - fiber, fiber)
+  })
+
+  found = drawn(order(30, starch: at_least(78)), lots)
+  expect found.size == 1 and lots[found[0].0].results.starch == 78
+}
+
 // The search's blend as the model writes one, with a count of bags for each lot.
 fn chosen_counts(wanted: Wanted, lots: [Lot]) -> List<Int>? {
   found = drawn(wanted, lots)

@@ -7,8 +7,8 @@ pub data Source {
   // side. A blend meets the limit if its bags' margins add up to zero or more.
   margins: List<Int>,
   cost: Int,
-  // The cost less the margins that count toward it. A blend that meets the limits costs at least
-  // the sum of these, which rules out fresh lots early.
+  // The cost less the margins, as bound.stet weights them. A blend that meets the limits costs at
+  // least the sum of these, which rules out fresh lots early.
   base_cost: Int,
   bags_left: Int,
 }
