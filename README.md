@@ -83,9 +83,10 @@ The check runs again in the transaction that draws the bags. Reading the lots an
 
 **Only tested.**
 - That the search finds a blend whenever one exists, that none is better, and that the right measures are blamed. Thousands of small cases are compared with trying every possibility.
+- That no blend is chosen where one with plainer or older flour would do, counting the measures that the buyer left open (rule 7 in NOTES.md).
 - That fills which race each other or the lab, or meet a crash or a lost reply, draw their bags once and never from a lot that was ruled out first.
 - Who may call each route.
 - Two real servers filling orders at once from 1,000 lots (test/season.py).
 
 ## Speed
-The search is exact, and never settles for a worse blend to save time. With 1,000 lots in stock, a usual order takes about 60 ms, and with 10,000 about 2 s. With 1,000 it can take up to 10 s if they all have the same delivery date, or if the buyer pins all three measures to exact values, and those cases grow with nearly the cube of the stock. A request that's still searching after 30 s fails, and draws nothing.
+The search is exact, and never settles for a worse blend to save time. With 1,000 lots in stock, a usual order takes about 60 ms, and with 10,000 about 2 s. With 1,000 it can take up to 10 s if they all have the same delivery date, or if the buyer pins all three measures to exact values, and those cases grow with nearly the cube of the stock. With 10,000 lots, an order can also be slow if they all came in one week, and one for thousands of bags that leaves a measure open has taken up to 16 s. A request that's still searching after 30 s fails, and draws nothing.
