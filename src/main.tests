@@ -1,6 +1,7 @@
 // These tests run the real server beside an empty database, on a simulated network and clock.
 import json
 import keys { FakeKeys }
+import sim { FaultKind }
 import sql
 import tasks
 import server/access_test { Customer }
@@ -451,15 +452,46 @@ test "a lot that's ruled out in the middle of a fill isn't drawn afterward" {
   })
 }
 
-test "a fill that's retried after any fault draws its bags exactly once" {
-  set_time_limit(120s)
+// Whatever fails, a fill draws all of its bags or none, and one that was acknowledged is kept. When
+// it's tried again, it has drawn them exactly once, and credits each member as the match did.
+fn fill_survives(only: [FaultKind] = FaultKind.all, except: [FaultKind] = []) {
   with_server(() => {
-    ada = add_member("Adaeze")
-    _ = (stock_lot(ada, 20, "10"), stock_lot(ada, 20, "15"), place(admin(), 10))
-    _ = simulate(() => fill(admin(), 1))
+    _ = (stock_lot(add_member("Adaeze"), 20, "10"), stock_lot(add_member("Bola"), 20, "15"))
+    _ = place(admin(), 10)
+    shown = admin().get("/orders/1/match").body
+
+    first = simulate(only: only, except: except, () => fill(admin(), 1))
+    listed = admin().get("/lots")
+    left = (listed.int_at("items.0.bags_left"), listed.int_at("items.1.bags_left"))
+    expect left == (20, 20) or left == (16, 14)
+    if first.end is :status(code) and code < 500 { expect first.body == shown and left == (16, 14) }
+
     expect becomes_true(1m, () => fill(admin(), 1).end is :status(200))
     expect (bags_left(1), bags_left(2)) == (16, 14)
+    expect admin().get("/orders/1/sheet").body == shown
   })
+}
+
+// One simulation only tries so many faults, so these share out the kinds. The last has all the
+// rest.
+test "a fill survives a lost call to the database" {
+  set_time_limit(120s)
+  fill_survives(only: [:lost_request])
+}
+
+test "a fill survives a lost reply from the database" {
+  set_time_limit(120s)
+  fill_survives(only: [:lost_reply])
+}
+
+test "a fill survives a crash or a power loss" {
+  set_time_limit(120s)
+  fill_survives(only: [:crash, :power_loss])
+}
+
+test "a fill survives any other fault" {
+  set_time_limit(120s)
+  fill_survives(except: [:lost_request, :lost_reply, :crash, :power_loss])
 }
 
 fn set_up_workers(name: Str) -> Customer {
