@@ -1,7 +1,7 @@
 # Notes
 
 ## Open questions about the spec
-1. **Should a buyer who only caps how good a measure may be get the plainer flour?** With only a `max` on starch, or only a `min` on moisture or fiber, the flour nearest that limit has the least to spare. So an order for starch of at most 80 gets a lot of 79 before one of 66, as the owner has asked, though a stricter order might have needed it.
+1. **Should a buyer who only caps how good a measure may be get the plainer flour?** With only a `max` on starch, or only a `min` on moisture or fiber, the flour nearest that limit has the least to spare. So an order for starch of at most 80 gets a lot of 79 before one of 66, as the owner has asked, though a later order for at least 75 may then be turned away. That goes against the spec's "saving the best flour for stricter orders". Counting such a measure as an open one is counted would end rule 7's exception.
 
 ## Rules that must always hold
 1. A buyer never gets flour whose exact weighted averages miss one of their limits, by however little.
@@ -10,7 +10,7 @@
 4. No more bags are drawn from a lot than remain in it, even when orders are filled at the same moment.
 5. Each member is credited with exactly the bags that came from their lots.
 6. An order is never turned away if some blend would fill it, and the measure that's blamed really does prevent a match. An open measure never prevents one, and is never blamed.
-7. Better or fresher flour is never used where plainer or older flour would do. That is, no blend is chosen if another that fills the order has less quality to spare and flour at least as old, or older flour and no more quality to spare. Age is averaged over the bags, and open measures count.
+7. Better or fresher flour is never used where plainer or older flour would do. That is, no blend is chosen if another that fills the order has less quality to spare and flour at least as old, or older flour and no more quality to spare. Age is averaged over the bags, and open measures count. The owner has made one exception to "plainer": where a measure's only limit caps how good it may be, the flour nearest that cap has the least to spare, so it goes first (question 1).
 
 ## Other rules
 - "Quality to spare" is the percentage points by which the averages clear the buyer's limits, added over all three measures. A measure that the buyer leaves open counts as if its limit were moisture at most 100, starch at least 0 or fiber at most 100. If a range has both ends, the one that counts is the most moisture, the least starch or the most fiber.

@@ -2,7 +2,7 @@
 
 A cooperative's HTTP service, on Postgres. The lab records members' lots, and sales enters buyers' orders. For each order the service finds a single lot, or a blend of up to three in whole bags, that meets the buyer's limits on moisture, starch and fiber. It returns a mixing sheet with each member's contribution, or names the measure that prevents a match.
 
-It picks the blend that gives away the least quality and uses the oldest flour, so the best lots are kept for stricter orders. Quality counts even on a measure that the buyer left open. NOTES.md says how quality and age are weighed.
+It picks the blend that gives away the least quality and uses the oldest flour, so the best lots are kept for stricter orders. Quality counts even on a measure that the buyer left open. There's one exception: if a measure's only limit caps how good it may be, such as starch of at most 80, the flour nearest that cap goes first, though it's the better flour. NOTES.md says how quality and age are weighed.
 
 ## Running it
 `stet build` writes the program to tmp/main. It needs Postgres 14 or later, and creates its own tables.
@@ -83,7 +83,7 @@ The check runs again in the transaction that draws the bags. Reading the lots an
 
 **Only tested.**
 - That the search finds a blend whenever one exists, that none is better, and that the right measures are blamed. Thousands of small cases are compared with trying every possibility.
-- That no blend is chosen where one with plainer or older flour would do, counting the measures that the buyer left open (rule 7 in NOTES.md).
+- That no blend is chosen where one with plainer or older flour would do, counting the measures that the buyer left open. Under a lone cap, it's the flour nearest the cap that goes first (rule 7 in NOTES.md).
 - That fills which race each other or the lab, or meet a crash or a lost reply, draw their bags once and never from a lot that was ruled out first.
 - Who may call each route.
 - Two real servers filling orders at once from 1,000 lots (test/season.py).

@@ -58,6 +58,18 @@ test "starch with only a maximum isn't open, and counts from that maximum" {
   expect drawn(order(10, starch: at_most(80)), lots) == [(1, 10)]
 }
 
+// This is the exception in rule 7 of NOTES.md, and the harm that its open question asks about.
+test "a lone cap on any measure takes the better flour, though a stricter order needs it" {
+  (better, capped, strict) = each(
+    (lot(1, 10, moisture: 10), order(10, moisture: at_least(9)), order(10, moisture: at_most(11))),
+    (lot(1, 10, starch: 79), order(10, starch: at_most(80)), order(10, starch: at_least(78))),
+    (lot(1, 10, fiber: 1), order(10, fiber: at_least(0.5)), order(10, fiber: at_most(1.5))),
+  )
+  plain = lot(2, 10)
+  expect drawn(capped, [plain]) == [(2, 10)] and drawn(strict, [plain]) == []
+  expect drawn(capped, [better, plain]) == [(1, 10)] and drawn(strict, [better]) == [(1, 10)]
+}
+
 test "good flour is stretched with flour that would fail alone" {
   expect drawn(dry_enough, [lot(1, 10, moisture: 10), lot(2, 10, moisture: 15)]) == [(1, 4), (2, 6)]
 }
@@ -159,18 +171,18 @@ test "no blend beats the chosen one on age or on quality to spare, and is as goo
 }
 
 // This looks only at the flour, so it doesn't share a mistake in how quality to spare is counted.
-test "better or fresher flour is never used where plainer or older flour would do" {
+test "flour that's older, plainer or nearer a lone cap is never passed over" {
   set_time_limit(120s)
   for_each_rival((wanted, lots, chosen, rival) => {
     (used, instead) = (model.sums(wanted, lots, chosen), model.sums(wanted, lots, rival))
     var savings: List<Int> = [model.age(lots, rival) - model.age(lots, chosen)]
     for at, measure in Measure.all {
       (range, rise) = (used[at].0, instead[at].1 - used[at].1)
+      plainer_by = if measure == :starch { -rise } else { rise }
 
       // If a measure's one limit caps how good it may be, flour that's nearer the cap goes first.
       is_only_capped = (range.min > 0, range.max < 100) == (measure != :starch, measure == :starch)
-      if is_only_capped and rise != 0 { return }
-      savings.push(if measure == :starch { -rise } else { rise })
+      savings.push(if is_only_capped { -plainer_by } else { plainer_by })
     }
 
     expect savings.any(saved => saved < 0) or savings.all(saved => saved == 0)
