@@ -82,7 +82,7 @@ The check runs again in the transaction that draws the bags. Reading the lots an
 - The solver that shares bags among chosen lots finds the cheapest whole-number answer to the inequalities that it's given, whenever there is one. Turning lots into inequalities, and choosing the lots, are only tested.
 
 **Only tested.**
-- That the search finds a blend whenever one exists, that none is better, and that the right measures are blamed. Thousands of small cases are compared with trying every possibility.
+- That the search finds a blend whenever one exists, that none is better, and that the right measures are blamed. Thousands of small cases are compared with trying every possibility, and stocks of up to 300 lots of 8 to 60 bags with trying every set of lots.
 - That no blend is chosen where one with plainer or older flour would do, counting the measures that the buyer left open. Under a lone cap, it's the flour nearest the cap that goes first (rule 7 in NOTES.md).
 - That fills which race each other or the lab, or meet a crash or a lost reply, draw their bags once and never from a lot that was ruled out first.
 - Who may call each route.

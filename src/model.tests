@@ -6,14 +6,17 @@ import ./blend { Lot, Verdict, Wanted }
 import ./quality { Percent, Range }
 import ./samples { days_ago, lot, order }
 
+pub fn is_safe(one: Lot) -> Bool {
+  one.checks.size > 0 and one.checks.all(verdict => verdict == :passed)
+}
+
 // Every way to draw `bags` from at most `room` safe lots, as a count for each lot.
 pub fn all_draws(lots: [Lot], bags: Int, room: Int = 3) -> List<List<Int>> {
   if lots.is_empty() {
     return if bags == 0 { [[]] } else { [] }
   }
 
-  is_safe = lots[0].checks.size > 0 and lots[0].checks.all(verdict => verdict == :passed)
-  most = if is_safe and room > 0 { min(bags, lots[0].bags_left) } else { 0 }
+  most = if is_safe(lots[0]) and room > 0 { min(bags, lots[0].bags_left) } else { 0 }
   var ways = List<List<Int>>()
   for taken in 0..=most {
     for rest in all_draws(lots[1..], bags - taken, room - min(taken, 1)) {

@@ -1,3 +1,4 @@
+import ./large_model
 import ./model
 import ./quality { Range }
 import ./samples { at_least, at_most, lot, order }
@@ -146,6 +147,36 @@ test "finds a blend whenever there is one, and none is better" (seed: u64) {
 test "agrees with the model on the same 2,000 worlds each time" {
   set_time_limit(120s)
   for seed in 0..2_000 { agrees_with_model(u64(seed)) }
+}
+
+test "the model for large stocks agrees with trying every count of bags" {
+  set_time_limit(120s)
+  for seed in 0..1_000 {
+    (wanted, lots) = model.small_world(u64(seed))
+    ranks = model.all_blends(wanted, lots).map(counts => model.rank(wanted, lots, counts))
+    expect large_model.best_rank(wanted, lots) == ranks.min()
+  }
+}
+
+// Returns how many lots the best blend has, which is 0 if there's none.
+fn agrees_with_large_model(seed: u64, size: Int) -> Int {
+  (wanted, lots) = large_model.real_world(seed, size)
+  best = large_model.best_rank(wanted, lots)
+  expect chosen_counts(wanted, lots).map(counts => model.rank(wanted, lots, counts)) == best
+  expect has_blend(wanted, lots) == (best is not none)
+  best.map(((_, used)) => used) else 0
+}
+
+test "finds the best blend among 30 lots of real sizes" (seed: u64) {
+  set_time_limit(120s)
+  _ = agrees_with_large_model(seed, 30)
+}
+
+test "finds the best blend among 100 to 300 lots of real sizes" {
+  set_time_limit(5m)
+  sizes = List.filled(60, 100) + List.filled(12, 200) + List.filled(4, 300)
+  used = List.filled_by(sizes.size, seed => agrees_with_large_model(u64(seed), sizes[seed]))
+  expect Set.of(used) == Set.of([0, 1, 2, 3])
 }
 
 // Sets the chosen blend beside each blend that fills the same order, in many small worlds.
