@@ -6,12 +6,12 @@ pub data Linear { per_x: Int, per_y: Int, constant: Int }
 
 pub fn Linear.at(self, x: Int, y: Int) -> Int { @per_x * x + @per_y * y + @constant }
 
-spec fn value(line: Linear, x: Int, y: Int) -> Int {
+pub spec fn value(line: Linear, x: Int, y: Int) -> Int {
   line.per_x * x + line.per_y * y + line.constant
 }
 
 // A point is in a polygon if none of its sides is negative there.
-spec fn is_inside(sides: [Linear], x: Int, y: Int) -> Bool {
+pub spec fn is_inside(sides: [Linear], x: Int, y: Int) -> Bool {
   every side in sides { value(side, x, y) >= 0 }
 }
 
@@ -40,7 +40,7 @@ fn Linear.tightened(self) -> Linear {
 // The whole numbers from `low` to `high`, both included.
 pub data Span { low: Int, high: Int }
 
-spec fn holds(span: Span, n: Int) -> Bool { span.low <= n <= span.high }
+pub spec fn holds(span: Span, n: Int) -> Bool { span.low <= n <= span.high }
 
 pub fn Span.is_empty(self) -> Bool { @low > @high }
 

@@ -1,0 +1,54 @@
+// Why the points of `polygon` are just the splits that fit.
+part of split
+
+// The split that a point stands for.
+spec fn bags_at(size: Int, total: Int, x: Int, y: Int) -> [Int] {
+  if size == 1 { [total] } else if size == 2 { [x, total - x] } else { [x, y, total - x - y] }
+}
+
+spec fn is_sum(line: Linear, values: [Int], total: Int) -> Bool {
+  every x: Int {
+    every y: Int {
+      plane.value(line, x, y) == weighted(bags_at(values.size, total, x, y), values)
+    }
+  }
+}
+
+// Whether the sides stand for the budget, the first `limits` limits and the first `drawn` sources.
+spec fn describes(
+  sides: [Linear],
+  sources: [Source],
+  total: Int,
+  budget: Int?,
+  limits: Int,
+  drawn: Int,
+) -> Bool {
+  1 <= sources.size <= 3 and drawn <= sources.size and every x: Int {
+    every y: Int {
+      bags = bags_at(sources.size, total, x, y)
+      plane.is_inside(sides, x, y)
+        == (is_affordable(sources, bags, budget)
+          and (every limit in 0..limits { total_margin(sources, bags, limit) >= 0 })
+          and every at in 0..drawn { 1 <= bags[at] <= sources[at].bags_left })
+    }
+  }
+}
+
+proof fn adds_limit(
+  sides: [Linear],
+  side: Linear,
+  sources: [Source],
+  total: Int,
+  budget: Int?,
+  limit: Int,
+) {
+  require limit >= 0 and describes(sides, sources, total, budget, limit, 0)
+  require is_sum(side, sources.map(source => source.margin(limit)), total)
+  claim describes(sides + [side], sources, total, budget, limit + 1, 0)
+}
+
+proof fn has_point(sources: [Source], bags: [Int], total: Int) {
+  require fits(sources, bags, total)
+  claim bags == bags_at(sources.size, total, bags[0], bags.get(1) else 1)
+  claim 1 <= bags[0] <= total and 1 <= (bags.get(1) else 1) <= total
+}
