@@ -4,7 +4,7 @@
 // charge for being fresh. The cheapest blend wins, and of those that tie, one with the fewest lots.
 import ./blend { Blend, Draw, Lot, Wanted }
 import ./bound
-import ./groups { Group }
+import ./groups { Tree }
 import ./quality { Limits, Measure, Percent }
 import ./split { Source, Split }
 
@@ -90,15 +90,15 @@ fn is_too_narrow(wanted: Wanted, stock: [Lot], measure: Measure) -> Bool {
 }
 
 // A branch and bound search, which picks a group of sources for each place in the blend.
-data Search { tree: List<Group>, total: Int, cost_grain: Int }
+data Search { tree: Tree, total: Int, cost_grain: Int }
 
 // Whether a source can be taken from each picked group, going from left to right. Only such picks
 // are searched, so that each set of sources comes up once.
 fn Search.is_in_order(self, picked: [Int]) -> Bool {
   var next = 0
   for at in picked {
-    next = max(next, @tree[at].start) + 1
-    if next > @tree[at].end { return false }
+    next = max(next, @tree.groups[at].start) + 1
+    if next > @tree.groups[at].end { return false }
   }
 
   true
@@ -107,13 +107,13 @@ fn Search.is_in_order(self, picked: [Int]) -> Bool {
 // Replaces `best` if a cheaper blend has one source from each picked group.
 fn Search.improve(self, edit picked: [Int], edit best: Choice?) {
   if not @is_in_order(picked) { return }
-  ideals = picked.map(at => @tree[at].ideal)
+  ideals = picked.map(at => @tree.groups[at].ideal)
   budget = best.map(choice => choice.split.cost - @cost_grain)
   if not split.may_fit(ideals, @total, budget) { return }
 
-  largest = picked.find_max_by(at => @tree[at].size()) else panic("a group is picked")
+  largest = picked.find_max_by(at => @tree.groups[at].size()) else panic("a group is picked")
   whole = picked[largest]
-  match @tree[whole].contents {
+  match @tree.groups[whole].contents {
     :halves(left, right) => {
       for half in [left, right] {
         picked[largest] = half
@@ -126,7 +126,8 @@ fn Search.improve(self, edit picked: [Int], edit best: Choice?) {
     }
     :single(_) => if split.cheapest(ideals, @total, budget) is some(cheaper) {
       positions = picked.map(at => {
-        :single(position) = @tree[at].contents else panic("no group is larger than the largest")
+        :single(position) =
+          @tree.groups[at].contents else panic("no group is larger than the largest")
         position
       })
 
@@ -137,12 +138,14 @@ fn Search.improve(self, edit picked: [Int], edit best: Choice?) {
 
 // `sources` has an item for each lot of `stock`.
 fn cheapest_choice(wanted: Wanted, stock: [Lot], sources: [Source]) -> Choice? {
+  proved require groups.have_same_limits(sources)
+
   if Measure.all.any(measure => is_too_narrow(wanted, stock, measure)) { return none }
   cost_grain = grain(sources.map(source => source.cost))
   search = Search { tree: groups.tree(sources), total: wanted.bags, cost_grain }
   var best: Choice? = none
   for size in 1..=min(3, sources.size) {
-    var picked = List.filled(size, search.tree.size - 1)
+    var picked = List.filled(size, search.tree.groups.size - 1)
     search.improve(edit picked[..], edit best)
   }
 

@@ -15,7 +15,18 @@ pub data Source {
   bags_left: Int,
 }
 
+pub spec fn Source.is_as_good_as(self, other: Source) -> Bool {
+  @margins.size == other.margins.size
+    and (every limit in 0..@margins.size { @margins[limit] >= other.margins[limit] })
+    and @cost <= other.cost
+    and @base_cost <= other.base_cost
+    and @bags_left >= other.bags_left
+}
+
 pub fn Source.best_of_both(self, other: Source) -> Source {
+  proved require @margins.size == other.margins.size
+  claim result.is_as_good_as(self) and result.is_as_good_as(other)
+
   Source {
     margins: List.filled_by(@margins.size, at => max(@margins[at], other.margins[at])),
     cost: min(@cost, other.cost),
@@ -63,6 +74,20 @@ pub spec fn is_affordable(sources: [Source], bags: [Int], budget: Int?) -> Bool 
   if budget is some(most) {
     total_cost(sources, bags) <= most and total_base_cost(sources, bags) <= most
   }
+}
+
+// So if no split of some sources will do, no split of worse ones will.
+pub proof fn better_sources_fit(
+  better: [Source],
+  worse: [Source],
+  bags: [Int],
+  total: Int,
+  budget: Int?,
+) {
+  require better.size == worse.size
+  require every at in 0..worse.size { better[at].is_as_good_as(worse[at]) }
+  require fits(worse, bags, total) and is_affordable(worse, bags, budget)
+  claim fits(better, bags, total) and is_affordable(better, bags, budget)
 }
 
 // Returns a sum over a blend's bags as a function of a point. The first source gives x bags, the
