@@ -4,6 +4,8 @@
 // costs, whatever weight each margin is taken off with, and the weights only affect speed. They
 // matter where measures go together. If starchier lots are also drier, then a point of margin on
 // starch costs more than a point, since it brings moisture to spare too.
+part proofs/bound
+
 import ./split { Source }
 
 pub type Weight = Int where it >= 0
@@ -14,8 +16,15 @@ const max_rounds = 24
 
 // It's rounded down, so that it's still a lower bound.
 fn base_cost(source: Source, weights: [Weight]) -> Int {
+  claim (source.cost - result) * full_weight >= weighted_margins(source, weights, weights.size)
+
   var weighted = 0
-  for at, weight in weights { weighted += weight * source.margins[at] }
+  for at, weight in weights {
+    invariant weighted == weighted_margins(source, weights, at)
+
+    weighted += weight * source.margins[at]
+  }
+
   source.cost - weighted.ceil_div(full_weight)
 }
 
@@ -35,6 +44,8 @@ fn lower_bound(sources: [Source], total: Int, weights: [Weight]) -> Int {
 
 // Moves one weight at a time while that raises the lower bound, in ever smaller steps.
 fn improve(edit weights: List<Weight>, sources: [Source], total: Int) {
+  claim weights.size == old weights.size
+
   var highest = lower_bound(sources, total, weights), step = full_weight
   for _ in 0..max_rounds {
     before = highest
@@ -55,8 +66,28 @@ fn improve(edit weights: List<Weight>, sources: [Source], total: Int) {
   }
 }
 
+// Whether every blend of these sources that meets the limits costs at least its base costs.
+pub spec fn are_lower_bounds(sources: [Source], total: Int) -> Bool {
+  every chosen: List<Source> {
+    every bags: List<Int> {
+      if (every source in chosen { sources.has(source) }) and split.fits(chosen, bags, total) {
+        split.total_base_cost(chosen, bags) <= split.total_cost(chosen, bags)
+      }
+    }
+  }
+}
+
 // Returns the sources with new base costs. `weights` has a first guess for each limit.
 pub fn fitted(sources: [Source], total: Int, take weights: List<Weight>) -> List<Source> {
+  proved require every source in sources { source.margins.size == weights.size }
+  claim are_lower_bounds(result, total)
+  claim result.size == sources.size
+  claim every at, source in result {
+    source == Source { ..sources[at], base_cost: source.base_cost }
+  }
+
   improve(edit weights, sources, total)
-  sources.map(source => Source { ..source, base_cost: base_cost(source, weights) })
+  bounded = sources.map(source => Source { ..source, base_cost: base_cost(source, weights) })
+  proof all_are_bounded(bounded, weights, total)
+  bounded
 }

@@ -52,3 +52,9 @@ proof fn has_point(sources: [Source], bags: [Int], total: Int) {
   claim bags == bags_at(sources.size, total, bags[0], bags.get(1) else 1)
   claim 1 <= bags[0] <= total and 1 <= (bags.get(1) else 1) <= total
 }
+
+pub proof fn weighted_grows(bags: [Int], low: [Int], high: [Int]) {
+  require low.size == high.size and every at in 0..low.size { low[at] <= high[at] }
+  require every count in bags { count >= 0 }
+  claim weighted(bags, low) <= weighted(bags, high)
+}
