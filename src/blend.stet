@@ -66,6 +66,15 @@ pub spec fn fills(draws: [Draw], wanted: Wanted) -> Bool {
     and is_within(limits.fiber, draws.sum(d => d.bags * d.lot.results.fiber.units), bags)
 }
 
+pub spec fn are_from(draws: [Draw], lots: [Lot]) -> Bool {
+  every draw in draws { lots.has(draw.lot) }
+}
+
+// Whether some blend of these lots would fill the order.
+pub spec fn can_fill(wanted: Wanted, lots: [Lot]) -> Bool {
+  any draws: List<Draw> { are_from(draws, lots) and fills(draws, wanted) }
+}
+
 pub type Blend { pub readonly wanted: Wanted, pub readonly draws: List<Draw> }
   claim fills(@draws, @wanted)
 

@@ -4,6 +4,7 @@
 // charge for being fresh. The cheapest blend wins, and of those that tie, one with the fewest lots.
 import ./blend { Blend, Draw, Lot, Wanted }
 import ./bound
+import ./grain
 import ./groups { Tree }
 import ./quality { Limits, Measure, Percent }
 import ./split { Source, Split }
@@ -73,22 +74,6 @@ fn usable(lots: [Lot]) -> List<Lot> {
 // `positions` says which sources the split is among.
 data Choice { positions: List<Int>, split: Split }
 
-// Sums of equally many of these values differ by a multiple of the result. It's above 1 if the lab
-// reports round numbers, and the search would take long to find that out lot by lot.
-fn grain(values: [Int]) -> Int {
-  var step = 0
-  for value in values { step = step.gcd(value - values[0]) }
-  max(step, 1)
-}
-
-// Whether the range is so narrow that it lies between two averages that whole bags can make.
-fn is_too_narrow(wanted: Wanted, stock: [Lot], measure: Measure) -> Bool {
-  (range, values) = (wanted.limits.on(measure), stock.map(lot => lot.results.of(measure).units))
-  first = values.first() else return false
-  step_up = ((first - range.min.units) * wanted.bags).floor_mod(grain(values))
-  step_up > (range.max.units - range.min.units) * wanted.bags
-}
-
 // A branch and bound search, which picks a group of sources for each place in the blend.
 data Search { tree: Tree, total: Int, cost_grain: Int }
 
@@ -140,8 +125,8 @@ fn Search.improve(self, edit picked: [Int], edit best: Choice?) {
 fn cheapest_choice(wanted: Wanted, stock: [Lot], sources: [Source]) -> Choice? {
   proved require groups.have_same_limits(sources)
 
-  if Measure.all.any(measure => is_too_narrow(wanted, stock, measure)) { return none }
-  cost_grain = grain(sources.map(source => source.cost))
+  if Measure.all.any(measure => grain.is_too_narrow(wanted, stock, measure)) { return none }
+  cost_grain = grain.of(sources.map(source => source.cost))
   search = Search { tree: groups.tree(sources), total: wanted.bags, cost_grain }
   var best: Choice? = none
   for size in 1..=min(3, sources.size) {

@@ -58,3 +58,15 @@ pub proof fn weighted_grows(bags: [Int], low: [Int], high: [Int]) {
   require every count in bags { count >= 0 }
   claim weighted(bags, low) <= weighted(bags, high)
 }
+
+pub proof fn weighted_is_linear(
+  bags: [Int],
+  values: [Int],
+  parts: [Int],
+  offset: Int,
+  factor: Int,
+) {
+  require bags.size <= 3 and values.size == bags.size and parts.size == bags.size
+  require every at in 0..bags.size { values[at] == offset + factor * parts[at] }
+  claim weighted(bags, values) == offset * bags.sum() + factor * weighted(bags, parts)
+}

@@ -1,0 +1,86 @@
+// Why every sum over a blend's bags is a whole number of steps from the others.
+part of grain
+
+spec fn divides(step: Int, n: Int) -> Bool {
+  if step == 0 { n == 0 } else { n % step == 0 }
+}
+
+proof fn divides_multiples(fine: Int, coarse: Int, n: Int) {
+  require fine >= 0 and coarse >= 0 and divides(fine, coarse) and divides(coarse, n)
+  claim divides(fine, n)
+
+  if coarse > 0 {
+    prove n == fine * ((coarse / fine) * (n / coarse))
+    divides_product(fine, (coarse / fine) * (n / coarse))
+  }
+}
+
+proof fn divides_product(step: Int, times: Int) {
+  require step >= 1
+  claim (step * times) % step == 0
+}
+
+proof fn multiples_are_apart(step: Int, low: Int, high: Int) {
+  require step >= 1 and step * low < step * high
+  claim step * low + step <= step * high
+}
+
+proof fn remainder_is_least(n: Int, step: Int, times: Int) {
+  require step >= 1 and n + step * times >= 0
+  claim n.floor_mod(step) <= n + step * times
+}
+
+// How many steps the sum is from that of as many bags of `first`.
+spec fn steps(step: Int, first: Int, chosen: [Int], bags: [Int]) -> Int {
+  if step < 1 {
+    0
+  } else {
+    split.weighted(bags, chosen.map(value => (value - first) / step))
+  }
+}
+
+proof fn sum_is_in_steps(step: Int, values: [Int], chosen: [Int], bags: [Int]) {
+  require is_grain(step, values) and is_sum_of(chosen, bags, values)
+  claim values.size > 0
+    and split.weighted(bags, chosen)
+      == values[0] * bags.sum() + step * steps(step, values[0], chosen, bags)
+
+  prove values.has(chosen[0])
+  prove every value in chosen { value == values[0] + step * ((value - values[0]) / step) }
+
+  split.weighted_is_linear(
+    bags,
+    chosen,
+    chosen.map(value => (value - values[0]) / step),
+    values[0],
+    step,
+  )
+}
+
+proof fn range_holds_a_sum(
+  wanted: Wanted,
+  stock: [Lot],
+  measure: Measure,
+  step: Int,
+  draws: [Draw],
+) {
+  spec range = wanted.limits.on(measure)
+  spec values = stock.map(lot => lot.results.of(measure).units)
+
+  require stock.size > 0 and is_grain(step, values)
+  require blend.are_from(draws, stock) and blend.fills(draws, wanted)
+
+  claim ((values[0] - range.min.units) * wanted.bags).floor_mod(step)
+    <= (range.max.units - range.min.units) * wanted.bags
+
+  (chosen, bags) =
+    (draws.map(draw => draw.lot.results.of(measure).units), draws.map(draw => Int(draw.bags)))
+  prove bags.sum() == wanted.bags
+  prove blend.is_within(range, split.weighted(bags, chosen), wanted.bags) by { cases draws.size }
+  sum_is_in_steps(step, values, chosen, bags)
+  remainder_is_least(
+    (values[0] - range.min.units) * wanted.bags,
+    step,
+    steps(step, values[0], chosen, bags),
+  )
+}
