@@ -2,6 +2,8 @@
 //
 // Each bag has a cost, which is the quality that it has beyond what the buyer asked for, plus a
 // charge for being fresh. The cheapest blend wins, and of those that tie, one with the fewest lots.
+part proofs/branching
+
 import ./blend { Blend, Draw, Lot, Wanted }
 import ./bound
 import ./grain
@@ -75,13 +77,35 @@ fn usable(lots: [Lot]) -> List<Lot> {
 data Choice { positions: List<Int>, split: Split }
 
 // A branch and bound search, which picks a group of sources for each place in the blend.
-data Search { tree: Tree, total: Int, cost_grain: Int }
+type Search { tree: Tree, total: Int, cost_grain: Int, sources: ProofOnly<List<Source>> }
+  claim @tree.is_of(@sources) and groups.have_same_limits(@sources)
+  claim bound.are_lower_bounds(@sources, @total)
+  claim grain.is_grain(@cost_grain, @sources.map(source => source.cost))
 
 // Whether a source can be taken from each picked group, going from left to right. Only such picks
 // are searched, so that each set of sources comes up once.
 fn Search.is_in_order(self, picked: [Int]) -> Bool {
+  proved require @are_groups(picked)
+  claim every leaves: List<Int> {
+    if @covers(picked, leaves) { result }
+  }
+
+  claim if result and @are_single(picked) { @covers(picked, @first_leaves(picked)) }
+
   var next = 0
-  for at in picked {
+  for place, at in picked {
+    invariant every leaves: List<Int> {
+      if @covers(picked, leaves) {
+        next <= if place == 0 { 0 } else { leaves[place - 1] + 1 }
+      }
+    }
+
+    invariant if @are_single(picked) and place > 0 {
+      next == @end(picked[place - 1])
+        and every done in 1..place { @start(picked[done - 1]) < @start(picked[done]) }
+    }
+
+    proof group_is_sound(self, at)
     next = max(next, @tree.groups[at].start) + 1
     if next > @tree.groups[at].end { return false }
   }
@@ -91,23 +115,31 @@ fn Search.is_in_order(self, picked: [Int]) -> Bool {
 
 // Replaces `best` if a cheaper blend has one source from each picked group.
 fn Search.improve(self, edit picked: [Int], edit best: Choice?) {
+  proved require @are_groups(picked) and is_valid(best, @sources, @total)
+  claim picked == old picked and is_valid(best, @sources, @total)
+  claim is_improved(best, old best, picked.size)
+  claim @is_searched(picked, best)
+
   if not @is_in_order(picked) { return }
   ideals = picked.map(at => @tree.groups[at].ideal)
   budget = best.map(choice => choice.split.cost - @cost_grain)
+  proof ideals_stand_in(self, picked, ideals, best, budget)
   if not split.may_fit(ideals, @total, budget) { return }
 
   largest = picked.find_max_by(at => @tree.groups[at].size()) else panic("a group is picked")
   whole = picked[largest]
+  proof group_is_sound(self, whole)
   match @tree.groups[whole].contents {
     :halves(left, right) => {
-      for half in [left, right] {
-        picked[largest] = half
+      picked[largest] = left
 
-        // allow(may-not-terminate): each call halves one of the picked groups.
-        @improve(edit picked, edit best)
-      }
-
+      // allow(may-not-terminate): each call halves one of the picked groups.
+      @improve(edit picked, edit best)
+      spec after_left = best
+      picked[largest] = right
+      @improve(edit picked, edit best)
       picked[largest] = whole
+      proof halves_cover_whole(self, picked, largest, left, right, after_left, best)
     }
     :single(_) => if split.cheapest(ideals, @total, budget) is some(cheaper) {
       positions = picked.map(at => {
@@ -116,25 +148,36 @@ fn Search.improve(self, edit picked: [Int], edit best: Choice?) {
         position
       })
 
+      proof singles_are_sources(self, picked, positions, ideals)
       best = Choice { positions, split: cheaper }
     }
   }
 }
 
-// `sources` has an item for each lot of `stock`.
-fn cheapest_choice(wanted: Wanted, stock: [Lot], sources: [Source]) -> Choice? {
-  proved require groups.have_same_limits(sources)
+fn cheapest_choice(sources: [Source], total: Int) -> Choice? {
+  proved require groups.have_same_limits(sources) and bound.are_lower_bounds(sources, total)
+  claim is_valid(result, sources, total) and is_best(result, sources, total, 3)
 
-  if Measure.all.any(measure => grain.is_too_narrow(wanted, stock, measure)) { return none }
   cost_grain = grain.of(sources.map(source => source.cost))
-  search = Search { tree: groups.tree(sources), total: wanted.bags, cost_grain }
+  search = Search { tree: groups.tree(sources), total, cost_grain, sources: proof_only(sources) }
   var best: Choice? = none
-  for size in 1..=min(3, sources.size) {
+  for size in 1..min(3, sources.size) + 1 {
+    invariant is_valid(best, sources, total) and is_best(best, sources, total, size - 1)
+
+    spec before = best
     var picked = List.filled(size, search.tree.groups.size - 1)
     search.improve(edit picked[..], edit best)
+    proof best_of_one_more(search, picked, before, best)
   }
 
+  proof no_choice_is_larger(best, sources, total)
   best
+}
+
+fn is_too_narrow(wanted: Wanted, stock: [Lot]) -> Bool {
+  claim if result { not blend.can_fill(wanted, stock) }
+
+  Measure.all.any(measure => grain.is_too_narrow(wanted, stock, measure))
 }
 
 // Returns the best blend of these lots, whose ids have to differ, or none if no blend fills the
@@ -143,9 +186,10 @@ pub fn best_blend(wanted: Wanted, lots: [Lot]) -> Blend? {
   claim if result is some(found) { found.wanted == wanted }
 
   (stock, limits) = (usable(lots), limits_set(wanted.limits))
+  if is_too_narrow(wanted, stock) { return none }
   weights = limits.map(limit => bound.Weight(if limit.is_demand { bound.full_weight } else { 0 }))
   sources = bound.fitted(stock.map(lot => as_source(lot, limits)), wanted.bags, weights)
-  choice = try cheapest_choice(wanted, stock, sources)
+  choice = try cheapest_choice(sources, wanted.bags)
   draws = List.filled_by(choice.positions.size, at => {
     Draw { lot: stock[choice.positions[at]], bags: choice.split.bags[at] }
   })
@@ -157,6 +201,7 @@ pub fn best_blend(wanted: Wanted, lots: [Lot]) -> Blend? {
 // Whether `best_blend` would find one. Every bag is free here, so the first blend ends the search.
 pub fn has_blend(wanted: Wanted, lots: [Lot]) -> Bool {
   (stock, limits) = (usable(lots), limits_set(wanted.limits))
+  if is_too_narrow(wanted, stock) { return false }
   sources = stock.map(lot => Source { ..as_source(lot, limits), cost: 0, base_cost: 0 })
-  cheapest_choice(wanted, stock, sources) is not none
+  cheapest_choice(sources, wanted.bags) is not none
 }

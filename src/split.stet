@@ -88,6 +88,7 @@ pub proof fn better_sources_fit(
   require every at in 0..worse.size { better[at].is_as_good_as(worse[at]) }
   require fits(worse, bags, total) and is_affordable(worse, bags, budget)
   claim fits(better, bags, total) and is_affordable(better, bags, budget)
+  claim total_cost(better, bags) <= total_cost(worse, bags)
 }
 
 // Returns a sum over a blend's bags as a function of a point. The first source gives x bags, the

@@ -70,3 +70,37 @@ pub proof fn weighted_is_linear(
   require every at in 0..bags.size { values[at] == offset + factor * parts[at] }
   claim weighted(bags, values) == offset * bags.sum() + factor * weighted(bags, parts)
 }
+
+// The list with the item at `at` and the next one swapped.
+pub spec fn swapped<T: Exact>(items: [T], at: Int) -> [T] {
+  if at < 0 or at + 1 >= items.size { return items }
+  items.with_item_at(at, items[at + 1]).with_item_at(at + 1, items[at])
+}
+
+proof fn swap_keeps_sum(bags: [Int], values: [Int], moved: [Int], at: Int) {
+  require values.size == bags.size
+    and 0 <= at
+    and at + 1 < bags.size <= 3
+    and moved == swapped(values, at)
+  claim weighted(swapped(bags, at), moved) == weighted(bags, values)
+}
+
+pub proof fn swap_is_ignored(sources: [Source], bags: [Int], total: Int, at: Int) {
+  require fits(sources, bags, total) and 0 <= at and at + 1 < sources.size
+  require every source in sources { source.margins.size == sources[0].margins.size }
+  claim fits(swapped(sources, at), swapped(bags, at), total)
+  claim total_cost(swapped(sources, at), swapped(bags, at)) == total_cost(sources, bags)
+
+  moved = swapped(sources, at)
+  swap_keeps_sum(bags, sources.map(source => source.cost), moved.map(source => source.cost), at)
+  prove every limit in 0..sources[0].margins.size {
+    total_margin(moved, swapped(bags, at), limit) == total_margin(sources, bags, limit)
+  } by {
+    swap_keeps_sum(
+      bags,
+      sources.map(source => source.margin(limit)),
+      moved.map(source => source.margin(limit)),
+      at,
+    )
+  }
+}
