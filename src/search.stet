@@ -2,13 +2,14 @@
 //
 // Each bag has a cost, which is the quality that it has beyond what the buyer asked for, plus a
 // charge for being fresh. The cheapest blend wins, and of those that tie, one with the fewest lots.
-part proofs/branching
+part proofs/branching, proofs/sources
 
 import ./blend { Blend, Draw, Lot, Wanted }
 import ./bound
 import ./grain
 import ./groups { Tree }
 import ./quality { Limits, Measure, Percent }
+import ./ranking
 import ./split { Source, Split }
 
 // A percentage point to spare costs as much as being this many days fresher.
@@ -26,6 +27,8 @@ fn Limit.margin(self, lot: Lot) -> Int {
 // Drier, starchier and less fibrous flour is better, so of a range with two ends, that end is the
 // demand. If the buyer gives only one end, it's the demand, whichever it is.
 fn limits_set(limits: Limits) -> List<Limit> {
+  claim result == all_limits(limits)
+
   var set = List<Limit>()
   for measure in Measure.all {
     range = limits.on(measure)
@@ -58,6 +61,9 @@ fn open_spare(lot: Lot, limits: [Limit]) -> Int {
 }
 
 fn as_source(lot: Lot, limits: [Limit]) -> Source {
+  claim stands_for(result, lot, limits)
+  claim result.cost == cost_per_day * lot.delivered_on.day_number() + spare_by(lot, limits)
+
   spare = limits.sum(limit => if limit.is_demand { limit.margin(lot) } else { 0 })
   freshness = cost_per_day * lot.delivered_on.day_number()
   cost = freshness + spare + open_spare(lot, limits)
@@ -70,6 +76,16 @@ fn as_source(lot: Lot, limits: [Limit]) -> Source {
 }
 
 fn usable(lots: [Lot]) -> List<Lot> {
+  claim every lot in result {
+    lots.has(lot) and lot.checks.has(:passed) and not lot.checks.has(:failed)
+  }
+
+  claim every lot in lots {
+    if lot.bags_left > 0 and lot.checks.has(:passed) and not lot.checks.has(:failed) {
+      result.has(lot)
+    }
+  }
+
   lots.filter(lot => lot.bags_left > 0 and blend.safety(lot.checks) == :passed)
 }
 
@@ -174,34 +190,77 @@ fn cheapest_choice(sources: [Source], total: Int) -> Choice? {
   best
 }
 
-fn is_too_narrow(wanted: Wanted, stock: [Lot]) -> Bool {
-  claim if result { not blend.can_fill(wanted, stock) }
+// `sources` has an item for each lot of `stock`.
+fn cheapest_blend(wanted: Wanted, stock: [Lot], sources: [Source]) -> Blend? {
+  proved require all_stand_for(sources, stock, wanted.limits)
+  proved require bound.are_lower_bounds(sources, wanted.bags)
+  claim if result is some(found) {
+    found.wanted == wanted and blend.are_from(found.draws, stock)
+  }
 
-  Measure.all.any(measure => grain.is_too_narrow(wanted, stock, measure))
+  claim every rival: List<Draw> {
+    if blend.are_from(rival, stock) and blend.fills(rival, wanted) {
+      result is some(found)
+        and if have_true_costs(sources, stock, wanted.limits) {
+          ranking.is_as_good(found.draws, rival, wanted.limits)
+        }
+    }
+  }
+
+  if Measure.all.any(measure => grain.is_too_narrow(wanted, stock, measure)) { return none }
+  best = cheapest_choice(sources, wanted.bags)
+  proof beats_every_blend(wanted, stock, sources, best)
+  choice = try best
+  draws = List.filled_by(choice.positions.size, at => {
+    Draw { lot: stock[choice.positions[at]], bags: choice.split.bags[at] }
+  })
+
+  proof choice_is_blend(wanted, stock, sources, choice, draws)
+  spec unsorted = draws
+  sorted = draws.sorted_by(draw => draw.lot.id)
+  proof sorting_is_ignored(wanted, stock, unsorted, sorted)
+
+  // So the check can't turn an order away, unless two lots have one id.
+  prove if stock.all_distinct(lot => lot.id) { blend.fills(sorted, wanted) }
+  Blend.of(wanted, sorted) else panic("the search proposed a blend that breaks a rule")
 }
 
 // Returns the best blend of these lots, whose ids have to differ, or none if no blend fills the
 // order.
 pub fn best_blend(wanted: Wanted, lots: [Lot]) -> Blend? {
   claim if result is some(found) { found.wanted == wanted }
+  claim if result is some(found) { blend.are_from(found.draws, lots) }
+
+  // An order is never turned away if some blend would fill it.
+  claim (result is not none) == blend.can_fill(wanted, lots)
+
+  // No other blend ranks higher, and none would save quality or use older flour at no loss.
+  claim every rival: List<Draw> {
+    if blend.are_from(rival, lots) and blend.fills(rival, wanted) {
+      result is some(found)
+        and ranking.is_as_good(found.draws, rival, wanted.limits)
+        and not ranking.is_wasteful(found.draws, rival, wanted.limits)
+    }
+  }
 
   (stock, limits) = (usable(lots), limits_set(wanted.limits))
-  if is_too_narrow(wanted, stock) { return none }
   weights = limits.map(limit => bound.Weight(if limit.is_demand { bound.full_weight } else { 0 }))
   sources = bound.fitted(stock.map(lot => as_source(lot, limits)), wanted.bags, weights)
-  choice = try cheapest_choice(sources, wanted.bags)
-  draws = List.filled_by(choice.positions.size, at => {
-    Draw { lot: stock[choice.positions[at]], bags: choice.split.bags[at] }
-  })
+  prove every lot in stock {
+    spare_by(lot, limits) == ranking.spare_in_bag(lot, wanted.limits)
+  } by {
+    spare_is_as_ranked(lot, wanted.limits)
+  }
 
-  Blend.of(wanted, draws.sorted_by(draw => draw.lot.id))
-    else panic("the search proposed a blend that breaks a rule")
+  prove have_true_costs(sources, stock, wanted.limits)
+  cheapest_blend(wanted, stock, sources)
 }
 
 // Whether `best_blend` would find one. Every bag is free here, so the first blend ends the search.
 pub fn has_blend(wanted: Wanted, lots: [Lot]) -> Bool {
+  claim result == blend.can_fill(wanted, lots)
+
   (stock, limits) = (usable(lots), limits_set(wanted.limits))
-  if is_too_narrow(wanted, stock) { return false }
   sources = stock.map(lot => Source { ..as_source(lot, limits), cost: 0, base_cost: 0 })
-  cheapest_choice(sources, wanted.bags) is not none
+  cheapest_blend(wanted, stock, sources) is not none
 }

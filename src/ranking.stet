@@ -1,0 +1,43 @@
+// Which of two blends the cooperative would rather give up, as NOTES.md has it. The search is
+// proved against this, so it mustn't share any code or constant with the search.
+import ./blend { Draw, Lot }
+import ./quality { Limits, Measure }
+
+// In hundredths of a point.
+pub spec fn spare_on(measure: Measure, lot: Lot, limits: Limits) -> Int {
+  (range, value) = (limits.on(measure), lot.results.of(measure).units)
+  (has_min, has_max) = (range.min.units > 0, range.max.units < 10_000)
+  counts_from_min = if has_min == has_max { measure == :starch } else { has_min }
+  if counts_from_min { value - range.min.units } else { range.max.units - value }
+}
+
+pub spec fn spare_in_bag(lot: Lot, limits: Limits) -> Int {
+  spare_on(:moisture, lot, limits) + spare_on(:starch, lot, limits) + spare_on(:fiber, lot, limits)
+}
+
+pub spec fn quality_to_spare(draws: [Draw], limits: Limits) -> Int {
+  draws.sum(draw => draw.bags * spare_in_bag(draw.lot, limits))
+}
+
+// In days, added over the bags. Of two blends for one order, the one with less is older on average.
+pub spec fn freshness(draws: [Draw]) -> Int {
+  draws.sum(draw => draw.bags * draw.lot.delivered_on.day_number())
+}
+
+// A point to spare counts the same as being ten days fresher.
+pub spec fn cost(draws: [Draw], limits: Limits) -> Int {
+  quality_to_spare(draws, limits) + 10 * freshness(draws)
+}
+
+// On a tie, fewer lots win.
+pub spec fn is_as_good(chosen: [Draw], rival: [Draw], limits: Limits) -> Bool {
+  cost(chosen, limits) < cost(rival, limits)
+    or (cost(chosen, limits) == cost(rival, limits) and chosen.size <= rival.size)
+}
+
+// The harm that rule 7 forbids, however age and quality are weighed against each other.
+pub spec fn is_wasteful(chosen: [Draw], rival: [Draw], limits: Limits) -> Bool {
+  saved = quality_to_spare(chosen, limits) - quality_to_spare(rival, limits)
+  older_by = freshness(chosen) - freshness(rival)
+  (saved > 0 and older_by >= 0) or (older_by > 0 and saved >= 0)
+}
