@@ -1,6 +1,6 @@
 // Which of two blends the cooperative would rather give up, as NOTES.md has it. The search is
 // proved against this, so it mustn't share any code or constant with the search.
-import ./blend { Draw, Lot }
+import ./blend { Draw, Lot, Wanted }
 import ./quality { Limits, Measure }
 
 // In hundredths of a point.
@@ -40,4 +40,13 @@ pub spec fn is_wasteful(chosen: [Draw], rival: [Draw], limits: Limits) -> Bool {
   saved = quality_to_spare(chosen, limits) - quality_to_spare(rival, limits)
   older_by = freshness(chosen) - freshness(rival)
   (saved > 0 and older_by >= 0) or (older_by > 0 and saved >= 0)
+}
+
+// Whether the draws fill the order from these lots, and no other way to do that is better.
+pub spec fn is_best(chosen: [Draw], wanted: Wanted, lots: [Lot]) -> Bool {
+  blend.are_from(chosen, lots) and blend.fills(chosen, wanted) and every rival: List<Draw> {
+    if blend.are_from(rival, lots) and blend.fills(rival, wanted) {
+      is_as_good(chosen, rival, wanted.limits) and not is_wasteful(chosen, rival, wanted.limits)
+    }
+  }
 }

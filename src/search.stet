@@ -229,19 +229,10 @@ fn cheapest_blend(wanted: Wanted, stock: [Lot], sources: [Source]) -> Blend? {
 // order.
 pub fn best_blend(wanted: Wanted, lots: [Lot]) -> Blend? {
   claim if result is some(found) { found.wanted == wanted }
-  claim if result is some(found) { blend.are_from(found.draws, lots) }
+  claim if result is some(found) { ranking.is_best(found.draws, wanted, lots) }
 
   // An order is never turned away if some blend would fill it.
   claim (result is not none) == blend.can_fill(wanted, lots)
-
-  // No other blend ranks higher, and none would save quality or use older flour at no loss.
-  claim every rival: List<Draw> {
-    if blend.are_from(rival, lots) and blend.fills(rival, wanted) {
-      result is some(found)
-        and ranking.is_as_good(found.draws, rival, wanted.limits)
-        and not ranking.is_wasteful(found.draws, rival, wanted.limits)
-    }
-  }
 
   (stock, limits) = (usable(lots), limits_set(wanted.limits))
   weights = limits.map(limit => bound.Weight(if limit.is_demand { bound.full_weight } else { 0 }))
