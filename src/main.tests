@@ -336,6 +336,33 @@ test "a sheet keeps the results that it was mixed by, but shows a later failure"
   })
 }
 
+test "each filled order's sheet credits its own members, even once their lots are used up" {
+  with_server(() => {
+    // No lot has its member's id, and the oldest lot isn't the first.
+    (bola, ada, other_ada) = (add_member("Bola"), add_member("Ada"), add_member("Ada"))
+    _ = stock_lot(ada, 9, "12", "2027-02-03")
+    _ = stock_lot(other_ada, 3, "12", "2027-02-02")
+    _ = stock_lot(ada, 2, "12", "2027-02-01")
+    _ = stock_lot(bola, 8, "12", "2027-02-04")
+    sheets = [1, 2].map(order => {
+      _ = place(admin(), 11)
+      fill(admin(), order)
+    })
+
+    expect sheets[0].json_at("contributions")
+      == `[{"member":{"id":2,"name":"Ada"},"bags":8},{"member":{"id":3,"name":"Ada"},"bags":3}]`
+    expect sheets[1].json_at("contributions")
+      == `[{"member":{"id":2,"name":"Ada"},"bags":3},{"member":{"id":1,"name":"Bola"},"bags":8}]`
+    for lot in 1..=4 {
+      expect measure(admin(), lot, "14", "60", "4").int_at("bags_left") == 0
+    }
+
+    for at, sheet in sheets {
+      expect admin().get("/orders/{at + 1}/sheet").body == sheet.body
+    }
+  })
+}
+
 test "the orders that drew from a lot can be listed" {
   with_server(() => {
     ada = add_member("Adaeze")

@@ -1,7 +1,8 @@
 // The mixing sheet: which bags to take, what they average, and whose they are.
 import json { Json }
+import sql { Row }
 import time { Date }
-import ./blend { Bags, Blend, Draw, Member, Safety }
+import ./blend { Bags, Blend, Draw, Lot, Member, Safety }
 import ./quality { Hundredths, Measure, Percent, Range, Results }
 
 pub data Line is Json {
@@ -48,7 +49,83 @@ pub fn for_blend(found: Blend) -> Sheet {
   made
 }
 
-pub fn line_for(draw: Draw) -> Line {
+// What the database keeps of a draw. A lot's results can be corrected later, so it has its own.
+pub data SavedDraw is Row { lot_id: Int, bags: Bags, results: Results }
+
+pub spec fn SavedDraw.is_of(self, draw: Draw) -> Bool {
+  @lot_id == draw.lot.id and @bags == draw.bags and @results == draw.lot.results
+}
+
+// Whether the sheet has just these draws, and credits each to the member whose lot it came from.
+pub spec fn Sheet.shows(self, drawn: [SavedDraw], lots: [Lot]) -> Bool {
+  @lots.size == drawn.size
+    and (every at, line in @lots {
+      line.lot_id == drawn[at].lot_id
+        and line.bags == drawn[at].bags
+        and line.results == drawn[at].results
+        and any lot in lots { line.describes(lot) }
+    })
+    and @bags == drawn.sum(draw => draw.bags)
+    and credits_each_member(@contributions, @lots)
+    and every measure: Measure {
+      is_nearest(@averages.of(measure), weighted_sum(@lots, measure), @bags)
+    }
+}
+
+spec fn Line.describes(self, lot: Lot) -> Bool {
+  @lot_id == lot.id
+    and @member == lot.member
+    and @delivered_on == lot.delivered_on
+    and @safety == blend.safety(lot.checks)
+}
+
+// The sheet of a filled order. It has the results as they were then, and safety as it is now.
+pub fn for_saved(drawn: [SavedDraw], lots: [Lot]) -> Sheet {
+  claim result.shows(drawn, lots)
+
+  of_lines(drawn.map(draw => {
+    lot = lots.first_where(lot => lot.id == draw.lot_id) else panic("a measured lot stays")
+    Line { ..line_for(Draw { lot, bags: draw.bags }), results: draw.results }
+  }))
+}
+
+// A saved blend reads back with the credits that were offered, and averages within the limits,
+// whatever else has happened to its lots, as long as each has kept its member.
+pub proof fn reads_back(found: Blend, drawn: [SavedDraw], later: [Lot], shown: Sheet) {
+  require drawn.size == found.draws.size
+  require every at, draw in found.draws { drawn[at].is_of(draw) }
+  require every draw in found.draws {
+    every lot in later {
+      if lot.id == draw.lot.id { lot.member == draw.lot.member }
+    }
+  }
+
+  require shown.shows(drawn, later)
+  claim shown.bags == found.wanted.bags
+  claim credits_each_member(shown.contributions, for_blend(found).lots)
+  claim every measure: Measure {
+    range = found.wanted.limits.on(measure)
+    range.min <= shown.averages.of(measure) <= range.max
+  } by {
+    shown_within_limits(found, shown.lots, measure, shown.averages.of(measure))
+  }
+
+  prove shown.bags == found.wanted.bags
+  prove every at, line in shown.lots { line.member == found.draws[at].lot.member }
+
+  same_credits(shown.contributions, shown.lots, for_blend(found).lots)
+}
+
+proof fn same_credits(shares: [Contribution], lines: [Line], others: [Line]) {
+  require credits_each_member(shares, lines) and others.size == lines.size and lines.size <= 3
+  require every at, line in lines {
+    line.member == others[at].member and line.bags == others[at].bags
+  }
+
+  claim credits_each_member(shares, others)
+}
+
+fn line_for(draw: Draw) -> Line {
   Line {
     lot_id: draw.lot.id,
     member: draw.lot.member,
@@ -59,7 +136,7 @@ pub fn line_for(draw: Draw) -> Line {
   }
 }
 
-pub fn of_lines(take lines: List<Line>) -> Sheet {
+fn of_lines(take lines: List<Line>) -> Sheet {
   require 1 <= lines.size <= 3
   claim result.lots == old lines and result.bags == result.lots.sum(line => line.bags)
   claim credits_each_member(result.contributions, result.lots)

@@ -4,10 +4,10 @@ import time { Date }
 import server/db { Tx }
 import server/http { SignedIn }
 import ./access { Lots, SalesOfficer }
-import ./blend { Bags, BagsLeft, Blend, Draw, Lot, Member, Verdict }
+import ./blend { BagsLeft, Blend, Draw, Lot, Member, Verdict }
 import ./orders { Order }
 import ./quality { Results }
-import ./sheet { Line, Sheet }
+import ./sheet { SavedDraw, Sheet }
 
 data StockRow is Row {
   id: Int,
@@ -62,33 +62,52 @@ pub fn fill(sales: SalesOfficer, edit tx: Tx, order: Order, proposed: Blend) -> 
 fn save(sales: SalesOfficer, edit tx: Tx, order: Order, checked: Blend) {
   proved require checked.wanted == order.wanted()
 
+  // Each of the blend's draws is saved once, for this order, and nothing else is.
+  claim before save_draw(_, _, filled, saved) {
+    filled == order and checked.draws.get(save_draw.calls.size) is some(draw) and saved.is_of(draw)
+  }
+
+  claim if succeeds { save_draw.calls.size == checked.draws.size }
+
   // This comes first, so that a second fill of the order conflicts here and is run again, instead
   // of failing on a duplicate draw.
   tx.must_change("update {access.orders_for(sales)} set status = 'filled' where id = {order.id}")
   for draw in checked.draws {
-    Results { moisture, starch, fiber } = draw.lot.results
-    tx.execute("""
-      insert into {access.draws_for(sales)} (order_id, lot_id, bags, moisture, starch, fiber)
-      values ({order.id}, {draw.lot.id}, {draw.bags}, {moisture}, {starch}, {fiber})
-      """)
-    tx.must_change("""
-      update {access.lots_to_draw(sales)} set bags_drawn = bags_drawn + {draw.bags}
-      where id = {draw.lot.id}
-      """)
+    saved = SavedDraw { lot_id: draw.lot.id, bags: draw.bags, results: draw.lot.results }
+    save_draw(sales, edit tx, order, saved)
   }
 }
 
-data DrawRow is Row { lot_id: Int, bags: Bags, results: Results }
+fn save_draw(sales: SalesOfficer, edit tx: Tx, order: Order, draw: SavedDraw) {
+  Results { moisture, starch, fiber } = draw.results
+  tx.execute("""
+    insert into {access.draws_for(sales)} (order_id, lot_id, bags, moisture, starch, fiber)
+    values ({order.id}, {draw.lot_id}, {draw.bags}, {moisture}, {starch}, {fiber})
+    """)
+  tx.must_change("""
+    update {access.lots_to_draw(sales)} set bags_drawn = bags_drawn + {draw.bags}
+    where id = {draw.lot_id}
+    """)
+}
 
-// The sheet of a filled order. It has the results as they were then, and safety as it is now.
-pub fn sheet_of(user: SignedIn<Text>, edit tx: Tx, order: Order) -> Sheet {
-  drawn = tx.all<DrawRow>(
+fn saved_draws(user: SignedIn<Text>, edit tx: Tx, order: Order) -> List<SavedDraw> {
+  tx.all<SavedDraw>(
     "select * from {access.draws(user)} where order_id = {order.id} order by lot_id"
   )
+}
+
+// The sheet of a filled order.
+pub fn sheet_of(user: SignedIn<Text>, edit tx: Tx, order: Order) -> Sheet {
+  claim if succeeds {
+    last saved_draws(order: order) returned drawn
+      and last measured returned lots
+      and result.shows(drawn, lots)
+  }
+
+  claim if succeeds { result.bags == order.bags }
+
+  drawn = saved_draws(user, edit tx, order)
+  if drawn.sum(draw => draw.bags) != order.bags { panic("a filled order's draws add up to it") }
   ids = drawn.map(draw => draw.lot_id)
-  lots = measured(user, edit tx, access.lots(user).where("id = any({ids})"))
-  sheet.of_lines(drawn.map(draw => {
-    lot = lots.first_where(lot => lot.id == draw.lot_id) else panic("a measured lot stays")
-    Line { ..sheet.line_for(Draw { lot, bags: draw.bags }), results: draw.results }
-  }))
+  sheet.for_saved(drawn, measured(user, edit tx, access.lots(user).where("id = any({ids})")))
 }
