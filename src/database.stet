@@ -146,5 +146,8 @@ pub Migrations is db.Schema {
             select 1 from safety_check where lot_id = new.lot_id and verdict = 'failed')
         """,
     ),
+
+    // A sheet finds each draw's member through its lot, so a new member would take past credits.
+    db_rules.on_update("lot_keeps_its_member", "lot", "new.member_id = old.member_id"),
   ]
 }

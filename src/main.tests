@@ -430,6 +430,14 @@ test "the database refuses a blend that breaks any rule" {
   })
 }
 
+test "the database doesn't let a member's credit pass to another" {
+  with_server(() => {
+    _ = (stock_lot(add_member("Adaeze"), 10, "12"), place(admin(), 10), fill(admin(), 1))
+    expect breaks("lot_keeps_its_member", "update lot set member_id = {add_member("Bola")}")
+    expect admin().get("/orders/1/sheet").text_at("contributions.0.member.name") == "Adaeze"
+  })
+}
+
 test "the database tests each end of each range" {
   with_server(() => {
     _ = stock_lot(add_member("Adaeze"), 10, "12")
