@@ -10,6 +10,7 @@ import ./access { SalesOfficer }
 import ./blend { Blend, Lot, Wanted }
 import ./obstacle { Obstacle }
 import ./orders
+import ./ranking
 import ./search
 import ./sheet { Sheet }
 import ./stock
@@ -22,7 +23,17 @@ pub fn add_routes(edit router: http.Router<Text>) {
 
 type Found = blend(Blend) | no_match(Obstacle)
 
+// Rules 6 and 7 of NOTES.md.
+spec fn Found.is_right_for(self, wanted: Wanted, lots: [Lot]) -> Bool {
+  match self {
+    :blend(best) => best.wanted == wanted and ranking.is_best(best.draws, wanted, lots)
+    :no_match(why) => not blend.can_fill(wanted, lots) and why.is_true_of(wanted, lots)
+  }
+}
+
 fn find_match(request: http.Request, wanted: Wanted, lots: [Lot]) -> Found {
+  claim if succeeds { result.is_right_for(wanted, lots) }
+
   request.compute(() => {
     best =
       search.best_blend(wanted, lots) else return Found.no_match(obstacle.explain(wanted, lots))
@@ -33,8 +44,18 @@ fn find_match(request: http.Request, wanted: Wanted, lots: [Lot]) -> Found {
 type Outcome = blend(Sheet) | no_match(Obstacle)
 Outcome is Json { tag = :member("outcome") }
 
+// Whether these are the order and the whole stock, as this request last read them.
+spec fn is_as_read(id: Int, wanted: Wanted, lots: [Lot]) -> Bool {
+  last orders.find(id: id) returned order
+    and order.wanted() == wanted
+    and last stock.on_hand returned on_hand
+    and on_hand == lots
+}
+
 // Nothing is drawn or reserved.
 fn preview(user: SignedIn<Text>, request: http.Request, id: Int) -> Outcome {
+  claim before find_match(_, wanted, lots) { is_as_read(id, wanted, lots) }
+
   (order, lots) = db.snapshot(tx => (orders.find(user, edit tx, id), stock.on_hand(user, edit tx)))
   order.require_open()
   match find_match(request, order.wanted(), lots) {
@@ -45,6 +66,14 @@ fn preview(user: SignedIn<Text>, request: http.Request, id: Int) -> Outcome {
 
 // Draws the best blend. An order is only filled once, so a repeat gets the same sheet.
 fn fill(sales: SalesOfficer, request: http.Request, id: Int) -> http.Response {
+  claim before find_match(_, wanted, lots) { is_as_read(id, wanted, lots) }
+  claim before stock.fill(_, _, order, proposed) {
+    order.status == :open and last find_match returned :blend(best) and best == proposed
+  }
+
+  // It's only turned away if the search found nothing.
+  claim before http.json(status, _) { status == 200 or last find_match returned :no_match(_) }
+
   // This only goes around again if another request has changed the chosen lots or the order.
   loop {
     (order, lots) = db.snapshot(tx => {

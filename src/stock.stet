@@ -48,6 +48,21 @@ pub fn on_hand(user: SignedIn<Text>, edit tx: Tx) -> List<Lot> {
 // Fills an open order with a blend that was found earlier, if that still meets every rule with its
 // lots as they are now. Returns whether it did.
 pub fn fill(sales: SalesOfficer, edit tx: Tx, order: Order, proposed: Blend) -> Bool {
+  // What's saved has the proposed bags, and was checked against lots read in this transaction.
+  claim before save(_, _, filled, checked) {
+    filled == order
+      and checked.draws.size == proposed.draws.size
+      and (every at, draw in checked.draws {
+        draw.lot.id == proposed.draws[at].lot.id and draw.bags == proposed.draws[at].bags
+      })
+      and last measured returned current
+      and blend.are_from(checked.draws, current)
+  }
+
+  claim if succeeds {
+    save.calls.size == if result { 1 } else { 0 }
+  }
+
   ids = proposed.draws.map(draw => draw.lot.id)
   current = measured(sales.user, edit tx, access.lots(sales.user).where("id = any({ids})"))
   draws = proposed.draws.map(draw => {
