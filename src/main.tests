@@ -8,6 +8,9 @@ import server/access_test { Customer }
 import server/db { Schema }
 import server/scenarios { Reply, TestClient, anonymous, as_user, becomes_true, wait }
 import server/test_db
+import ./blend { Lot }
+import ./large_model
+import ./model
 
 with scenarios
 
@@ -390,6 +393,40 @@ test "an order that's filled twice at once is drawn once" {
     before = bags_left(1)
     expect tasks.map_index(3, _ => fill(admin(), 1).status()) == [200, 200, 200]
     expect bags_left(1) == before - 10
+  })
+}
+
+fn record_lot(member: Int, lot: Lot) {
+  id = deliver(admin(), member, lot.bags_left, "{lot.delivered_on}").int_at("id")
+  _ = admin().put("/lots/{id}/results", json.encode(lot.results))
+  for verdict in lot.checks { _ = record_check(admin(), id, verdict.name) }
+}
+
+// The search's proofs start from the lots that it's given. This also covers reading them.
+test "each of a run of orders gets the best blend of what's left of 120 lots" {
+  set_time_limit(5m)
+  with_server(() => {
+    ada = add_member("Adaeze")
+    var stock = large_model.real_world(1, 120).1, statuses = Set<Int>()
+    for lot in stock { record_lot(ada, lot) }
+    for order in 1..=30 {
+      wanted = large_model.real_world(u64(order), 0).0
+      _ = place(admin(), wanted.bags, json.encode(wanted.limits))
+      (reply, best) = (fill(admin(), order), large_model.best_rank(wanted, stock))
+      expect reply.status() == if best is none { 422 } else { 200 }
+      statuses.add(reply.status())
+      if best is none { continue }
+
+      var counts = List.filled(stock.size, 0)
+      for line in 0..reply.int_at("lots.size") {
+        counts[reply.int_at("lots.{line}.lot_id") - 1] += reply.int_at("lots.{line}.bags")
+      }
+
+      expect model.rank(wanted, stock, counts) == best
+      for at, bags in counts { stock[at].bags_left -= bags }
+    }
+
+    expect statuses.size == 2
   })
 }
 

@@ -159,8 +159,8 @@ test "the model for large stocks agrees with trying every count of bags" {
 }
 
 // Returns how many lots the best blend has, which is 0 if there's none.
-fn agrees_with_large_model(seed: u64, size: Int) -> Int {
-  (wanted, lots) = large_model.real_world(seed, size)
+fn agrees_with_large_model(world: (Wanted, List<Lot>)) -> Int {
+  (wanted, lots) = world
   best = large_model.best_rank(wanted, lots)
   expect chosen_counts(wanted, lots).map(counts => model.rank(wanted, lots, counts)) == best
   expect has_blend(wanted, lots) == (best is not none)
@@ -169,14 +169,33 @@ fn agrees_with_large_model(seed: u64, size: Int) -> Int {
 
 test "finds the best blend among 30 lots of real sizes" (seed: u64) {
   set_time_limit(120s)
-  _ = agrees_with_large_model(seed, 30)
+  _ = agrees_with_large_model(large_model.real_world(seed, 30))
 }
 
 test "finds the best blend among 100 to 300 lots of real sizes" {
   set_time_limit(5m)
   sizes = List.filled(60, 100) + List.filled(12, 200) + List.filled(4, 300)
-  used = List.filled_by(sizes.size, seed => agrees_with_large_model(u64(seed), sizes[seed]))
+  used = List.filled_by(sizes.size, seed => {
+    agrees_with_large_model(large_model.real_world(u64(seed), sizes[seed]))
+  })
+
   expect Set.of(used) == Set.of([0, 1, 2, 3])
+}
+
+// The proofs say nothing of a search that overflows, so this takes any numbers that the routes do.
+type DaysInCentury = Int where 0 <= it <= 36_500
+data AnyLot { bags: blend.BagsLeft, results: quality.Results, age: DaysInCentury }
+
+test "finds the best blend for any results, limits, dates and numbers of bags" (
+  wanted: Wanted,
+  delivered: [AnyLot; 5],
+) {
+  set_time_limit(120s)
+  lots = List.filled_by(delivered.size, id => {
+    Lot { ..lot(id, delivered[id].bags, age: delivered[id].age), results: delivered[id].results }
+  })
+
+  _ = agrees_with_large_model((wanted, lots))
 }
 
 // Sets the chosen blend beside each blend that fills the same order, in many small worlds.
