@@ -524,6 +524,29 @@ test "a lot that's ruled out in the middle of a fill isn't drawn afterward" {
   })
 }
 
+test "of a fill and a cancel of one order, just one succeeds" {
+  set_time_limit(120s)
+  with_server(() => {
+    _ = stock_lot(add_member("Adaeze"), 30, "12")
+    var filled = 0
+    for delay in 0..60 by 2 {
+      order = place(admin(), 1).int_at("id")
+      statuses = tasks.map_index(2, at => {
+        if at == 0 { return fill(admin(), order).status() }
+        wait(1ms * delay)
+        admin().post("/orders/{order}/cancel", "").status()
+      })
+
+      is_filled = admin().get("/orders/{order}").text_at("status") == "filled"
+      expect statuses == if is_filled { [200, 409] } else { [409, 200] }
+      if is_filled { filled += 1 }
+      expect bags_left(1) == 30 - filled
+    }
+
+    expect 0 < filled < 30  // The delays reach from before the draw to after it.
+  })
+}
+
 // Whatever fails, a fill draws all of its bags or none, and one that was acknowledged is kept. When
 // it's tried again, it has drawn them exactly once, and credits each member as the match did.
 fn fill_survives(only: [FaultKind] = FaultKind.all, except: [FaultKind] = []) {
