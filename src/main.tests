@@ -524,6 +524,33 @@ test "a lot that's ruled out in the middle of a fill isn't drawn afterward" {
   })
 }
 
+test "a lot that turns out better or fresher in the middle of a fill is saved" {
+  set_time_limit(120s)
+  with_server(() => {
+    (is_redated, ada) = (each(false, true), add_member("Adaeze"))
+    next_best = stock_lot(ada, 1_000, "12", "2027-02-02")
+    var outcomes = Set<Bool>()
+    for delay in 0..60 by 2 {
+      (lot, order) = (stock_lot(ada, 10, "12", "2027-02-01"), place(admin(), 10).int_at("id"))
+      replies = tasks.map_index(2, at => {
+        if at == 0 { return fill(admin(), order) }
+        wait(1ms * delay)
+        if is_redated {
+          return admin().patch("/lots/{lot}", `{"delivered_on":"2027-03-01"}`)
+        }
+
+        measure(admin(), lot, "9")
+      })
+
+      was_drawn_first = replies[1].int_at("bags_left") == 0
+      expect replies[0].int_at("lots.0.lot_id") == if was_drawn_first { lot } else { next_best }
+      outcomes.add(was_drawn_first)
+    }
+
+    expect outcomes.size == 2
+  })
+}
+
 test "of a fill and a cancel of one order, just one succeeds" {
   set_time_limit(120s)
   with_server(() => {

@@ -46,14 +46,18 @@ pub fn on_hand(user: SignedIn<Text>, edit tx: Tx) -> List<Lot> {
 }
 
 // Fills an open order with a blend that was found earlier, if that still meets every rule with its
-// lots as they are now. Returns whether it did.
+// lots as they are now, and the lab hasn't corrected what they were chosen by. Returns whether it
+// did.
 pub fn fill(sales: SalesOfficer, edit tx: Tx, order: Order, proposed: Blend) -> Bool {
-  // What's saved has the proposed bags, and was checked against lots read in this transaction.
+  // What's saved is the proposed flour, and was checked against lots read in this transaction.
   claim before save(_, _, filled, checked) {
     filled == order
       and checked.draws.size == proposed.draws.size
       and (every at, draw in checked.draws {
-        draw.lot.id == proposed.draws[at].lot.id and draw.bags == proposed.draws[at].bags
+        draw.bags == proposed.draws[at].bags
+          and draw.lot.id == proposed.draws[at].lot.id
+          and draw.lot.results == proposed.draws[at].lot.results
+          and draw.lot.delivered_on == proposed.draws[at].lot.delivered_on
       })
       and last measured returned current
       and blend.are_from(checked.draws, current)
@@ -69,6 +73,11 @@ pub fn fill(sales: SalesOfficer, edit tx: Tx, order: Order, proposed: Blend) -> 
     lot = current.first_where(lot => lot.id == draw.lot.id) else panic("a measured lot stays")
     Draw { lot, bags: draw.bags }
   })
+
+  for at, draw in draws {
+    was = proposed.draws[at].lot
+    if draw.lot.results != was.results or draw.lot.delivered_on != was.delivered_on { return false }
+  }
 
   save(sales, edit tx, order, Blend.of(order.wanted(), draws) else return false)
   true
