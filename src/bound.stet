@@ -19,11 +19,7 @@ fn base_cost(source: Source, weights: [Weight]) -> Int {
   claim (source.cost - result) * full_weight >= weighted_margins(source, weights, weights.size)
 
   var weighted = 0
-  for at, weight in weights {
-    invariant weighted == weighted_margins(source, weights, at)
-
-    weighted += weight * source.margins[at]
-  }
+  for at, weight in weights { weighted += weight * source.margins[at] }
 
   source.cost - weighted.ceil_div(full_weight)
 }

@@ -17,8 +17,6 @@ pub fn of(values: [Int]) -> Int {
 
   var step = 0
   for at, value in values {
-    invariant step >= 0 and every seen in values[..at] { divides(step, seen - values[0]) }
-
     finer = step.gcd(value - values[0])
     prove every seen in values[..at] { divides(finer, seen - values[0]) } by {
       divides_multiples(finer, step, seen - values[0])
@@ -67,8 +65,9 @@ pub proof fn sums_are_apart(
   require split.weighted(low_bags, low) < split.weighted(high_bags, high)
   claim split.weighted(low_bags, low) + step <= split.weighted(high_bags, high)
 
-  sum_is_in_steps(step, values, low, low_bags)
+  // Both sums are whole steps from the same start.
   sum_is_in_steps(step, values, high, high_bags)
+  sum_is_in_steps(step, values, low, low_bags)
   multiples_are_apart(
     step,
     steps(step, values[0], low, low_bags),

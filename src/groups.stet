@@ -98,9 +98,7 @@ fn add_group(
     proof ideal_has_limits(groups[left], groups, sources, positions, start)
     proof ideal_has_limits(groups[right], groups, sources, positions, start)
     ideal = groups[left].ideal.best_of_both(groups[right].ideal)
-    whole = Group { start, end, ideal, contents: :halves(left, right) }
-    proof whole_is_sound(whole, groups, added_from, sources, positions, left, right)
-    groups.push(whole)
+    groups.push(Group { start, end, ideal, contents: :halves(left, right) })
   }
 
   groups.size - 1

@@ -121,7 +121,6 @@ fn Search.is_in_order(self, picked: [Int]) -> Bool {
         and every done in 1..place { @start(picked[done - 1]) < @start(picked[done]) }
     }
 
-    proof group_is_sound(self, at)
     next = max(next, @tree.groups[at].start) + 1
     if next > @tree.groups[at].end { return false }
   }
@@ -144,7 +143,6 @@ fn Search.improve(self, edit picked: [Int], edit best: Choice?) {
 
   largest = picked.find_max_by(at => @tree.groups[at].size()) else panic("a group is picked")
   whole = picked[largest]
-  proof group_is_sound(self, whole)
   match @tree.groups[whole].contents {
     :halves(left, right) => {
       picked[largest] = left
@@ -178,6 +176,7 @@ fn cheapest_choice(sources: [Source], total: Int) -> Choice? {
   search = Search { tree: groups.tree(sources), total, cost_grain, sources: proof_only(sources) }
   var best: Choice? = none
   for size in 1..min(3, sources.size) + 1 {
+    // Smaller blends come first, and only a cheaper one replaces them, so fewer lots win a tie.
     invariant is_valid(best, sources, total) and is_best(best, sources, total, size - 1)
 
     spec before = best

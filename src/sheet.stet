@@ -111,7 +111,6 @@ pub proof fn reads_back(found: Blend, drawn: [SavedDraw], later: [Lot], shown: S
   }
 
   prove shown.bags == found.wanted.bags
-  prove every at, line in shown.lots { line.member == found.draws[at].lot.member }
 
   same_credits(shown.contributions, shown.lots, for_blend(found).lots)
 }

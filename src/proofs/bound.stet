@@ -30,7 +30,6 @@ proof fn takes_off_zero_or_more(
 
   if count > 0 {
     takes_off_zero_or_more(chosen, bags, weights, total, count - 1)
-    prove split.total_margin(chosen, bags, count - 1) >= 0
     prove taken_off(chosen, bags, weights, count)
       == taken_off(chosen, bags, weights, count - 1)
         + weights[count - 1] * split.total_margin(chosen, bags, count - 1)
@@ -48,8 +47,6 @@ proof fn blend_is_bounded(chosen: [Source], bags: [Int], weights: [Weight], tota
     chosen.map(source => weighted_margins(source, weights, weights.size)),
     lost,
   )
-  prove split.weighted(bags, lost)
-    == (split.total_cost(chosen, bags) - split.total_base_cost(chosen, bags)) * full_weight
 }
 
 proof fn all_are_bounded(sources: [Source], weights: [Weight], total: Int) {

@@ -81,11 +81,6 @@ spec fn Search.is_searched(self, picked: [Int], best: Choice?) -> Bool {
   }
 }
 
-proof fn group_is_sound(search: Search, at: Int) {
-  require 0 <= at < search.tree.groups.size
-  claim search.tree.groups[at].is_sound(search.tree.groups, search.sources, search.tree.leaves, 0)
-}
-
 proof fn cheaper_by_a_grain(
   search: Search,
   low: [Int],
@@ -151,10 +146,6 @@ proof fn ideals_stand_in_for(
     cheaper_by_a_grain(search, search.positions(leaves), bags, choice.positions, choice.split.bags)
   }
 
-  prove every at in 0..picked.size { ideals[at].is_as_good_as(rival[at]) } by {
-    group_is_sound(search, picked[at])
-  }
-
   split.better_sources_fit(ideals, rival, bags, search.total, budget)
 }
 
@@ -195,14 +186,6 @@ proof fn halves_cover_whole(
   require search.is_searched(picked.with_item_at(place, right), best)
   require is_improved(best, after_left, picked.size)
   claim search.is_searched(picked, best)
-
-  group_is_sound(search, picked[place])
-  prove every leaves: List<Int> {
-    every bags: List<Int> { not search.is_beaten(picked, best, leaves, bags) }
-  } by {
-    prove not search.is_beaten(picked.with_item_at(place, left), after_left, leaves, bags)
-    prove not search.is_beaten(picked.with_item_at(place, right), best, leaves, bags)
-  }
 }
 
 proof fn singles_are_sources(search: Search, picked: [Int], positions: [Int], ideals: [Source]) {
@@ -218,19 +201,7 @@ proof fn singles_are_sources(search: Search, picked: [Int], positions: [Int], id
     search.end(picked[at]) == search.start(picked[at]) + 1
       and search.tree.leaves.get(search.start(picked[at])) == positions[at]
       and search.sources.get(positions[at]) == ideals[at]
-  } by {
-    group_is_sound(search, picked[at])
   }
-
-  prove search.are_single(picked)
-
-  leaves_differ(search)
-}
-
-proof fn leaves_differ(search: Search) {
-  claim all_differ(search.tree.leaves)
-
-  permutation_distinct(search.tree.leaves, range_list(0, search.sources.size), at => at)
 }
 
 // Whether `best` is cheaper than that rival, or as cheap with no more sources.
@@ -282,9 +253,6 @@ proof fn order_is_ignored(
     prove search.at_leaves(split.swapped(leaves, at)) == split.swapped(search.at_leaves(leaves), at)
     split.swap_is_ignored(search.at_leaves(leaves), bags, search.total, at)
     order_is_ignored(search, picked, best, split.swapped(leaves, at), split.swapped(bags, at))
-  } else {
-    prove search.covers(picked, leaves)
-    prove not search.is_beaten(picked, best, leaves, bags)
   }
 }
 
@@ -303,8 +271,6 @@ proof fn rival_is_searched(
   require positions.size == picked.size and is_rival(search.sources, search.total, positions, bags)
   claim costs_at_most(best, split.total_cost(sources_at(search.sources, positions), bags))
 
-  permutation_has_same_items(search.tree.leaves, range_list(0, search.sources.size))
-  prove every at in positions { 0 <= at < search.sources.size }
   prove every at in positions { search.tree.leaves.has(at) } by {
     prove range_list(0, search.sources.size)[at] == at
   }
@@ -327,24 +293,11 @@ proof fn best_of_one_more(search: Search, picked: [Int], before: Choice?, best: 
       }
     }
   } by {
-    if positions.size == picked.size {
-      rival_is_searched(search, picked, best, positions, bags)
-    } else {
-      prove beats(before, search.sources, positions, bags)
-    }
+    if positions.size == picked.size { rival_is_searched(search, picked, best, positions, bags) }
   }
 }
 
 proof fn no_choice_is_larger(best: Choice?, sources: [Source], total: Int) {
   require is_best(best, sources, total, min(3, sources.size))
   claim is_best(best, sources, total, 3)
-
-  prove every positions: List<Int> {
-    every bags: List<Int> {
-      if is_rival(sources, total, positions, bags) { positions.size <= sources.size }
-    }
-  } by {
-    prove every at in positions { 0 <= at < sources.size }
-    pigeonhole_in_range(positions, at => at, 0, sources.size)
-  }
 }

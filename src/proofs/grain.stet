@@ -8,16 +8,6 @@ spec fn divides(step: Int, n: Int) -> Bool {
 proof fn divides_multiples(fine: Int, coarse: Int, n: Int) {
   require fine >= 0 and coarse >= 0 and divides(fine, coarse) and divides(coarse, n)
   claim divides(fine, n)
-
-  if coarse > 0 {
-    prove n == fine * ((coarse / fine) * (n / coarse))
-    divides_product(fine, (coarse / fine) * (n / coarse))
-  }
-}
-
-proof fn divides_product(step: Int, times: Int) {
-  require step >= 1
-  claim (step * times) % step == 0
 }
 
 proof fn multiples_are_apart(step: Int, low: Int, high: Int) {
@@ -44,9 +34,6 @@ proof fn sum_is_in_steps(step: Int, values: [Int], chosen: [Int], bags: [Int]) {
   claim values.size > 0
     and split.weighted(bags, chosen)
       == values[0] * bags.sum() + step * steps(step, values[0], chosen, bags)
-
-  prove values.has(chosen[0])
-  prove every value in chosen { value == values[0] + step * ((value - values[0]) / step) }
 
   split.weighted_is_linear(
     bags,

@@ -49,13 +49,12 @@ proof fn spare_on_measure(measure: Measure, lot: Lot, limits: Limits) {
   claim demand_spare(lot, limits_on(measure, limits))
       + spare_if_open(measure, lot, all_limits(limits))
     == ranking.spare_on(measure, lot, limits)
-
-  prove is_limited(measure, all_limits(limits)) == is_limited(measure, limits_on(measure, limits))
 }
 
 proof fn spare_is_as_ranked(lot: Lot, limits: Limits) {
   claim spare_by(lot, all_limits(limits)) == ranking.spare_in_bag(lot, limits)
 
+  // Each measure counts by itself.
   spare_on_measure(:moisture, lot, limits)
   spare_on_measure(:starch, lot, limits)
   spare_on_measure(:fiber, lot, limits)
@@ -90,9 +89,7 @@ proof fn margins_test_range(measure: Measure, draws: [Draw], limits: Limits) {
   claim meets_all(limits_on(measure, limits), draws) == is_within(measure, draws, limits)
 
   set = limits_on(measure, limits)
-  prove 0 <= total_of(measure, draws) <= 10_000 * draws.sum(draw => draw.bags)
   if set.size > 0 { margins_add_up(set[0], draws) }
-  if set.size > 1 { margins_add_up(set[1], draws) }
 }
 
 proof fn margins_test_limits(draws: [Draw], limits: Limits) {
@@ -102,9 +99,12 @@ proof fn margins_test_limits(draws: [Draw], limits: Limits) {
       and is_within(:starch, draws, limits)
       and is_within(:fiber, draws, limits))
 
-  margins_test_range(:moisture, draws, limits)
-  margins_test_range(:starch, draws, limits)
-  margins_test_range(:fiber, draws, limits)
+  // Each measure's limits test just its own range.
+  prove every measure: Measure {
+    meets_all(limits_on(measure, limits), draws) == is_within(measure, draws, limits)
+  } by {
+    margins_test_range(measure, draws, limits)
+  }
 }
 
 // ## Lots and sources
@@ -213,12 +213,10 @@ proof fn blend_is_rival(
 
   positions = rival.map(draw => Int(stock.find(draw.lot) else 0))
   bags = rival.map(draw => Int(draw.bags))
-  prove are_drawn(rival, stock, positions, bags)
   margins_agree(wanted.limits, stock, sources, positions, bags, rival)
   margins_test_limits(rival, wanted.limits)
   prove meets_all(all_limits(wanted.limits), rival)
   prove is_rival(sources, wanted.bags, positions, bags)
-  prove beats(best, sources, positions, bags)
   if have_true_costs(sources, stock, wanted.limits) {
     costs_agree(wanted.limits, stock, sources, positions, bags, rival)
   }

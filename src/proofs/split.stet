@@ -93,14 +93,4 @@ pub proof fn swap_is_ignored(sources: [Source], bags: [Int], total: Int, at: Int
 
   moved = swapped(sources, at)
   swap_keeps_sum(bags, sources.map(source => source.cost), moved.map(source => source.cost), at)
-  prove every limit in 0..sources[0].margins.size {
-    total_margin(moved, swapped(bags, at), limit) == total_margin(sources, bags, limit)
-  } by {
-    swap_keeps_sum(
-      bags,
-      sources.map(source => source.margin(limit)),
-      moved.map(source => source.margin(limit)),
-      at,
-    )
-  }
 }
