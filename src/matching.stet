@@ -55,6 +55,12 @@ spec fn is_as_read(id: Int, wanted: Wanted, lots: [Lot]) -> Bool {
 // Nothing is drawn or reserved.
 fn preview(user: SignedIn<Text>, request: http.Request, id: Int) -> Outcome {
   claim before find_match(_, wanted, lots) { is_as_read(id, wanted, lots) }
+  claim if succeeds {
+    last find_match returned found and match found {
+      :blend(best) => result is :blend(shown) and shown == sheet.for_blend(best)
+      :no_match(why) => result is :no_match(told) and told == why
+    }
+  }
 
   (order, lots) = db.snapshot(tx => (orders.find(user, edit tx, id), stock.on_hand(user, edit tx)))
   order.require_open()
@@ -68,7 +74,11 @@ fn preview(user: SignedIn<Text>, request: http.Request, id: Int) -> Outcome {
 fn fill(sales: SalesOfficer, request: http.Request, id: Int) -> http.Response {
   claim before find_match(_, wanted, lots) { is_as_read(id, wanted, lots) }
   claim before stock.fill(_, _, order, proposed) {
-    order.status == :open and last find_match returned :blend(best) and best == proposed
+    last orders.find(id: id) returned current
+      and current == order
+      and order.status == :open
+      and last find_match returned :blend(best)
+      and best == proposed
   }
 
   // It's only turned away if the search found nothing.

@@ -1,18 +1,19 @@
 // Which of two blends the cooperative would rather give up, as NOTES.md has it. The search is
 // proved against this, so it mustn't share any code or constant with the search.
 import ./blend { Draw, Lot, Wanted }
-import ./quality { Limits, Measure }
+import ./quality { Limits, Percent, Range }
 
 // In hundredths of a point.
-pub spec fn spare_on(measure: Measure, lot: Lot, limits: Limits) -> Int {
-  (range, value) = (limits.on(measure), lot.results.of(measure).units)
+pub spec fn spare_on(range: Range, value: Percent, more_is_better: Bool) -> Int {
   (has_min, has_max) = (range.min.units > 0, range.max.units < 10_000)
-  counts_from_min = if has_min == has_max { measure == :starch } else { has_min }
-  if counts_from_min { value - range.min.units } else { range.max.units - value }
+  counts_from_min = if has_min == has_max { more_is_better } else { has_min }
+  if counts_from_min { value.units - range.min.units } else { range.max.units - value.units }
 }
 
 pub spec fn spare_in_bag(lot: Lot, limits: Limits) -> Int {
-  spare_on(:moisture, lot, limits) + spare_on(:starch, lot, limits) + spare_on(:fiber, lot, limits)
+  spare_on(limits.moisture, lot.results.moisture, more_is_better: false)
+    + spare_on(limits.starch, lot.results.starch, more_is_better: true)
+    + spare_on(limits.fiber, lot.results.fiber, more_is_better: false)
 }
 
 pub spec fn quality_to_spare(draws: [Draw], limits: Limits) -> Int {

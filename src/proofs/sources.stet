@@ -48,7 +48,7 @@ spec fn spare_by(lot: Lot, limits: [Limit]) -> Int {
 proof fn spare_on_measure(measure: Measure, lot: Lot, limits: Limits) {
   claim demand_spare(lot, limits_on(measure, limits))
       + spare_if_open(measure, lot, all_limits(limits))
-    == ranking.spare_on(measure, lot, limits)
+    == ranking.spare_on(limits.on(measure), lot.results.of(measure), measure == :starch)
 }
 
 proof fn spare_is_as_ranked(lot: Lot, limits: Limits) {
