@@ -74,19 +74,33 @@ Measures are percentages with up to two decimal places, and a lot or an order ha
 - every lot has passed a safety check and failed none
 - one to three different lots give exactly the bags ordered, and none gives more than it has left.
 
-The check runs again in the transaction that draws the bags. Reading the lots and saving the draws are only tested, but Postgres also refuses any commit that breaks one of those rules.
+The check runs again in the transaction that draws the bags. It's proved that the search's blends pass it, as long as no two lots have one id.
 
-**Proved.**
+**Proved, for a stock of any size.**
+- The search finds a blend whenever the lots that it's given can make one, and it uses only those lots.
+- No other blend of them is better, with quality and age weighed as in NOTES.md, and none that ties has fewer lots. So none has less quality to spare and flour as old, or older flour and no more to spare. Less to spare means plainer flour, except under a lone cap (above). src/ranking.stet states this apart from the search.
+- When there's no blend, the `reason` and `measures` are true. The blamed measures prevent a match, a conflict has none that could be left out, and an open measure is never blamed.
+- A match or a fill searches with the order and the stock that it has just read. A fill only answers 422 if that search found nothing, and otherwise saves just the draws that it found, each once.
 - A sheet lists each contributing member once, with exactly the bags on their lines, and those add up to its total.
-- An offered sheet has its blend's lots and bags, and its averages are still within the buyer's limits after they're rounded for display. Reading a filled order's sheet back is only tested.
-- The solver that shares bags among chosen lots finds the cheapest whole-number answer to the inequalities that it's given, whenever there is one. Turning lots into inequalities, and choosing the lots, are only tested.
+- An offered sheet has its blend's lots and bags, and its averages are still within the buyer's limits after they're rounded for display.
+- A filled order's sheet has just the draws that were read back, each credited to its lot's member. If those are the draws that were saved, it has the credits that were offered, and averages within the limits.
+
+**Where the proofs stop.**
+- They can't see what a SQL statement does, so reading and writing the rows are only tested. So are the replies' JSON and the wording of a `message`.
+- They cover a search that returns. That it doesn't overflow or run out of time is only tested, and if it does, the request fails and draws nothing.
+- The best blend is the best of the stock as it was read. A lot that arrives or changes during the search isn't reconsidered, unless it was chosen.
+
+**Checked as it runs.**
+- Postgres refuses any commit that breaks one of the three rules of the check above, changes or deletes a draw or a safety check, reopens an order, or gives a lot to another member.
+- A filled order's sheet isn't shown unless its draws add up to the order.
 
 **Only tested.**
-- That the search finds a blend whenever one exists, that none is better, and that the right measures are blamed. Thousands of small cases are compared with trying every possibility, and stocks of up to 300 lots of 8 to 60 bags with trying every set of lots.
-- That no blend is chosen where one with plainer or older flour would do, counting the measures that the buyer left open. Under a lone cap, it's the flour nearest the cap that goes first (rule 7 in NOTES.md).
-- That fills which race each other or the lab, or meet a crash or a lost reply, draw their bags once and never from a lot that was ruled out first.
+- That fills which race each other, a cancel or the lab draw their bags once, and never from a lot that was ruled out first.
+- That a fill draws all of its bags or none under each single fault that the simulation has, such as a crash or a lost reply, and exactly once when it's retried. Faults that come together are only sampled.
 - Who may call each route.
 - Two real servers filling orders at once from 1,000 lots (test/season.py).
+
+The search is also compared with two slow models, in case a claim is wrong. One tries every count of bags in thousands of small stocks. The other tries every set of lots in stocks of up to 300 lots of 8 to 60 bags, and checks a run of fills through the server.
 
 ## Speed
 The search is exact, and never settles for a worse blend to save time. With 1,000 lots in stock, a usual order takes about 60 ms, and with 10,000 about 2 s. With 1,000 it can take up to 10 s if they all have the same delivery date, or if the buyer pins all three measures to exact values, and those cases grow with nearly the cube of the stock. With 10,000 lots, an order can also be slow if they all came in one week, and one for thousands of bags that leaves a measure open has taken up to 16 s. A request that's still searching after 30 s fails, and draws nothing.
