@@ -51,6 +51,24 @@ test "only a manager hands out tokens, and a token ends when it's replaced or re
   })
 }
 
+test "a manager who's being revoked can't keep their access by renewing their own token" {
+  with_server(() => {
+    _ = hire("manager")
+    for delay in 0..20 {
+      leaver = with_token("leaver", admin().post("/accounts/2/token", "").text_at("token"))
+      replies = tasks.map_index(2, at => {
+        if at == 0 { return leaver.post("/accounts/2/token", "") }
+        wait(1ms * delay)
+        admin().delete("/accounts/2/token")
+      })
+
+      expect replies[1].status() == 204
+      if replies[0].status() == 401 { continue }
+      expect with_token("renewed", replies[0].text_at("token")).get("/accounts").status() == 401
+    }
+  })
+}
+
 test "a manager adds a member, and a stranger can't" {
   with_server(() => {
     expect admin().post("/members", `{"name":"Adaeze"}`).text_at("name") == "Adaeze"
