@@ -592,6 +592,58 @@ test "of a fill and a cancel of one order, just one succeeds" {
   })
 }
 
+fn all_rows() -> List<List<Text?>> {
+  test_db.rows("""
+    select account::text from account union all select member::text from member
+    union all select lot::text from lot union all select safety_check::text from safety_check
+    union all select sales_order::text from sales_order union all select draw::text from draw
+    order by 1
+    """)
+}
+
+test "once a token's end has been answered, no request that used it changes anything" {
+  set_time_limit(5m)
+  with_server(() => {
+    (role, method, route, body) = each(
+      ("manager", "POST", "/accounts", `{"name":"me","role":"manager"}`),
+      ("manager", "POST", "/accounts/3/token", ""),
+      ("manager", "DELETE", "/accounts/3/token", ""),
+      ("manager", "POST", "/members", `{"name":"Bola"}`),
+      ("lab", "POST", "/lots", `{"member_id":1,"bags":5}`),
+      ("lab", "PATCH", "/lots/:lot", `{"bags":0}`),
+      ("lab", "PUT", "/lots/:lot/results", `{"moisture":9,"starch":80,"fiber":1}`),
+      ("lab", "POST", "/lots/:lot/safety-checks", `{"name":"cyanide","verdict":"failed"}`),
+      ("sales", "POST", "/orders", `{"buyer":"me","bags":1,"limits":{}}`),
+      ("sales", "POST", "/orders/:order/cancel", ""),
+      ("sales", "POST", "/orders/:order/fill", ""),
+    )
+    _ = (hire(role), hire("lab"), add_member("Adaeze"))
+    var outcomes = Set<Bool>()
+    for delay in -15..60 by 3 {
+      (lot, order) = (stock_lot(1, 10, "12"), place(admin(), 10).int_at("id"))
+      path = route.replace(":lot", "{lot}").replace(":order", "{order}")
+      worker = with_token(role, admin().post("/accounts/2/token", "").text_at("token"))
+      _ = admin().post("/accounts/3/token", "")
+      seen = tasks.map_index(2, at => {
+        wait(1ms * max(0, if at == 0 { -delay } else { delay }))
+        reply = if at == 0 {
+          worker.call(method, path, body)
+        } else {
+          admin().call(if delay % 2 == 0 { "DELETE" } else { "POST" }, "/accounts/2/token", "")
+        }
+
+        (reply.status(), all_rows())
+      })
+
+      expect seen[1].0 < 300 and seen[1].1 == all_rows()
+      expect seen[0].0 < 300 or seen[0].0 == 401
+      outcomes.add(seen[0].0 == 401)
+    }
+
+    expect outcomes.size == 2  // The delays reach from before the request to after it.
+  })
+}
+
 // Whatever fails, a fill draws all of its bags or none, and one that was acknowledged is kept. When
 // it's tried again, it has drawn them exactly once, and credits each member as the match did.
 fn fill_survives(only: [FaultKind] = FaultKind.all, except: [FaultKind] = []) {
