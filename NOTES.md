@@ -29,4 +29,5 @@
 - If several pairs of measures conflict, the first is named, in the order moisture, starch, fiber.
 - A lot's `bags` includes those already drawn, and can't be corrected to fewer than that.
 - A delivery date is from the year 2000 up to today in Nigeria.
+- Once a token has been revoked or replaced, nothing more is saved with it. A request that was under way gets 401.
 - Members don't sign in, and two may have the same name.

@@ -97,7 +97,7 @@ The check runs again in the transaction that draws the bags. It's proved that th
 **Only tested.**
 - That fills which race each other, a cancel or the lab draw their bags once, and never from a lot that was ruled out first.
 - That a fill draws all of its bags or none under each single fault that the simulation has, such as a crash or a lost reply, and exactly once when it's retried. Faults that come together are only sampled.
-- Who may call each route.
+- Who may call each route, and that no route saves anything with a token once it has been revoked or replaced.
 - Two real servers filling orders at once from 1,000 lots (test/season.py).
 
 The search is also compared with two slow models, in case a claim is wrong. One tries every count of bags in thousands of small stocks. The other tries every set of lots in stocks of up to 300 lots of 8 to 60 bags, and checks a run of fills through the server.

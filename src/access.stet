@@ -5,14 +5,18 @@ import json { Json }
 import keys
 import sql { Row }
 import server/auth
+import server/db { Tx }
 import server/http { SignedIn, Staff }
 import server/row_ids
 import server/tables
 import server/verbs
 
 // ## Callers
-// Anyone who is signed in may read the members, lots and orders. A `Staff` is a manager, who may
-// also do the work of the other two roles.
+// Anyone who is signed in may read the members, lots and orders. A manager may also do the work of
+// the other two roles.
+//
+// Only a `LabWorker`, a `SalesOfficer` or a `Manager` can write. Each is made in the transaction
+// that writes, which holds their token.
 
 // The library knows a role by its number, and takes the last for staff.
 pub type Role = lab | sales | manager
@@ -20,47 +24,89 @@ pub Role is Json
 pub Role is Row
 
 // The migrations add this account, which is a manager's.
-const admin_id: Str = "1"
+const admin_id = 1
+
+// The admin's token is a setting, so it has no hash here. Every other is stored, as its hash.
+pub type Worker { account_id: Int, token_hash: [u8; 32]? }
+
+fn account_of(worker: Worker) -> Text { "{worker.account_id}" }
 
 data TokenOwner is Row { id: Int, role: Role }
 
-// The admin's token is a setting. Every other is stored, as its hash.
-pub fn sign_in(request: http.SignInRequest, admin_token: keys.Key) -> auth.SignIn<Text> {
+pub fn sign_in(request: http.SignInRequest, admin_token: keys.Key) -> auth.SignIn<Worker> {
   proof = auth.verify_key("ADMIN_TOKEN", request.bearer(), admin_token) catch e {
     return auth.key_unavailable(e)
   }
 
   if proof is not none {
-    return auth.by_proof_lookup(proof, _ => :found(copy admin_id, Int(Role.manager)))
+    admin = Worker { account_id: admin_id, token_hash: none }
+    return auth.by_proof_lookup_with_id(proof, _ => :found(admin, Int(Role.manager)), account_of)
   }
 
-  auth.by_hash(request.bearer(), hash => {
+  auth.by_hash_with_id(request.bearer(), hash => {
     owner = Accounts.whole().find_by_token<TokenOwner>("token_hash", hash) else return :unknown
-    :found("{owner.id}", Int(owner.role))
-  })
+    :found(Worker { account_id: owner.id, token_hash: hash }, Int(owner.role))
+  }, account_of)
 }
 
-fn require_role(user: SignedIn<Text>, role: Role) {
+// Fails if the caller's token has ended since they signed in. Otherwise it locks their account, so
+// that the token can't end until the transaction has.
+fn hold_token(user: SignedIn<Worker>, edit tx: Tx) {
+  hash = user.id.token_hash else return
+  own = Accounts.writable(user.owner())
+  held = tx.one<Int>("select id from {own} where token_hash = {hash} for no key update")
+  if held is none { fail error.new(401, code: "token_ended") }
+}
+
+fn require_role(user: SignedIn<Worker>, role: Role) {
   if user.role != Int(role) and user.role != Int(Role.manager) { fail error.forbidden() }
 }
 
-pub check LabWorker { pub readonly user: SignedIn<Text> }
+pub check LabWorker { pub readonly user: SignedIn<Worker> }
 
-pub LabWorker is verbs.Caller<Text> {
+pub LabWorker is verbs.Caller<Worker> {
   checks = ["not sales"]
-  fn admit(take by: SignedIn<Text>, _given: (), edit _tx: verbs.NoDatabase) -> LabWorker {
+  fn admit(take by: SignedIn<Worker>, _given: (), edit tx: Tx) -> LabWorker {
     require_role(by, :lab)
+    hold_token(by, edit tx)
     LabWorker { user: by }
   }
 }
 
-pub check SalesOfficer { pub readonly user: SignedIn<Text> }
+pub check SalesOfficer { pub readonly user: SignedIn<Worker> }
 
-pub SalesOfficer is verbs.Caller<Text> {
+pub SalesOfficer is verbs.Caller<Worker> {
   checks = ["not lab"]
-  fn admit(take by: SignedIn<Text>, _given: (), edit _tx: verbs.NoDatabase) -> SalesOfficer {
+  fn admit(take by: SignedIn<Worker>, _given: (), edit tx: Tx) -> SalesOfficer {
     require_role(by, :sales)
+    hold_token(by, edit tx)
     SalesOfficer { user: by }
+  }
+}
+
+// A sales officer, on a route that begins its own transactions.
+pub check SalesCaller { pub readonly user: SignedIn<Worker> }
+
+pub SalesCaller is verbs.Caller<Worker> {
+  checks = ["not lab"]
+  fn admit(take by: SignedIn<Worker>, _given: (), edit _tx: verbs.NoDatabase) -> SalesCaller {
+    require_role(by, :sales)
+    SalesCaller { user: by }
+  }
+}
+
+pub fn SalesCaller.as_officer(self, edit tx: Tx) -> SalesOfficer {
+  hold_token(@user, edit tx)
+  SalesOfficer { user: @user }
+}
+
+pub check Manager { staff: Staff<Worker> }
+
+pub Manager is verbs.Caller<Worker> {
+  checks = ["not lab", "not sales"]
+  fn admit(take by: Staff<Worker>, _given: (), edit tx: Tx) -> Manager {
+    hold_token(http.caller_of_staff(by), edit tx)
+    Manager { staff: by }
   }
 }
 
@@ -73,8 +119,12 @@ Accounts is tables.OfMember {
   member_column = "id"
 }
 
-pub fn accounts_for(manager: Staff<Text>) -> sql.Writable<Accounts, sql.Everyone> {
-  Accounts.whole().for_staff(manager)
+pub fn accounts(manager: Staff<Worker>) -> sql.Rows<Accounts> {
+  Accounts.whole().for_staff(manager).read_only()
+}
+
+pub fn accounts_for(manager: Manager) -> sql.Writable<Accounts, sql.Everyone> {
+  Accounts.whole().for_staff(manager.staff)
 }
 
 pub type Members {}
@@ -85,8 +135,8 @@ pub Members is row_ids.Table {
   fn column() -> row_ids.Column { Members.whole().ids_in("id") }
 }
 
-pub fn members(_: SignedIn<Text>) -> sql.Rows<Members> { Members.rows().read_only() }
-pub fn members_for(_: Staff<Text>) -> sql.Writable<Members, sql.Everyone> { Members.rows() }
+pub fn members(_: SignedIn<Worker>) -> sql.Rows<Members> { Members.rows().read_only() }
+pub fn members_for(_: Manager) -> sql.Writable<Members, sql.Everyone> { Members.rows() }
 
 pub type Lots {}
 
@@ -100,7 +150,7 @@ pub Lots is row_ids.Table {
   fn column() -> row_ids.Column { Lots.whole().ids_in("id") }
 }
 
-pub fn lots(_: SignedIn<Text>) -> sql.Rows<Lots> { Lots.rows().read_only() }
+pub fn lots(_: SignedIn<Worker>) -> sql.Rows<Lots> { Lots.rows().read_only() }
 pub fn lots_for(_: LabWorker) -> sql.Writable<Lots, sql.Everyone> { Lots.rows() }
 
 pub type SafetyChecks {}
@@ -111,7 +161,7 @@ pub SafetyChecks is row_ids.Table {
   fn column() -> row_ids.Column { SafetyChecks.whole().ids_in("id") }
 }
 
-pub fn safety_checks(_: SignedIn<Text>) -> sql.Rows<SafetyChecks> {
+pub fn safety_checks(_: SignedIn<Worker>) -> sql.Rows<SafetyChecks> {
   SafetyChecks.rows().read_only()
 }
 
@@ -127,13 +177,13 @@ pub Orders is row_ids.Table {
   fn column() -> row_ids.Column { Orders.whole().ids_in("id") }
 }
 
-pub fn orders(_: SignedIn<Text>) -> sql.Rows<Orders> { Orders.rows().read_only() }
+pub fn orders(_: SignedIn<Worker>) -> sql.Rows<Orders> { Orders.rows().read_only() }
 pub fn orders_for(_: SalesOfficer) -> sql.Writable<Orders, sql.Everyone> { Orders.rows() }
 
 pub type Draws {}
 Draws is tables.Shared { name = "draw" }
 
-pub fn draws(_: SignedIn<Text>) -> sql.Rows<Draws> { Draws.rows().read_only() }
+pub fn draws(_: SignedIn<Worker>) -> sql.Rows<Draws> { Draws.rows().read_only() }
 
 // package.stet lets only stock.stet call these two.
 pub fn draws_for(_: SalesOfficer) -> sql.Writable<Draws, sql.Everyone> { Draws.rows() }

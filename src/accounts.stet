@@ -7,10 +7,10 @@ import server/http { Created, Staff }
 import server/owned
 import server/row
 import server/verbs { Verbs }
-import ./access { Role }
+import ./access { Manager, Role, Worker }
 import ./name { Name }
 
-pub fn add_routes(edit router: http.Router<Text>) {
+pub fn add_routes(edit router: http.Router<Worker>) {
   router.read("GET /accounts", list_accounts)
   router.change("POST /accounts", add_account)
 
@@ -21,26 +21,26 @@ pub fn add_routes(edit router: http.Router<Text>) {
 
 data Account is Json, Row { id: Int, name: Text, role: Role }
 
-fn list_accounts(manager: Staff<Text>, paging: owned.Wanted<100>) -> Page<Account> {
-  db.page<Account>(access.accounts_for(manager), "id", paging.page())
+fn list_accounts(manager: Staff<Worker>, paging: owned.Wanted<100>) -> Page<Account> {
+  db.page<Account>(access.accounts(manager), "id", paging.page())
 }
 
 data NewAccount is Json { name: Name, role: Role }
 data Added is Json, Row { id: Int }
 
-fn add_account(manager: Staff<Text>, edit tx: Tx, new: NewAccount) -> Created<Added> {
+fn add_account(manager: Manager, edit tx: Tx, new: NewAccount) -> Created<Added> {
   Created(row.required(tx.execute_one<Added>("""
     insert into {access.accounts_for(manager)} (name, role) values ({new.name}, {new.role})
     returning id
     """)))
 }
 
-fn replace_token(manager: Staff<Text>, edit tx: Tx, id: Int) -> http.Response {
+fn replace_token(manager: Manager, edit tx: Tx, id: Int) -> http.Response {
   (accounts, token) = (access.accounts_for(manager), auth.new_token())
   tx.must_change("update {accounts} set token_hash = {token.hash} where id = {id}")
   http.json_with_token(201, "token", token)
 }
 
-fn revoke_token(manager: Staff<Text>, edit tx: Tx, id: Int) {
+fn revoke_token(manager: Manager, edit tx: Tx, id: Int) {
   tx.must_change("update {access.accounts_for(manager)} set token_hash = null where id = {id}")
 }

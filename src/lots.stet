@@ -9,12 +9,12 @@ import server/owned
 import server/row
 import server/row_ids { Id }
 import server/verbs { Verbs }
-import ./access { LabWorker, Lots, SafetyChecks }
+import ./access { LabWorker, Lots, SafetyChecks, Worker }
 import ./blend { Bags, BagsLeft, Safety, Verdict }
 import ./name { Name }
 import ./quality { Percent, Results }
 
-pub fn add_routes(edit router: http.Router<Text>) {
+pub fn add_routes(edit router: http.Router<Worker>) {
   router.query("GET /lots", list_lots)
   router.query("GET /lots/:id", show_lot)
   router.change("POST /lots", add_lot)
@@ -52,7 +52,7 @@ data LotView is Json {
   safety_checks: List<Check>,
 }
 
-fn views(user: SignedIn<Text>, edit tx: Tx, lots: [LotRow]) -> List<LotView> {
+fn views(user: SignedIn<Worker>, edit tx: Tx, lots: [LotRow]) -> List<LotView> {
   ids = lots.map(lot => lot.id)
   all_checks = tx.all<CheckRow>(
     "select * from {access.safety_checks(user)} where lot_id = any({ids}) order by id"
@@ -76,7 +76,7 @@ fn views(user: SignedIn<Text>, edit tx: Tx, lots: [LotRow]) -> List<LotView> {
 data Filter is http.Query { member_id: Int? = none, in_stock: Bool? = none }
 
 fn list_lots(
-  user: SignedIn<Text>,
+  user: SignedIn<Worker>,
   edit tx: Tx,
   filter: Filter,
   paging: owned.Wanted<100>,
@@ -88,7 +88,7 @@ fn list_lots(
   Page { items: views(user, edit tx, page.items), next: page.next }
 }
 
-fn show_lot(user: SignedIn<Text>, edit tx: Tx, id: Int) -> LotView {
+fn show_lot(user: SignedIn<Worker>, edit tx: Tx, id: Int) -> LotView {
   lot = error.found(tx.find<LotRow>(access.lots(user), id))
   views(user, edit tx, [lot])[0]
 }

@@ -8,7 +8,7 @@ import system
 import server/config
 import server/db { Db }
 import server/http
-import ./access { Role }
+import ./access { Role, Worker }
 import ./accounts
 import ./database
 import ./lots
@@ -16,7 +16,7 @@ import ./matching
 import ./members
 import ./orders
 
-fn add_routes(edit router: http.Router<Text>) {
+fn add_routes(edit router: http.Router<Worker>) {
   accounts.add_routes(edit router)
   members.add_routes(edit router)
   lots.add_routes(edit router)

@@ -53,7 +53,7 @@ test "only a manager hands out tokens, and a token ends when it's replaced or re
 
 test "a manager who's being revoked can't keep their access by renewing their own token" {
   with_server(() => {
-    _ = hire("manager")
+    expect hire("manager").get("/accounts").status() == 200
     for delay in 0..20 {
       leaver = with_token("leaver", admin().post("/accounts/2/token", "").text_at("token"))
       replies = tasks.map_index(2, at => {

@@ -6,7 +6,7 @@ import json { Json }
 import server/db { Tx }
 import server/http { SignedIn }
 import server/verbs { Verbs }
-import ./access { SalesOfficer }
+import ./access { SalesCaller, Worker }
 import ./blend { Blend, Lot, Wanted }
 import ./obstacle { Obstacle }
 import ./orders
@@ -15,7 +15,7 @@ import ./search
 import ./sheet { Sheet }
 import ./stock
 
-pub fn add_routes(edit router: http.Router<Text>) {
+pub fn add_routes(edit router: http.Router<Worker>) {
   router.read("GET /orders/:id/match", preview)
   router.write("POST /orders/:id/fill", fill)
   router.query("GET /orders/:id/sheet", show_sheet)
@@ -53,7 +53,7 @@ spec fn is_as_read(id: Int, wanted: Wanted, lots: [Lot]) -> Bool {
 }
 
 // Nothing is drawn or reserved.
-fn preview(user: SignedIn<Text>, request: http.Request, id: Int) -> Outcome {
+fn preview(user: SignedIn<Worker>, request: http.Request, id: Int) -> Outcome {
   claim before find_match(_, wanted, lots) { is_as_read(id, wanted, lots) }
   claim if succeeds {
     last find_match returned found and match found {
@@ -71,7 +71,7 @@ fn preview(user: SignedIn<Text>, request: http.Request, id: Int) -> Outcome {
 }
 
 // Draws the best blend. An order is only filled once, so a repeat gets the same sheet.
-fn fill(sales: SalesOfficer, request: http.Request, id: Int) -> http.Response {
+fn fill(sales: SalesCaller, request: http.Request, id: Int) -> http.Response {
   claim before find_match(_, wanted, lots) { is_as_read(id, wanted, lots) }
   claim before stock.fill(_, _, order, proposed) {
     last orders.find(id: id) returned current
@@ -102,12 +102,13 @@ fn fill(sales: SalesOfficer, request: http.Request, id: Int) -> http.Response {
   http.json(200, json.encode(drawn))
 }
 
-fn draw_if_open(sales: SalesOfficer, edit tx: Tx, id: Int, best: Blend) -> Bool {
+fn draw_if_open(sales: SalesCaller, edit tx: Tx, id: Int, best: Blend) -> Bool {
+  officer = sales.as_officer(edit tx)
   order = orders.find(sales.user, edit tx, id)
-  order.status == :open and stock.fill(sales, edit tx, order, best)
+  order.status == :open and stock.fill(officer, edit tx, order, best)
 }
 
-fn show_sheet(user: SignedIn<Text>, edit tx: Tx, id: Int) -> Outcome {
+fn show_sheet(user: SignedIn<Worker>, edit tx: Tx, id: Int) -> Outcome {
   order = orders.find(user, edit tx, id)
   if order.status != :filled {
     fail error.conflict("That order hasn't been filled.", code: "not_filled")

@@ -8,12 +8,12 @@ import server/owned
 import server/row
 import server/row_ids { Id }
 import server/verbs { Verbs }
-import ./access { Orders, SalesOfficer }
+import ./access { Orders, SalesOfficer, Worker }
 import ./blend { Bags, Wanted }
 import ./name { Name }
 import ./quality { Limits, Percent, Range }
 
-pub fn add_routes(edit router: http.Router<Text>) {
+pub fn add_routes(edit router: http.Router<Worker>) {
   router.read("GET /orders", list_orders)
   router.query("GET /orders/:id", find)
   router.change("POST /orders", add_order)
@@ -67,14 +67,14 @@ pub fn Order.require_open(self) {
   }
 }
 
-pub fn find(user: SignedIn<Text>, edit tx: Tx, id: Int) -> Order {
+pub fn find(user: SignedIn<Worker>, edit tx: Tx, id: Int) -> Order {
   error.found(tx.find<OrderRow>(access.orders(user), id)).order()
 }
 
 // `lot_id` finds the buyers who got a lot, as when it fails a later check.
 data Filter is http.Query { status: Status? = none, lot_id: Int? = none }
 
-fn list_orders(user: SignedIn<Text>, filter: Filter, paging: owned.Wanted<100>) -> Page<Order> {
+fn list_orders(user: SignedIn<Worker>, filter: Filter, paging: owned.Wanted<100>) -> Page<Order> {
   var rows = access.orders(user)
   if filter.status is some(status) { rows = rows.where("status = {status}") }
   if filter.lot_id is some(lot_id) {

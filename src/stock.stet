@@ -3,7 +3,7 @@ import sql { Row }
 import time { Date }
 import server/db { Tx }
 import server/http { SignedIn }
-import ./access { Lots, SalesOfficer }
+import ./access { Lots, SalesOfficer, Worker }
 import ./blend { BagsLeft, Blend, Draw, Lot, Member, Verdict }
 import ./orders { Order }
 import ./quality { Results }
@@ -20,7 +20,7 @@ data StockRow is Row {
 }
 
 // A lot with no results can't be blended, so it's left out.
-fn measured(user: SignedIn<Text>, edit tx: Tx, lots: sql.Rows<Lots>) -> List<Lot> {
+fn measured(user: SignedIn<Worker>, edit tx: Tx, lots: sql.Rows<Lots>) -> List<Lot> {
   rows = tx.all<StockRow>("""
     select lot.id, lot.member_id, member.name as member_name, lot.delivered_on,
       lot.bags - lot.bags_drawn as bags_left, lot.moisture, lot.starch, lot.fiber,
@@ -41,7 +41,7 @@ fn measured(user: SignedIn<Text>, edit tx: Tx, lots: sql.Rows<Lots>) -> List<Lot
 }
 
 // Unsafe lots are included. It's for blend.stet to refuse them.
-pub fn on_hand(user: SignedIn<Text>, edit tx: Tx) -> List<Lot> {
+pub fn on_hand(user: SignedIn<Worker>, edit tx: Tx) -> List<Lot> {
   measured(user, edit tx, access.lots(user).where("bags_drawn < bags"))
 }
 
@@ -114,14 +114,14 @@ fn save_draw(sales: SalesOfficer, edit tx: Tx, order: Order, draw: SavedDraw) {
     """)
 }
 
-fn saved_draws(user: SignedIn<Text>, edit tx: Tx, order: Order) -> List<SavedDraw> {
+fn saved_draws(user: SignedIn<Worker>, edit tx: Tx, order: Order) -> List<SavedDraw> {
   tx.all<SavedDraw>(
     "select * from {access.draws(user)} where order_id = {order.id} order by lot_id"
   )
 }
 
 // The sheet of a filled order.
-pub fn sheet_of(user: SignedIn<Text>, edit tx: Tx, order: Order) -> Sheet {
+pub fn sheet_of(user: SignedIn<Worker>, edit tx: Tx, order: Order) -> Sheet {
   claim if succeeds {
     last saved_draws(order: order) returned drawn
       and last measured returned lots
