@@ -69,6 +69,13 @@ test "a manager who's being revoked can't keep their access by renewing their ow
   })
 }
 
+test "a manager isn't told that the admin's token was revoked, since it's a setting" {
+  with_server(() => {
+    expect hire("manager").delete("/accounts/1/token").status() == 409
+    expect admin().get("/accounts").status() == 200
+  })
+}
+
 test "a manager adds a member, and a stranger can't" {
   with_server(() => {
     expect admin().post("/members", `{"name":"Adaeze"}`).text_at("name") == "Adaeze"
