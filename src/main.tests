@@ -76,6 +76,24 @@ test "a manager isn't told that the admin's token was revoked, since it's a sett
   })
 }
 
+test "on every account, a token works until a revoke or a replacement succeeds, and no longer" {
+  with_server(() => {
+    var holders: List<TestClient> = [admin(), hire("lab"), hire("sales"), hire("manager")]
+    manager = hire("manager")
+    for method in each(["POST", "POST", "DELETE"], ["DELETE", "POST", "DELETE"]) {
+      for at, edit holder in holders {
+        before = holder.get("/members").status()
+        reply = manager.call(method, "/accounts/{at + 1}/token", "")
+        expect holder.get("/members").status() == if reply.status() < 300 { 401 } else { before }
+        if reply.status() != 201 { continue }
+
+        holder = with_token("renewed", reply.text_at("token"))
+        expect holder.get("/members").status() == 200
+      }
+    }
+  })
+}
+
 test "a manager adds a member, and a stranger can't" {
   with_server(() => {
     expect admin().post("/members", `{"name":"Adaeze"}`).text_at("name") == "Adaeze"
