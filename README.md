@@ -48,7 +48,7 @@ An order that can't be met is told why:
 | `conflict` | Each of the `measures` can be met, but not all at once |
 
 ## Routes
-Every request has a bearer token. An account's role is `lab`, `sales` or `manager`. A manager may call any route, and `ADMIN_TOKEN` is the first manager's.
+Every request has a bearer token. An account's role is `lab`, `sales` or `manager`. A manager may call any route, and `ADMIN_TOKEN` is the first manager's. No route can revoke or replace that one, so to end it, change the setting and restart.
 
 | Route | Who | What it does |
 |-|-|-|

@@ -24,7 +24,7 @@ pub Role is Json
 pub Role is Row
 
 // The migrations add this account, which is a manager's.
-const admin_id = 1
+pub const admin_id = 1
 
 // The admin's token is a setting, so it has no hash here. Every other is stored, as its hash.
 pub type Worker { account_id: Int, token_hash: [u8; 32]? }

@@ -1,4 +1,5 @@
 // A manager adds the workers' accounts, and hands out their tokens.
+import error
 import json { Json }
 import sql { Row }
 import server/auth
@@ -35,12 +36,20 @@ fn add_account(manager: Manager, edit tx: Tx, new: NewAccount) -> Created<Added>
     """)))
 }
 
+fn require_stored_token(id: Int) {
+  if id == access.admin_id {
+    fail error.conflict("To end the admin's token, change ADMIN_TOKEN.", code: "admin_token")
+  }
+}
+
 fn replace_token(manager: Manager, edit tx: Tx, id: Int) -> http.Response {
+  require_stored_token(id)
   (accounts, token) = (access.accounts_for(manager), auth.new_token())
   tx.must_change("update {accounts} set token_hash = {token.hash} where id = {id}")
   http.json_with_token(201, "token", token)
 }
 
 fn revoke_token(manager: Manager, edit tx: Tx, id: Int) {
+  require_stored_token(id)
   tx.must_change("update {access.accounts_for(manager)} set token_hash = null where id = {id}")
 }

@@ -149,5 +149,15 @@ pub Migrations is db.Schema {
 
     // A sheet finds each draw's member through its lot, so a new member would take past credits.
     db_rules.on_update("lot_keeps_its_member", "lot", "new.member_id = old.member_id"),
+
+    // The admin's token is a setting. A stored one would outlive a change of that.
+    db.step(
+      "admin_has_no_stored_token",
+      """
+        update account set token_hash = null where id = 1;
+        alter table account
+          add constraint admin_has_no_stored_token check (id <> 1 or token_hash is null)
+        """,
+    ),
   ]
 }

@@ -76,6 +76,22 @@ test "a manager isn't told that the admin's token was revoked, since it's a sett
   })
 }
 
+test "a token that an earlier release stored for the admin has ended" {
+  // The server runs the steps after these, beginning with `admin_has_no_stored_token`.
+  earlier = database.Migrations.steps[..20]
+  stored: [Sql] = [
+    """
+      update account set token_hash = sha256('the admin''s second token');
+      insert into account (name, role, token_hash) values ('lab', 'lab', sha256('the lab''s own token'))
+      """,
+  ]
+  test_db.run(main, earlier, inserts: stored, () => {
+    expect with_token("second", "the admin's second token").get("/members").status() == 401
+    expect with_token("lab", "the lab's own token").get("/members").status() == 200
+    expect breaks("admin_has_no_stored_token", "update account set token_hash = 'x' where id = 1")
+  })
+}
+
 test "on every account, a token works until a revoke or a replacement succeeds, and no longer" {
   with_server(() => {
     var holders: List<TestClient> = [admin(), hire("lab"), hire("sales"), hire("manager")]
