@@ -610,6 +610,26 @@ test "a lot that turns out better or fresher in the middle of a fill is saved" {
   })
 }
 
+test "old flour that a recount finds in the middle of a fill goes before fresh flour" {
+  set_time_limit(120s)
+  with_server(() => {
+    ada = add_member("Adaeze")
+    _ = stock_lot(ada, 1_000, "12")
+    for delay in 0..60 by 2 {
+      (lot, order) = (stock_lot(ada, 4, "12", "2027-02-01"), place(admin(), 10).int_at("id"))
+      replies = tasks.map_index(2, at => {
+        if at == 0 { return fill(admin(), order) }
+        wait(1ms * delay)
+        admin().patch("/lots/{lot}", `{"bags":10}`)
+      })
+
+      was_drawn_first = replies[1].int_at("bags_left") == 6
+      expect bags_left(lot) == if was_drawn_first { 6 } else { 0 }
+      _ = record_check(admin(), lot, "failed")
+    }
+  })
+}
+
 test "of a fill and a cancel of one order, just one succeeds" {
   set_time_limit(120s)
   with_server(() => {
