@@ -630,6 +630,52 @@ test "old flour that a recount finds in the middle of a fill goes before fresh f
   })
 }
 
+test "a fill and any change to a lot that it chose end as if one came wholly before the other" {
+  set_time_limit(5m)
+  with_server(() => {
+    (method, route, body) = each(
+      ("PATCH", "", `{"bags":0}`),
+      ("PATCH", "", `{"bags":3}`),
+      ("PATCH", "", `{"bags":5}`),
+      ("PATCH", "", `{"delivered_on":"2027-01-01"}`),
+      ("PATCH", "", `{"delivered_on":"2027-03-01"}`),
+      ("PUT", "/results", `{"moisture":14,"starch":75,"fiber":2}`),
+      ("PUT", "/results", `{"moisture":12,"starch":80,"fiber":2}`),
+      ("PUT", "/results", `{"moisture":12,"starch":75,"fiber":1}`),
+      ("POST", "/safety-checks", `{"name":"mold","verdict":"passed"}`),
+      ("POST", "/safety-checks", `{"name":"mold","verdict":"failed"}`),
+    )
+    ada = add_member("Adaeze")
+    _ = stock_lot(ada, 1_000, "12", "2027-02-02")
+
+    // The first two are so far apart that the requests don't overlap.
+    delays = [-1_000, 1_000] + List.filled_by(20, step => 3 * step)
+    outcomes = delays.map(delay => {
+      (lot, order) = (stock_lot(ada, 4, "12", "2027-02-01"), place(admin(), 10).int_at("id"))
+      replies = tasks.map_index(2, at => {
+        wait(1ms * max(0, if at == 0 { -delay } else { delay }))
+        if at == 0 {
+          fill(admin(), order)
+        } else {
+          admin().call(method, "/lots/{lot}{route}", body)
+        }
+      })
+
+      sheet = replies[0].body.replace("\"lot_id\":{lot},", "")
+      told_lab: Int? = if replies[1].status() == 409 {
+        none
+      } else {
+        replies[1].int_at("bags_left")
+      }
+
+      // A failed check keeps the lot out of the next round.
+      (sheet, told_lab, record_check(admin(), lot, "failed").int_at("bags_left"))
+    })
+
+    expect Set.of(outcomes[2..]) == Set.of(outcomes[..2])
+  })
+}
+
 test "of a fill and a cancel of one order, just one succeeds" {
   set_time_limit(120s)
   with_server(() => {
