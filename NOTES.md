@@ -23,7 +23,7 @@
 - One passed safety check of any kind is enough, if none failed.
 - A failed check is final, even if it was entered by mistake or a retest passes.
 - A match reserves nothing, so a later fill may use other lots. Orders are filled in the order that sales asks, and no flour is held back for a particular open order.
-- A fill picks the best blend of the stock as it was when its search began. It searches again if a chosen lot is ruled out, runs short or has its results or date corrected before the draw, but not if another lot changes or arrives.
+- A fill picks the best blend of the stock as it was when its search began. It searches again if a chosen lot is ruled out, runs short, gains bags or has its results or date corrected before the draw, but not if another lot changes or arrives.
 - A filled or canceled order is final, and drawn bags never return to stock.
 - A filled order's sheet keeps the results that it was mixed by. It shows each lot's safety as it is now, so a later failure appears there.
 - If several pairs of measures conflict, the first is named, in the order moisture, starch, fiber.

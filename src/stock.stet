@@ -56,6 +56,7 @@ pub fn fill(sales: SalesOfficer, edit tx: Tx, order: Order, proposed: Blend) -> 
       and (every at, draw in checked.draws {
         draw.bags == proposed.draws[at].bags
           and draw.lot.id == proposed.draws[at].lot.id
+          and draw.lot.bags_left <= proposed.draws[at].lot.bags_left
           and draw.lot.results == proposed.draws[at].lot.results
           and draw.lot.delivered_on == proposed.draws[at].lot.delivered_on
       })
@@ -77,6 +78,9 @@ pub fn fill(sales: SalesOfficer, edit tx: Tx, order: Order, proposed: Blend) -> 
   for at, draw in draws {
     was = proposed.draws[at].lot
     if draw.lot.results != was.results or draw.lot.delivered_on != was.delivered_on { return false }
+
+    // More bags may allow a better blend, but fewer can't.
+    if draw.lot.bags_left > was.bags_left { return false }
   }
 
   save(sales, edit tx, order, Blend.of(order.wanted(), draws) else return false)
