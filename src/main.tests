@@ -6,11 +6,12 @@ import sql
 import tasks
 import server/access_test { Customer }
 import server/db { Schema }
-import server/scenarios { Reply, TestClient, anonymous, as_user, becomes_true, wait }
+import server/scenarios { Reply, TestClient, anonymous, as_user, becomes_true, checkpoint, wait }
 import server/test_db
 import ./blend { Lot }
 import ./large_model
 import ./model
+import ./samples { days_ago }
 
 with scenarios
 
@@ -444,6 +445,30 @@ test "orders that are filled at once share out the stock, and take no more than 
     expect statuses.sorted() == [200, 200, 200, 200, 422, 422]
     expect (bags_left(1), bags_left(2), bags_left(3)) == (0, 0, 2)
   })
+}
+
+// A real server turns fills away if they use too much CPU time. Here their work is counted by their
+// calls to the database, since each search reads the stock.
+fn fills_without_waste(orders: Int, lot_bags: Int, order_bags: Int) {
+  with_server(() => {
+    ada = add_member("Adaeze")
+    for at in 0..(2 * orders * order_bags).ceil_div(lot_bags) {
+      _ = stock_lot(ada, lot_bags, "12", "{days_ago(at)}")
+    }
+
+    for _ in 0..2 * orders { _ = place(admin(), order_bags) }
+    start = checkpoint().requests
+    for order in 1..=orders { expect fill(admin(), order).status() == 200 }
+    middle = checkpoint().requests
+    statuses = tasks.map_index(orders, at => fill(admin(), orders + at + 1).status())
+    expect statuses.all(status => status == 200)
+    expect checkpoint().requests - middle <= 4 * (middle - start)
+  })
+}
+
+test "forty fills that all want the oldest lot don't keep searching for the same flour" {
+  set_time_limit(120s)
+  fills_without_waste(orders: 40, lot_bags: 10, order_bags: 10)
 }
 
 test "an order that's filled twice at once is drawn once" {
