@@ -471,6 +471,11 @@ test "forty fills that all want the oldest lot don't keep searching for the same
   fills_without_waste(orders: 40, lot_bags: 10, order_bags: 10)
 }
 
+test "fills that come at once cost only a few times as much, however they share the lots" {
+  set_time_limit(5m)
+  fills_without_waste(orders: each(5, 30), lot_bags: 10, order_bags: each(4, 15, 20))
+}
+
 test "an order that's filled twice at once is drawn once" {
   with_server(() => {
     _ = (stock_lot(add_member("Adaeze"), each(10, 30), "12"), place(admin(), 10))
