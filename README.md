@@ -104,3 +104,5 @@ The search is also compared with two slow models, in case a claim is wrong. One 
 
 ## Speed
 The search is exact, and never settles for a worse blend to save time. With 1,000 lots in stock, a usual order takes about 60 ms, and with 10,000 about 2 s. With 1,000 it can take up to 10 s if they all have the same delivery date, or if the buyer pins all three measures to exact values, and those cases grow with nearly the cube of the stock. With 10,000 lots, an order can also be slow if they all came in one week, and one for thousands of bags that leaves a measure open has taken up to 16 s. A request that's still searching after 30 s fails, and draws nothing.
+
+Fills that come at once often choose the same lots. Those that lose take turns to search again, within each copy of the server. With 1,000 lots, 100 such fills take about 10 s in all. One that's still waiting after 30 s gets 503, and can be sent again.

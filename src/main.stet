@@ -3,6 +3,7 @@
 
 import cores
 import keys
+import semaphore
 import settings
 import system
 import server/config
@@ -12,7 +13,7 @@ import ./access { Role, Worker }
 import ./accounts
 import ./database
 import ./lots
-import ./matching
+import ./matching { Retries }
 import ./members
 import ./orders
 
@@ -45,17 +46,19 @@ fn main() {
   var opened = db.open_from_settings(db.all_serializable())
   opened.migrate<database.Migrations>()
 
-  // The cores that serve requests share the database's connections.
-  cores.each(config.core_count(port), _ => {
-    with Db = opened {
-      http.serve(
-        host,
-        port,
-        http_config,
-        request => access.sign_in(request, admin_token),
-        http.json_errors,
-        add_routes,
-      )
-    }
-  })
+  // The cores that serve requests share the database's connections, and one queue of retries.
+  with Retries = semaphore.Semaphore.new(1) {
+    cores.each(config.core_count(port), _ => {
+      with Db = opened {
+        http.serve(
+          host,
+          port,
+          http_config,
+          request => access.sign_in(request, admin_token),
+          http.json_errors,
+          add_routes,
+        )
+      }
+    })
+  }
 }

@@ -3,6 +3,8 @@
 // A search can take seconds, so it runs outside any transaction, on a snapshot of the stock.
 import error
 import json { Json }
+import semaphore
+import tasks
 import server/db { Tx }
 import server/http { SignedIn }
 import server/verbs { Verbs }
@@ -70,6 +72,11 @@ fn preview(user: SignedIn<Worker>, request: http.Request, id: Int) -> Outcome {
   }
 }
 
+// Fills that come at once tend to choose the same lots. If all those that lost searched again
+// together, only one would win each time, so they take turns. A first search never waits, and so
+// isn't held up by a slow order.
+pub locked port Retries = semaphore.Semaphore
+
 // Draws the best blend. An order is only filled once, so a repeat gets the same sheet.
 fn fill(sales: SalesCaller, request: http.Request, id: Int) -> http.Response {
   claim before find_match(_, wanted, lots) { is_as_read(id, wanted, lots) }
@@ -84,22 +91,41 @@ fn fill(sales: SalesCaller, request: http.Request, id: Int) -> http.Response {
   // It's only turned away if the search found nothing.
   claim before http.json(status, _) { status == 200 or last find_match returned :no_match(_) }
 
-  // This only goes around again if another request has changed the chosen lots or the order.
-  loop {
-    (order, lots) = db.snapshot(tx => {
-      (orders.find(sales.user, edit tx, id), stock.on_hand(sales.user, edit tx))
-    })
-
-    if order.status == :filled { break }
-    order.require_open()
-    match find_match(request, order.wanted(), lots) {
-      :no_match(why) => return http.json(422, json.encode(Outcome.no_match(why)))
-      :blend(best) => if db.transaction(tx => draw_if_open(sales, edit tx, id, best)) { break }
+  var attempt = attempt_fill(sales, request, id)
+  while attempt is :overtaken {
+    attempt = semaphore.with_permit(
+      Retries,
+      () => attempt_fill(sales, request, id),
+    ) catch tasks.CancelReason(_) {
+      fail error.unavailable("other fills took too long")
     }
   }
 
+  if attempt is :no_match(why) { return http.json(422, json.encode(Outcome.no_match(why))) }
   drawn = db.snapshot(tx => show_sheet(sales.user, edit tx, id))
   http.json(200, json.encode(drawn))
+}
+
+// It's overtaken if another request has changed the chosen lots or the order.
+type Attempt = filled | no_match(Obstacle) | overtaken
+
+fn attempt_fill(sales: SalesCaller, request: http.Request, id: Int) -> Attempt {
+  (order, lots) = db.snapshot(tx => {
+    (orders.find(sales.user, edit tx, id), stock.on_hand(sales.user, edit tx))
+  })
+
+  if order.status == :filled { return :filled }
+  order.require_open()
+  match find_match(request, order.wanted(), lots) {
+    :no_match(why) => :no_match(why)
+    :blend(best) => {
+      if db.transaction(tx => draw_if_open(sales, edit tx, id, best)) {
+        :filled
+      } else {
+        :overtaken
+      }
+    }
+  }
 }
 
 fn draw_if_open(sales: SalesCaller, edit tx: Tx, id: Int, best: Blend) -> Bool {
