@@ -68,6 +68,13 @@ pub fn fill(sales: SalesOfficer, edit tx: Tx, order: Order, proposed: Blend) -> 
     save.calls.size == if result { 1 } else { 0 }
   }
 
+  // It only declines if a chosen lot has changed, so a fill doesn't search again for nothing.
+  claim if succeeds and not result and proposed.wanted == order.wanted() {
+    last measured returned current and any draw in proposed.draws {
+      any lot in current { lot.id == draw.lot.id and lot != draw.lot }
+    }
+  }
+
   ids = proposed.draws.map(draw => draw.lot.id)
   current = measured(sales.user, edit tx, access.lots(sales.user).where("id = any({ids})"))
   draws = proposed.draws.map(draw => {
