@@ -519,6 +519,27 @@ test "each of a run of orders gets the best blend of what's left of 120 lots" {
   })
 }
 
+test "orders get the last bags of the first, the middle and the last of 2,000 lots" {
+  set_time_limit(120s)
+  stored: [Sql] = [
+    """
+      insert into member (name) values ('Adaeze');
+      insert into lot (member_id, delivered_on, bags, moisture, starch, fiber)
+        select 1, '2027-02-01', 2, case when n in (1, 1000, 2000) then 13 else 14 end, 75, 2
+        from generate_series(1, 2000) n;
+      insert into safety_check (lot_id, name, verdict) select id, 'cyanide', 'passed' from lot
+      """,
+  ]
+  test_db.run(main, database.Migrations.steps, inserts: stored, () => {
+    for order in 1..=6 {
+      _ = place(admin(), 1)
+      expect fill(admin(), order).status() == 200
+    }
+
+    expect (bags_left(1), bags_left(1_000), bags_left(2_000)) == (0, 0, 0)
+  })
+}
+
 // ## What the database refuses, even if the server's own checks were skipped
 
 // Whether filling order 1 by hand, with these bags from lots 1, 2 and so on, breaks that rule.
