@@ -2,6 +2,8 @@
 
 ## Open questions about the spec
 1. **Should a buyer who only caps how good a measure may be get the plainer flour?** With only a `max` on starch, or only a `min` on moisture or fiber, the flour nearest that limit has the least to spare. So an order for starch of at most 80 gets a lot of 79 before one of 66, as the owner has asked, though a later order for at least 75 may then be turned away. That goes against the spec's "saving the best flour for stricter orders". Counting such a measure as an open one is counted would end rule 7's exception.
+2. **If a search runs out of time, should it settle for the best blend that it has found?** Today the request fails after 30 s and draws nothing, which keeps rule 7 at the cost of rule 6. With 2,500 lots, that happens to an order that pins all three measures to exact values, even if one lot fits it. Settling would fill that order, but might use better or fresher flour than it needs.
+3. **Should a fill search again if a lot that it didn't choose arrives or changes during its search?** Today it doesn't, so older flour that the lab clears in that moment is passed over. The search usually takes under a second. Searching again would make rule 7 hold at the moment of the draw, but a fill might then never finish while the lab is entering many lots.
 
 ## Rules that must always hold
 1. A buyer never gets flour whose exact weighted averages miss one of their limits, by however little.
@@ -22,7 +24,7 @@
 - A lot with no lab results is never blended.
 - One passed safety check of any kind is enough, if none failed.
 - A failed check is final, even if it was entered by mistake or a retest passes.
-- A match reserves nothing, so a later fill may use other lots. Orders are filled in the order that sales asks, and no flour is held back for a particular open order.
+- A match reserves nothing, so a later fill may use other lots. No flour is held back for a particular open order, so it goes to whichever sales fills first. Of fills that overlap, any may draw first.
 - A fill picks the best blend of the stock as it was when its search began. It searches again if a chosen lot is ruled out, runs short, gains bags or has its results or date corrected before the draw, but not if another lot changes or arrives.
 - A filled or canceled order is final, and drawn bags never return to stock.
 - A filled order's sheet keeps the results that it was mixed by. It shows each lot's safety as it is now, so a later failure appears there.

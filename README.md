@@ -80,7 +80,7 @@ The check runs again in the transaction that draws the bags. It's proved that th
 - The search finds a blend whenever the lots that it's given can make one, and it uses only those lots.
 - No other blend of them is better, with quality and age weighed as in NOTES.md, and none that ties has fewer lots. So none has less quality to spare and flour as old, or older flour and no more to spare. Less to spare means plainer flour, except under a lone cap (above). src/ranking.stet states this apart from the search.
 - When there's no blend, the `reason` and `measures` are true. The blamed measures prevent a match, a conflict has none that could be left out, and an open measure is never blamed.
-- A match or a fill searches with the order and the stock that it has just read. A fill only answers 422 if that search found nothing, and otherwise saves just the draws that it found, each once.
+- A match or a fill searches with the order and the stock that it has just read. A fill only answers 422 if that search found nothing, and otherwise saves just the draws that it found, each once. The step that saves them only declines if the order or one of their lots has changed. That a fill gets to that step is only tested.
 - A sheet lists each contributing member once, with exactly the bags on their lines, and those add up to its total.
 - An offered sheet has its blend's lots and bags, and its averages are still within the buyer's limits after they're rounded for display.
 - A filled order's sheet has just the draws that were read back, each credited to its lot's member. If those are the draws that were saved, it has the credits that were offered, and averages within the limits.
@@ -95,7 +95,7 @@ The check runs again in the transaction that draws the bags. It's proved that th
 - A filled order's sheet isn't shown unless its draws add up to the order.
 
 **Only tested.**
-- That fills which race each other, a cancel or the lab draw their bags once, and never from a lot that was ruled out first.
+- That fills which race each other, a cancel or the lab draw their bags once, and never from a lot that was ruled out first. A fill and a change to a lot that it chose end as if one came before the other.
 - That a fill draws all of its bags or none under each single fault that the simulation has, such as a crash or a lost reply, and exactly once when it's retried. Faults that come together are only sampled.
 - Who may call each route, and that no route saves anything with a token once it has been revoked or replaced.
 - Two real servers filling orders at once from 1,000 lots (test/season.py).
@@ -103,6 +103,6 @@ The check runs again in the transaction that draws the bags. It's proved that th
 The search is also compared with two slow models, in case a claim is wrong. One tries every count of bags in thousands of small stocks. The other tries every set of lots in stocks of up to 300 lots of 8 to 60 bags, and checks a run of fills through the server.
 
 ## Speed
-The search is exact, and never settles for a worse blend to save time. With 1,000 lots in stock, a usual order takes about 60 ms, and with 10,000 about 2 s. With 1,000 it can take up to 10 s if they all have the same delivery date, or if the buyer pins all three measures to exact values, and those cases grow with nearly the cube of the stock. With 10,000 lots, an order can also be slow if they all came in one week, and one for thousands of bags that leaves a measure open has taken up to 16 s. A request that's still searching after 30 s fails, and draws nothing.
+The search is exact, and never settles for a worse blend to save time. With 1,000 lots in stock, a usual order takes about 60 ms, and with 10,000 about 2 s. With 1,000 it can take up to 10 s if they all have the same delivery date, or if the buyer pins all three measures to exact values, and those cases grow with nearly the cube of the stock. So with 2,500 lots, such a pinned order runs out of time. With 10,000 lots, an order can also be slow if they all came in one week, and one for thousands of bags that leaves a measure open has taken up to 16 s. A request that's still searching after 30 s fails, and draws nothing.
 
 Fills that come at once often choose the same lots. Those that lose take turns to search again, within each copy of the server. With 1,000 lots, 100 such fills take about 10 s in all. One that's still waiting after 30 s gets 503, and can be sent again.
