@@ -309,6 +309,22 @@ test "a match shows the mixing sheet, and draws nothing" {
   })
 }
 
+fn has_one_batch(sheet: Reply) -> Bool {
+  sheet.int_at("batches.size") == 1
+    and sheet.int_at("batches.0.number") == 1
+    and ["bags", "averages", "lots", "contributions"].all(field => {
+      sheet.json_at("batches.0.{field}") == sheet.json_at(field)
+    })
+}
+
+test "an order that's mixed all at once has one batch, which is the same as the top of its sheet" {
+  with_server(() => {
+    _ = (stock_lot(add_member("Adaeze"), 20, "10"), stock_lot(add_member("Bola"), 20, "15"))
+    _ = place(admin(), 10)
+    expect has_one_batch(admin().get("/orders/1/match")) and has_one_batch(fill(admin(), 1))
+  })
+}
+
 test "with no match, the measure at fault is named" {
   with_server(() => {
     _ = (stock_lot(add_member("Adaeze"), 20, "13.01"), place(admin(), 10))

@@ -59,7 +59,7 @@ fn preview(user: SignedIn<Worker>, request: http.Request, id: Int) -> Outcome {
   claim before find_match(_, wanted, lots) { is_as_read(id, wanted, lots) }
   claim if succeeds {
     last find_match returned found and match found {
-      :blend(best) => result is :blend(shown) and shown == sheet.for_blend(best)
+      :blend(best) => result is :blend(shown) and shown == sheet.for_blends([best])
       :no_match(why) => result is :no_match(told) and told == why
     }
   }
@@ -67,7 +67,7 @@ fn preview(user: SignedIn<Worker>, request: http.Request, id: Int) -> Outcome {
   (order, lots) = db.snapshot(tx => (orders.find(user, edit tx, id), stock.on_hand(user, edit tx)))
   order.require_open()
   match find_match(request, order.wanted(), lots) {
-    :blend(best) => :blend(sheet.for_blend(best))
+    :blend(best) => :blend(sheet.for_blends([best]))
     :no_match(why) => :no_match(why)
   }
 }

@@ -1,9 +1,10 @@
 // The mixing sheet: which bags to take, what they average, and whose they are.
+import format { Flat }
 import json { Json }
 import sql { Row }
 import time { Date }
 import ./blend { Bags, Blend, Draw, Lot, Member, Safety }
-import ./quality { Hundredths, Measure, Percent, Range, Results }
+import ./quality { Hundredths, Limits, Measure, Percent, Range, Results }
 
 pub data Line is Json {
   lot_id: Int,
@@ -16,30 +17,72 @@ pub data Line is Json {
 
 pub data Contribution is Json { member: Member, bags: Int }
 
-pub data Sheet is Json {
+// The flour in one batch, or in a whole order.
+pub data Mix is Json {
   bags: Int,
   averages: Results,  // Rounded for the reader. The limits are tested on the exact ones.
   lots: List<Line>,
   contributions: List<Contribution>,
 }
 
-pub fn for_blend(found: Blend) -> Sheet {
-  claim result.bags == found.wanted.bags
-  claim result.lots.size == found.draws.size
-  claim every at, line in result.lots {
-    line.lot_id == found.draws[at].lot.id
-      and line.member == found.draws[at].lot.member
-      and line.bags == found.draws[at].bags
-      and line.results == found.draws[at].lot.results
-  }
+pub data Batch is Json { number: Int, mix: Flat<Mix> }
+pub data Sheet is Json { whole: Flat<Mix>, batches: List<Batch> }
 
-  claim credits_each_member(result.contributions, result.lots)
+// Whether the bags, the credits and the averages are those of these lines.
+spec fn Mix.sums_up(self, lines: [Line]) -> Bool {
+  @bags == lines.sum(line => line.bags)
+    and credits_each_member(@contributions, lines)
+    and @contributions.sum(share => share.bags) == @bags
+    and every measure: Measure {
+      is_nearest(@averages.of(measure), weighted_sum(lines, measure), @bags)
+    }
+}
 
-  // A buyer who reads the sheet never sees an average outside their limits.
-  claim every measure: Measure {
-    range = found.wanted.limits.on(measure)
-    range.min <= result.averages.of(measure) <= range.max
+spec fn all_lines(batches: [Batch]) -> [Line] { batches.flat_map(batch => batch.mix.value.lots) }
+
+// Whether each batch sums up its own lines, and the top of the sheet those of every batch.
+pub spec fn Sheet.adds_up(self) -> Bool {
+  (every at, batch in @batches {
+    batch.number == at + 1 and batch.mix.value.sums_up(batch.mix.value.lots)
+  })
+    and @whole.value.sums_up(all_lines(@batches))
+    and lists_each_lot(@whole.value.lots, all_lines(@batches))
+}
+
+spec fn Mix.is_within(self, limits: Limits) -> Bool {
+  every measure: Measure {
+    limits.on(measure).min <= @averages.of(measure) <= limits.on(measure).max
   }
+}
+
+// Whether this has just the blend's lots and bags, and shows no average outside its limits.
+spec fn Mix.offers(self, found: Blend) -> Bool {
+  @bags == found.wanted.bags
+    and @lots.size == found.draws.size
+    and (every at, line in @lots {
+      line.lot_id == found.draws[at].lot.id
+        and line.member == found.draws[at].lot.member
+        and line.bags == found.draws[at].bags
+        and line.results == found.draws[at].lot.results
+    })
+    and @is_within(found.wanted.limits)
+}
+
+pub spec fn Sheet.offers(self, blends: [Blend]) -> Bool {
+  @adds_up()
+    and @batches.size == blends.size
+    and every at, batch in @batches { batch.mix.value.offers(blends[at]) }
+}
+
+// The sheet of an open order, with a batch for each blend.
+pub fn for_blends(blends: [Blend]) -> Sheet {
+  claim result.offers(blends)
+
+  of_batches(blends.map(mix_for_blend))
+}
+
+fn mix_for_blend(found: Blend) -> Mix {
+  claim result.offers(found) and result.sums_up(result.lots)
 
   made = of_lines(found.draws.map(line_for))
   prove made.bags == found.wanted.bags
@@ -56,20 +99,20 @@ pub spec fn SavedDraw.is_of(self, draw: Draw) -> Bool {
   @lot_id == draw.lot.id and @bags == draw.bags and @results == draw.lot.results
 }
 
-// Whether the sheet has just these draws, and credits each to the member whose lot it came from.
-pub spec fn Sheet.shows(self, drawn: [SavedDraw], lots: [Lot]) -> Bool {
-  @lots.size == drawn.size
-    and (every at, line in @lots {
-      line.lot_id == drawn[at].lot_id
-        and line.bags == drawn[at].bags
-        and line.results == drawn[at].results
-        and any lot in lots { line.describes(lot) }
-    })
-    and @bags == drawn.sum(draw => draw.bags)
-    and credits_each_member(@contributions, @lots)
-    and every measure: Measure {
-      is_nearest(@averages.of(measure), weighted_sum(@lots, measure), @bags)
-    }
+// Whether this has just these draws, and names the member whose lot each came from.
+spec fn Mix.shows(self, drawn: [SavedDraw], lots: [Lot]) -> Bool {
+  @lots.size == drawn.size and every at, line in @lots {
+    line.lot_id == drawn[at].lot_id
+      and line.bags == drawn[at].bags
+      and line.results == drawn[at].results
+      and any lot in lots { line.describes(lot) }
+  }
+}
+
+pub spec fn Sheet.shows(self, drawn: [List<SavedDraw>], lots: [Lot]) -> Bool {
+  @adds_up()
+    and @batches.size == drawn.size
+    and every at, batch in @batches { batch.mix.value.shows(drawn[at], lots) }
 }
 
 spec fn Line.describes(self, lot: Lot) -> Bool {
@@ -79,9 +122,16 @@ spec fn Line.describes(self, lot: Lot) -> Bool {
     and @safety == blend.safety(lot.checks)
 }
 
-// The sheet of a filled order. It has the results as they were then, and safety as it is now.
-pub fn for_saved(drawn: [SavedDraw], lots: [Lot]) -> Sheet {
+// The sheet of a filled order, from each batch's draws. It has the results as they were then, and
+// safety as it is now.
+pub fn for_saved(drawn: [List<SavedDraw>], lots: [Lot]) -> Sheet {
   claim result.shows(drawn, lots)
+
+  of_batches(drawn.map(batch => mix_for_saved(batch, lots)))
+}
+
+fn mix_for_saved(drawn: [SavedDraw], lots: [Lot]) -> Mix {
+  claim result.shows(drawn, lots) and result.sums_up(result.lots)
 
   of_lines(drawn.map(draw => {
     lot = lots.first_where(lot => lot.id == draw.lot_id) else panic("a measured lot stays")
@@ -89,39 +139,21 @@ pub fn for_saved(drawn: [SavedDraw], lots: [Lot]) -> Sheet {
   }))
 }
 
-// A saved blend reads back with the credits that were offered, and averages within the limits,
-// whatever else has happened to its lots, as long as each has kept its member.
-pub proof fn reads_back(found: Blend, drawn: [SavedDraw], later: [Lot], shown: Sheet) {
-  require drawn.size == found.draws.size
-  require every at, draw in found.draws { drawn[at].is_of(draw) }
-  require every draw in found.draws {
-    every lot in later {
+// Saved blends read back with the lots and credits that were offered, and averages within the
+// limits, whatever else has happened to their lots, as long as each has kept its member.
+pub proof fn reads_back(blends: [Blend], drawn: [List<SavedDraw>], later: [Lot], shown: Sheet) {
+  require drawn.size == blends.size
+  require every at, found in blends { is_kept(found, drawn[at], later) }
+  require shown.shows(drawn, later)
+  claim shown.offers(blends)
+}
+
+spec fn is_kept(found: Blend, drawn: [SavedDraw], later: [Lot]) -> Bool {
+  drawn.size == found.draws.size and every at, draw in found.draws {
+    drawn[at].is_of(draw) and every lot in later {
       if lot.id == draw.lot.id { lot.member == draw.lot.member }
     }
   }
-
-  require shown.shows(drawn, later)
-  claim shown.bags == found.wanted.bags
-  claim credits_each_member(shown.contributions, for_blend(found).lots)
-  claim every measure: Measure {
-    range = found.wanted.limits.on(measure)
-    range.min <= shown.averages.of(measure) <= range.max
-  } by {
-    shown_within_limits(found, shown.lots, measure, shown.averages.of(measure))
-  }
-
-  prove shown.bags == found.wanted.bags
-
-  same_credits(shown.contributions, shown.lots, for_blend(found).lots)
-}
-
-proof fn same_credits(shares: [Contribution], lines: [Line], others: [Line]) {
-  require credits_each_member(shares, lines) and others.size == lines.size and lines.size <= 3
-  require every at, line in lines {
-    line.member == others[at].member and line.bags == others[at].bags
-  }
-
-  claim credits_each_member(shares, others)
 }
 
 fn line_for(draw: Draw) -> Line {
@@ -135,14 +167,20 @@ fn line_for(draw: Draw) -> Line {
   }
 }
 
-fn of_lines(take lines: List<Line>) -> Sheet {
-  require 1 <= lines.size <= 3
-  claim result.lots == old lines and result.bags == result.lots.sum(line => line.bags)
-  claim credits_each_member(result.contributions, result.lots)
-  claim result.contributions.sum(share => share.bags) == result.bags
-  claim every measure: Measure {
-    is_nearest(result.averages.of(measure), weighted_sum(result.lots, measure), result.bags)
-  }
+fn of_batches(mixes: [Mix]) -> Sheet {
+  proved require every mix in mixes { mix.sums_up(mix.lots) }
+  claim result.adds_up() and result.batches.size == mixes.size
+  claim every at, batch in result.batches { batch.mix.value == mixes[at] }
+
+  batches = List.filled_by(mixes.size, at => Batch { number: at + 1, mix: Flat(mixes[at]) })
+  lines = batches.flat_map(batch => batch.mix.value.lots)
+  whole = of_lines(lines.sorted_by(line => line.lot_id))
+  Sheet { whole: Flat(Mix { ..whole, lots: lot_totals(whole.lots) }), batches }
+}
+
+fn of_lines(take lines: List<Line>) -> Mix {
+  require not lines.is_empty()
+  claim result.lots == old lines and result.sums_up(result.lots)
 
   bags = lines.sum(line => line.bags)
   averages = Results {
@@ -151,7 +189,7 @@ fn of_lines(take lines: List<Line>) -> Sheet {
     fiber: average(lines, :fiber),
   }
 
-  Sheet { bags, averages, contributions: contributions(lines), lots: lines }
+  Mix { bags, averages, contributions: contributions(lines), lots: lines }
 }
 
 spec fn weighted_sum(lines: [Line], measure: Measure) -> Int {
@@ -195,7 +233,6 @@ spec fn credits_each_member(shares: [Contribution], lines: [Line]) -> Bool {
 }
 
 fn contributions(lines: [Line]) -> List<Contribution> {
-  require lines.size <= 3
   claim credits_each_member(result, lines)
   claim result.sum(share => share.bags) == lines.sum(line => line.bags)
 
@@ -209,4 +246,28 @@ fn contributions(lines: [Line]) -> List<Contribution> {
   }
 
   shares
+}
+
+// Each lot that was used is listed once, with all of the bags that came from it.
+spec fn lists_each_lot(totals: [Line], lines: [Line]) -> Bool {
+  (every line in lines { totals.count(total => total.lot_id == line.lot_id) == 1 })
+    and every total in totals {
+      lines.any(line => Line { ..line, bags: total.bags } == total)
+        and total.bags == lines.sum(line => if line.lot_id == total.lot_id { line.bags } else { 0 })
+    }
+}
+
+fn lot_totals(lines: [Line]) -> List<Line> {
+  claim lists_each_lot(result, lines)
+
+  var totals = List<Line>()
+  for line in lines {
+    if totals.find_where(total => total.lot_id == line.lot_id) is some(at) {
+      totals[at].bags += line.bags
+    } else {
+      totals.push(line)
+    }
+  }
+
+  totals
 }

@@ -136,13 +136,13 @@ pub fn sheet_of(user: SignedIn<Worker>, edit tx: Tx, order: Order) -> Sheet {
   claim if succeeds {
     last saved_draws(order: order) returned drawn
       and last measured returned lots
-      and result.shows(drawn, lots)
+      and result.shows([drawn], lots)
   }
 
-  claim if succeeds { result.bags == order.bags }
+  claim if succeeds { result.whole.value.bags == order.bags }
 
   drawn = saved_draws(user, edit tx, order)
   if drawn.sum(draw => draw.bags) != order.bags { panic("a filled order's draws add up to it") }
   ids = drawn.map(draw => draw.lot_id)
-  sheet.for_saved(drawn, measured(user, edit tx, access.lots(user).where("id = any({ids})")))
+  sheet.for_saved([drawn], measured(user, edit tx, access.lots(user).where("id = any({ids})")))
 }
