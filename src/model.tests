@@ -54,6 +54,11 @@ pub fn all_blends(wanted: Wanted, lots: [Lot]) -> List<List<Int>> {
   all_draws(lots, wanted.bags).filter(counts => not in_range(wanted, lots, counts).has(false))
 }
 
+// What an order's next batch has to be, once `mixed` of its bags are in earlier ones.
+pub fn next_batch(whole: Wanted, batch_bags: Int, mixed: Int) -> Wanted {
+  Wanted { bags: min(batch_bags, whole.bags - mixed), limits: whole.limits }
+}
+
 // In hundredths of a point, added over the blend's bags.
 pub fn quality_to_spare(wanted: Wanted, lots: [Lot], counts: [Int]) -> Int {
   var spare = 0
