@@ -159,5 +159,63 @@ pub Migrations is db.Schema {
           add constraint admin_has_no_stored_token check (id <> 1 or token_hash is null)
         """,
     ),
+
+    // An order with no `batch_bags` is one batch.
+    db.step(
+      "add_order_batch_bags",
+      """
+        alter table sales_order
+          add batch_bags bigint check (batch_bags between 1 and 10000),
+          add constraint at_most_100_batches check (bags <= 100 * batch_bags)
+        """,
+    ),
+    db.step(
+      "add_draw_batch",
+      """
+        alter table draw
+          add batch bigint not null default 1 constraint batch_counts_from_1 check (batch >= 1),
+          drop constraint draw_pkey,
+          add constraint draw_pkey primary key (order_id, batch, lot_id)
+        """,
+    ),
+
+    // With `order_adds_up`, this also means that no batch is missing.
+    db_rules.always(
+      "batch_adds_up",
+      "sales_order",
+      """
+        not exists (
+          select 1 from draw where draw.order_id = sales_order.id group by draw.batch
+          having sum(draw.bags) <> least(
+            coalesce(sales_order.batch_bags, sales_order.bags),
+            sales_order.bags
+              - (draw.batch - 1) * coalesce(sales_order.batch_bags, sales_order.bags)))
+        """,
+    ),
+    db_rules.always(
+      "batch_has_at_most_three_lots",
+      "sales_order",
+      """
+        not exists (
+          select 1 from draw where draw.order_id = sales_order.id group by draw.batch
+          having count(*) > 3)
+        """,
+    ),
+    db_rules.always(
+      "batch_meets_limits",
+      "sales_order",
+      """
+        not exists (
+          select 1 from draw where draw.order_id = sales_order.id group by draw.batch
+          having sum(draw.bags * draw.moisture) < sum(draw.bags) * sales_order.moisture_min
+            or sum(draw.bags * draw.moisture) > sum(draw.bags) * sales_order.moisture_max
+            or sum(draw.bags * draw.starch) < sum(draw.bags) * sales_order.starch_min
+            or sum(draw.bags * draw.starch) > sum(draw.bags) * sales_order.starch_max
+            or sum(draw.bags * draw.fiber) < sum(draw.bags) * sales_order.fiber_min
+            or sum(draw.bags * draw.fiber) > sum(draw.bags) * sales_order.fiber_max)
+        """,
+    ),
+    db_rules.drop("at_most_three_lots"),
+    db_rules.drop("blend_meets_limits"),
   ]
 }

@@ -442,6 +442,30 @@ test "each filled order's sheet credits its own members, even once their lots ar
   })
 }
 
+test "an order that an earlier release filled has one batch, as does one that it left open" {
+  // The server runs the steps after these, beginning with `add_order_batch_bags`.
+  earlier = database.Migrations.steps[..21]
+  stored: [Sql] = [
+    """
+      insert into member (name) values ('Adaeze');
+      insert into lot (member_id, delivered_on, bags, moisture, starch, fiber)
+        values (1, '2027-02-01', 20, 10, 75, 2), (1, '2027-02-01', 20, 15, 75, 2);
+      insert into safety_check (lot_id, name, verdict) select id, 'cyanide', 'passed' from lot;
+      insert into sales_order
+          (buyer, bags, moisture_min, moisture_max, starch_min, starch_max, fiber_min, fiber_max)
+        select 'Ibadan Bakery', 10, 0, 13, 0, 100, 0, 100 from generate_series(1, 2);
+      with drawn as (update lot set bags_drawn = case id when 1 then 4 else 6 end returning *),
+        filled as (update sales_order set status = 'filled' where id = 1)
+      insert into draw select 1, id, bags_drawn, moisture, starch, fiber from drawn
+      """,
+  ]
+  test_db.run(main, earlier, inserts: stored, () => {
+    sheet = admin().get("/orders/1/sheet")
+    expect has_one_batch(sheet) and sheet.int_at("lots.1.bags") == 6
+    expect fill(admin(), 2).body == sheet.body
+  })
+}
+
 test "the orders that drew from a lot can be listed" {
   with_server(() => {
     ada = add_member("Adaeze")
@@ -580,8 +604,8 @@ test "the database refuses a blend that breaks any rule" {
 
     expect fill_breaks("never_overdrawn", [10])
     expect fill_breaks("order_adds_up", [9]) and fill_breaks("order_adds_up", [9, 2])
-    expect fill_breaks("at_most_three_lots", [7, 1, 1, 1])
-    expect fill_breaks("blend_meets_limits", [9, 0, 0, 0, 1])
+    expect fill_breaks("batch_has_at_most_three_lots", [7, 1, 1, 1])
+    expect fill_breaks("batch_meets_limits", [9, 0, 0, 0, 1])
     expect fill_breaks("draw_has_lots_results", [9, 0, 0, 0, 1], moisture_error: -1)
     expect fill_breaks("drawn_lot_is_safe", [9, 0, 0, 0, 0, 1])
     expect fill_breaks("drawn_lot_is_safe", [9, 0, 0, 0, 0, 0, 1])
@@ -590,6 +614,51 @@ test "the database refuses a blend that breaks any rule" {
     expect breaks("lot_adds_up", "update lot set bags_drawn = 0")
     expect breaks("draw_is_final", "update draw set moisture = 12")
     expect breaks("draw_is_kept", "delete from draw")
+  })
+}
+
+// Whether filling order 1 by hand breaks that rule. Each draw is a batch, a lot and its bags.
+fn batches_break(rule: Str, draws: [(Int, Int, Int)]) -> Bool {
+  (numbers, lot_ids, bags) = (draws.map(d => d.0), draws.map(d => d.1), draws.map(d => d.2))
+  breaks(rule, """
+    with taken as (
+        select * from unnest({numbers}::bigint[], {lot_ids}::bigint[], {bags}::bigint[])
+          as t(batch, lot_id, bags)),
+      drawn as (
+        update lot set bags_drawn = (select sum(taken.bags) from taken where lot_id = lot.id)
+        where id in (select lot_id from taken)),
+      filled as (update sales_order set status = 'filled' where id = 1)
+    insert into draw (order_id, batch, lot_id, bags, moisture, starch, fiber)
+    select 1, batch, lot_id, taken.bags, moisture, starch, fiber from taken join lot on id = lot_id
+    """)
+}
+
+test "the database holds each batch to the rules, and all of them together to the stock" {
+  stored: [Sql] = [
+    """
+      insert into sales_order (buyer, bags, batch_bags,
+        moisture_min, moisture_max, starch_min, starch_max, fiber_min, fiber_max)
+      values ('Ibadan Bakery', 10, 6, 0, 13, 0, 100, 0, 100)
+      """,
+  ]
+  test_db.run(main, database.Migrations.steps, inserts: stored, () => {
+    ada = add_member("Adaeze")
+    for moisture in ["12", "13", "13", "13", "13.01"] { _ = stock_lot(ada, 9, moisture) }
+
+    expect batches_break("never_overdrawn", [(1, 1, 6), (2, 1, 4)])
+    expect batches_break("order_adds_up", [(1, 1, 6)])
+    expect batches_break("batch_adds_up", [(1, 1, 6), (1, 2, 4)])
+    expect batches_break("batch_adds_up", [(1, 1, 4), (2, 2, 6)])
+    expect batches_break("batch_adds_up", [(1, 1, 6), (3, 2, 4)])
+    expect batches_break("batch_counts_from_1", [(0, 1, 6), (2, 2, 4)])
+    expect batches_break("batch_meets_limits", [(1, 1, 6), (2, 2, 3), (2, 5, 1)])
+    expect batches_break("batch_has_at_most_three_lots", [
+      (1, 1, 6),
+      (2, 1, 1),
+      (2, 2, 1),
+      (2, 3, 1),
+      (2, 4, 1),
+    ])
   })
 }
 
@@ -612,7 +681,7 @@ test "the database tests each end of each range" {
       `{"fiber":{"max":1.99}}`,
     )
     _ = place(admin(), 10, limits)
-    expect fill_breaks("blend_meets_limits", [10])
+    expect fill_breaks("batch_meets_limits", [10])
   })
 }
 
