@@ -22,6 +22,11 @@ pub fn of(whole: Wanted, batch_bags: Bags) -> List<Wanted> {
   wanted
 }
 
+// Whether there's a blend for each batch, and no other.
+pub spec fn are_for(blends: [Blend], wanted: [Wanted]) -> Bool {
+  blends.size == wanted.size and every at, found in blends { found.wanted == wanted[at] }
+}
+
 pub spec fn bags_taken(blends: [Blend], lot_id: Int) -> Int {
   blends.sum(found => found.draws.sum(draw => if draw.lot.id == lot_id { draw.bags } else { 0 }))
 }

@@ -580,6 +580,154 @@ test "orders get the last bags of the first, the middle and the last of 2,000 lo
   })
 }
 
+// ## Batches
+
+fn place_in_batches(bags: Int, batch_bags: Str, limits: Str = `{"moisture":{"max":12}}`) -> Reply {
+  sizes = "\"bags\":{bags},\"batch_bags\":{batch_bags}"
+  admin().post("/orders", "\{\"buyer\":\"Kano Mills\",{sizes},\"limits\":{limits}}")
+}
+
+fn aged_lot(member: Int, bags: Int, moisture: Str, age: Int = 0) -> Int {
+  stock_lot(member, bags, moisture, "{days_ago(age)}", starch: "72")
+}
+
+// Lots 1 to 5 have 20 bags each, and the oldest is first. Lots 1 and 3 are one member's.
+fn stock_five_lots() {
+  (ada, bola) = (add_member("Adaeze"), add_member("Bola"))
+  for at, member in [ada, bola, ada, bola, bola] { _ = aged_lot(member, 20, "12", 50 - 10 * at) }
+}
+
+// Each lot's id and bags, at the top of the sheet or under a path.
+fn lots_in(sheet: Reply, under: Str = "") -> List<(Int, Int)> {
+  List.filled_by(sheet.int_at("{under}lots.size"), at => {
+    (sheet.int_at("{under}lots.{at}.lot_id"), sheet.int_at("{under}lots.{at}.bags"))
+  })
+}
+
+fn batches_in(sheet: Reply) -> List<List<(Int, Int)>> {
+  List.filled_by(sheet.int_at("batches.size"), at => lots_in(sheet, "batches.{at}."))
+}
+
+fn all_bags_left() -> List<Int> {
+  listed = admin().get("/lots")
+  List.filled_by(listed.int_at("items.size"), at => listed.int_at("items.{at}.bags_left"))
+}
+
+test "an order shows its batch size wherever it's shown, if it has one" {
+  with_server(() => {
+    expect place_in_batches(200, "2").int_at("batch_bags") == 2
+    expect admin().get("/orders/1").int_at("batch_bags") == 2
+    expect admin().get("/orders").int_at("items.0.batch_bags") == 2
+    expect admin().post("/orders/1/cancel", "").int_at("batch_bags") == 2
+    for plain in [place(admin(), 200), place_in_batches(200, "null")] {
+      expect plain.status() == 201 and not plain.contains("batch_bags")
+    }
+  })
+}
+
+test "a batch size is a whole number up to 10,000, and makes at most 100 batches" {
+  with_server(() => {
+    for (bags, size) in [(5, "0"), (5, "-1"), (5, "2.5"), (5, "10001"), (5, `"2"`), (201, "2")] {
+      refused = place_in_batches(bags, size)
+      expect refused.status() == 400 and refused.text_at("field") == "batch_bags"
+    }
+
+    for (bags, size) in [(100, "1"), (10_000, "100"), (1, "10000")] {
+      expect place_in_batches(bags, size).status() == 201
+    }
+
+    expect breaks("at_most_100_batches", "update sales_order set batch_bags = 99")
+  })
+}
+
+test "an order that's too large for three lots is filled in batches, once" {
+  with_server(() => {
+    stock_five_lots()
+    _ = (place(admin(), 90, `{"moisture":{"max":12}}`), place_in_batches(90, "50"))
+    expect fill(admin(), 1).body
+      == `{"outcome":"no_match","reason":"too_few_bags","measures":[],`
+        + `"message":"No three safe, tested lots hold 90 bags between them."}`
+
+    shown = admin().get("/orders/2/match")
+    expect batches_in(shown) == [[(1, 20), (2, 20), (3, 10)], [(3, 10), (4, 20), (5, 10)]]
+    expect lots_in(shown) == [(1, 20), (2, 20), (3, 20), (4, 20), (5, 10)]
+    expect shown.int_at("batches.0.number") == 1 and shown.int_at("batches.1.number") == 2
+    for (under, ada, bola) in [("", 40, 50), ("batches.0.", 30, 20), ("batches.1.", 10, 30)] {
+      expect shown.int_at("{under}bags") == ada + bola
+      expect shown.int_at("{under}contributions.size") == 2
+      expect shown.int_at("{under}contributions.0.bags") == ada
+      expect shown.int_at("{under}contributions.1.bags") == bola
+    }
+
+    expect all_bags_left() == [20, 20, 20, 20, 20]
+    for _ in 0..2 {
+      expect fill(admin(), 2).body == shown.body and all_bags_left() == [0, 0, 0, 0, 10]
+    }
+  })
+}
+
+test "a lot that served two batches keeps its results in both, and shows a later failure" {
+  with_server(() => {
+    stock_five_lots()
+    _ = (place_in_batches(90, "50"), fill(admin(), 1))
+    _ = (measure(admin(), 3, "12.5", "72"), record_check(admin(), 3, "failed"))
+    sheet = admin().get("/orders/1/sheet")
+    for line in ["lots.2", "batches.0.lots.2", "batches.1.lots.0"] {
+      expect sheet.int_at("{line}.lot_id") == 3 and sheet.text_at("{line}.safety") == "failed"
+      expect sheet.json_at("{line}.results.moisture") == "12.00"
+    }
+
+    expect admin().get("/orders?lot_id=3").int_at("items.size") == 1
+  })
+}
+
+test "if one batch can't be made, nothing is drawn, and sales is told of a smaller load" {
+  with_server(() => {
+    ada = add_member("Adaeze")
+    _ = (aged_lot(ada, 10, "10"), aged_lot(ada, 10, "14"), place_in_batches(20, "5"))
+    refused = fill(admin(), 1)
+    expect refused.status() == 422 and refused.body == admin().get("/orders/1/match").body
+    expect refused.body
+      == `{"outcome":"no_match","reason":"out_of_reach","measures":["moisture"],`
+        + `"message":"Batch 4 can't be made, with 15 bags possible before it. `
+        + `No blend is within the limits on moisture.","batch":4,"bags_possible":15}`
+    expect all_bags_left() == [10, 10] and admin().get("/orders/1").text_at("status") == "open"
+
+    _ = place_in_batches(15, "5")
+    sheet = fill(admin(), 2)
+    expect batches_in(sheet) == [[(1, 3), (2, 2)], [(1, 3), (2, 2)], [(1, 3), (2, 2)]]
+    for at in 0..3 {
+      expect sheet.json_at("batches.{at}.averages.moisture") == "11.60"
+    }
+  })
+}
+
+fn stop_in(refused: Reply) -> (Text, Int, Int) {
+  (refused.text_at("reason"), refused.int_at("batch"), refused.int_at("bags_possible"))
+}
+
+test "an earlier batch isn't rearranged to help a later one" {
+  with_server(() => {
+    ada = add_member("Adaeze")
+    _ = (aged_lot(ada, 10, "10", 60), aged_lot(ada, 10, "14"), place_in_batches(20, "10"))
+    refused = fill(admin(), 1)
+    expect stop_in(refused) == ("out_of_reach", 2, 10)
+    expect refused.json_at("measures") == `["moisture"]`
+  })
+}
+
+test "an order that's smaller than its batch size is one batch, and is refused as batch 1" {
+  with_server(() => {
+    _ = (place_in_batches(30, "50"), place(admin(), 30, `{"moisture":{"max":12}}`))
+    expect stop_in(fill(admin(), 1)) == ("too_few_bags", 1, 0)
+
+    stock_five_lots()
+    shown = admin().get("/orders/1/match")
+    expect batches_in(shown) == [[(1, 20), (2, 10)]]
+    expect admin().get("/orders/2/match").body == shown.body
+  })
+}
+
 // ## What the database refuses, even if the server's own checks were skipped
 
 // Whether filling order 1 by hand, with these bags from lots 1, 2 and so on, breaks that rule.

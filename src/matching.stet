@@ -2,6 +2,7 @@
 //
 // A search can take seconds, so it runs outside any transaction, on a snapshot of the stock.
 import error
+import format { Flat }
 import json { Json }
 import semaphore
 import tasks
@@ -9,11 +10,10 @@ import server/db { Tx }
 import server/http { SignedIn }
 import server/verbs { Verbs }
 import ./access { SalesCaller, Worker }
+import ./batches { Plan }
 import ./blend { Blend, Lot, Wanted }
 import ./obstacle { Obstacle }
-import ./orders
-import ./ranking
-import ./search
+import ./orders { Order }
 import ./sheet { Sheet }
 import ./stock
 
@@ -23,31 +23,38 @@ pub fn add_routes(edit router: http.Router<Worker>) {
   router.query("GET /orders/:id/sheet", show_sheet)
 }
 
-type Found = blend(Blend) | no_match(Obstacle)
-
-// Rules 6 and 7 of NOTES.md.
-spec fn Found.is_right_for(self, wanted: Wanted, lots: [Lot]) -> Bool {
-  match self {
-    :blend(best) => best.wanted == wanted and ranking.is_best(best.draws, wanted, lots)
-    :no_match(why) => not blend.can_fill(wanted, lots) and why.is_true_of(wanted, lots)
-  }
-}
-
-fn find_match(request: http.Request, wanted: Wanted, lots: [Lot]) -> Found {
+fn find_match(request: http.Request, wanted: [Wanted], lots: [Lot]) -> Plan {
   claim if succeeds { result.is_right_for(wanted, lots) }
 
-  request.compute(() => {
-    best =
-      search.best_blend(wanted, lots) else return Found.no_match(obstacle.explain(wanted, lots))
-    Found.blend(best)
-  })
+  request.compute(() => batches.plan(wanted, lots))
 }
 
-type Outcome = blend(Sheet) | no_match(Obstacle)
+// The last two are only for an order that has `batch_bags`.
+data Refusal { why: Flat<Obstacle>, batch: Int? = none, bags_possible: Int? = none }
+
+fn refusal(order: Order, earlier: [Blend], why: Obstacle) -> Refusal {
+  claim result.why.value.reason == why.reason and result.why.value.measures == why.measures
+  claim if order.batch_bags is none {
+    result.batch is none and result.bags_possible is none
+  } else {
+    result.batch is some(number)
+      and number == earlier.size + 1
+      and result.bags_possible is some(possible)
+      and possible == earlier.sum(found => found.wanted.bags)
+  }
+
+  if order.batch_bags is none { return Refusal { why: Flat(why) } }
+  (batch, bags) = (earlier.size + 1, earlier.sum(found => found.wanted.bags))
+  stop = "Batch {batch} can't be made, with {bags.with_noun("bag", "bags")} possible before it."
+  told = Obstacle { ..why, message: "{stop} {why.message}" }
+  Refusal { why: Flat(told), batch, bags_possible: bags }
+}
+
+type Outcome = blend(Sheet) | no_match(Refusal)
 Outcome is Json { tag = :member("outcome") }
 
 // Whether these are the order and the whole stock, as this request last read them.
-spec fn is_as_read(id: Int, wanted: Wanted, lots: [Lot]) -> Bool {
+spec fn is_as_read(id: Int, wanted: [Wanted], lots: [Lot]) -> Bool {
   last orders.find(id: id) returned order
     and order.wanted() == wanted
     and last stock.on_hand returned on_hand
@@ -58,17 +65,17 @@ spec fn is_as_read(id: Int, wanted: Wanted, lots: [Lot]) -> Bool {
 fn preview(user: SignedIn<Worker>, request: http.Request, id: Int) -> Outcome {
   claim before find_match(_, wanted, lots) { is_as_read(id, wanted, lots) }
   claim if succeeds {
-    last find_match returned found and match found {
-      :blend(best) => result is :blend(shown) and shown == sheet.for_blends([best])
-      :no_match(why) => result is :no_match(told) and told == why
+    last orders.find(id: id) returned order and last find_match returned found and match found {
+      :complete(best) => result is :blend(shown) and shown == sheet.for_blends(best)
+      :stopped(earlier, why) => result is :no_match(told) and told == refusal(order, earlier, why)
     }
   }
 
   (order, lots) = db.snapshot(tx => (orders.find(user, edit tx, id), stock.on_hand(user, edit tx)))
   order.require_open()
   match find_match(request, order.wanted(), lots) {
-    :blend(best) => :blend(sheet.for_blends([best]))
-    :no_match(why) => :no_match(why)
+    :complete(best) => :blend(sheet.for_blends(best))
+    :stopped(earlier, why) => :no_match(refusal(order, earlier, why))
   }
 }
 
@@ -77,19 +84,19 @@ fn preview(user: SignedIn<Worker>, request: http.Request, id: Int) -> Outcome {
 // isn't held up by a slow order.
 pub locked port Retries = semaphore.Semaphore
 
-// Draws the best blend. An order is only filled once, so a repeat gets the same sheet.
+// Draws every batch or none. An order is only filled once, so a repeat gets the same sheet.
 fn fill(sales: SalesCaller, request: http.Request, id: Int) -> http.Response {
   claim before find_match(_, wanted, lots) { is_as_read(id, wanted, lots) }
   claim before stock.fill(_, _, order, proposed) {
     last orders.find(id: id) returned current
       and current == order
       and order.status == :open
-      and last find_match returned :blend(best)
+      and last find_match returned :complete(best)
       and best == proposed
   }
 
-  // It's only turned away if the search found nothing.
-  claim before http.json(status, _) { status == 200 or last find_match returned :no_match(_) }
+  // It's only turned away if the search found nothing for one of its batches.
+  claim before http.json(status, _) { status == 200 or last find_match returned :stopped(_, _) }
 
   var attempt = attempt_fill(sales, request, id)
   while attempt is :overtaken {
@@ -107,7 +114,7 @@ fn fill(sales: SalesCaller, request: http.Request, id: Int) -> http.Response {
 }
 
 // It's overtaken if another request has changed the chosen lots or the order.
-type Attempt = filled | no_match(Obstacle) | overtaken
+type Attempt = filled | no_match(Refusal) | overtaken
 
 fn attempt_fill(sales: SalesCaller, request: http.Request, id: Int) -> Attempt {
   (order, lots) = db.snapshot(tx => {
@@ -117,8 +124,8 @@ fn attempt_fill(sales: SalesCaller, request: http.Request, id: Int) -> Attempt {
   if order.status == :filled { return :filled }
   order.require_open()
   match find_match(request, order.wanted(), lots) {
-    :no_match(why) => :no_match(why)
-    :blend(best) => {
+    :stopped(earlier, why) => :no_match(refusal(order, earlier, why))
+    :complete(best) => {
       if db.transaction(tx => draw_if_open(sales, edit tx, id, best)) {
         :filled
       } else {
@@ -128,7 +135,7 @@ fn attempt_fill(sales: SalesCaller, request: http.Request, id: Int) -> Attempt {
   }
 }
 
-fn draw_if_open(sales: SalesCaller, edit tx: Tx, id: Int, best: Blend) -> Bool {
+fn draw_if_open(sales: SalesCaller, edit tx: Tx, id: Int, best: [Blend]) -> Bool {
   officer = sales.as_officer(edit tx)
   order = orders.find(sales.user, edit tx, id)
   order.status == :open and stock.fill(officer, edit tx, order, best)

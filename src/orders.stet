@@ -9,6 +9,7 @@ import server/row
 import server/row_ids { Id }
 import server/verbs { Verbs }
 import ./access { Orders, SalesOfficer, Worker }
+import ./batches
 import ./blend { Bags, Wanted }
 import ./name { Name }
 import ./quality { Limits, Percent, Range }
@@ -28,6 +29,7 @@ pub data Order is Json {
   id: Id<Orders>,
   buyer: Text,
   bags: Bags,
+  batch_bags: Bags?,
   limits: Limits,
   status: Status,
   created_at: Moment,
@@ -37,6 +39,7 @@ data OrderRow is Row {
   id: Id<Orders>,
   buyer: Text,
   bags: Bags,
+  batch_bags: Bags?,
   moisture_min: Percent,
   moisture_max: Percent,
   starch_min: Percent,
@@ -54,10 +57,30 @@ fn OrderRow.order(self) -> Order {
     fiber: Range { min: @fiber_min, max: @fiber_max },
   }
 
-  Order { id: @id, buyer: @buyer, bags: @bags, limits, status: @status, created_at: @created_at }
+  Order {
+    id: @id,
+    buyer: @buyer,
+    bags: @bags,
+    batch_bags: @batch_bags,
+    limits,
+    status: @status,
+    created_at: @created_at,
+  }
 }
 
-pub fn Order.wanted(self) -> Wanted { Wanted { bags: @bags, limits: @limits } }
+// What each batch has to be, in mixing order.
+pub fn Order.wanted(self) -> List<Wanted> {
+  claim result.sum(batch => batch.bags) == @bags
+  claim every batch in result { batch.limits == @limits }
+  claim match @batch_bags {
+    none => result.size == 1
+    some(full) => every at, batch in result {
+      batch.bags == full or (at == result.size - 1 and batch.bags < full)
+    }
+  }
+
+  batches.of(Wanted { bags: @bags, limits: @limits }, @batch_bags else @bags)
+}
 
 pub fn Order.require_open(self) {
   match @status {
@@ -87,15 +110,22 @@ fn list_orders(user: SignedIn<Worker>, filter: Filter, paging: owned.Wanted<100>
   Page { items: page.items.map(found => found.order()), next: page.next }
 }
 
-data NewOrder is Json { buyer: Name, bags: Bags, limits: Limits }
+data NewOrder is Json { buyer: Name, bags: Bags, batch_bags: Bags?, limits: Limits }
+
+const max_batches = 100
 
 fn add_order(sales: SalesOfficer, edit tx: Tx, new: NewOrder) -> Created<Order> {
+  if new.batch_bags is some(size) {
+    valid: Bags? = if new.bags <= max_batches * size { size } else { none }
+    _ = error.check_field("batch_bags", valid, "must make at most 100 batches")
+  }
+
   Limits { moisture, starch, fiber } = new.limits
   added = tx.execute_one<OrderRow>("""
-    insert into {access.orders_for(sales)}
-      (buyer, bags, moisture_min, moisture_max, starch_min, starch_max, fiber_min, fiber_max)
-    values ({new.buyer}, {new.bags}, {moisture.min}, {moisture.max}, {starch.min}, {starch.max},
-      {fiber.min}, {fiber.max})
+    insert into {access.orders_for(sales)} (buyer, bags, batch_bags,
+      moisture_min, moisture_max, starch_min, starch_max, fiber_min, fiber_max)
+    values ({new.buyer}, {new.bags}, {new.batch_bags},
+      {moisture.min}, {moisture.max}, {starch.min}, {starch.max}, {fiber.min}, {fiber.max})
     returning *
     """)
   Created(row.required(added).order())

@@ -4,7 +4,8 @@ import time { Date }
 import server/db { Tx }
 import server/http { SignedIn }
 import ./access { Lots, SalesOfficer, Worker }
-import ./blend { BagsLeft, Blend, Draw, Lot, Member, Verdict }
+import ./batches
+import ./blend { BagsLeft, Blend, Draw, Lot, Member, Verdict, Wanted }
 import ./orders { Order }
 import ./quality { Results }
 import ./sheet { SavedDraw, Sheet }
@@ -45,23 +46,38 @@ pub fn on_hand(user: SignedIn<Worker>, edit tx: Tx) -> List<Lot> {
   measured(user, edit tx, access.lots(user).where("bags_drawn < bags"))
 }
 
-// Fills an open order with a blend that was found earlier, if that still meets every rule with its
-// lots as they are now, and the lab hasn't corrected what they were chosen by. Returns whether it
-// did.
-pub fn fill(sales: SalesOfficer, edit tx: Tx, order: Order, proposed: Blend) -> Bool {
+// Whether `checked` has the proposed flour, from lots that still have what they were chosen by.
+spec fn is_as_proposed(checked: Blend, proposed: Blend, lots: [Lot]) -> Bool {
+  blend.are_from(checked.draws, lots)
+    and checked.draws.size == proposed.draws.size
+    and every at, draw in checked.draws {
+      draw.bags == proposed.draws[at].bags
+        and draw.lot.id == proposed.draws[at].lot.id
+        and draw.lot.bags_left <= proposed.draws[at].lot.bags_left
+        and draw.lot.results == proposed.draws[at].lot.results
+        and draw.lot.delivered_on == proposed.draws[at].lot.delivered_on
+    }
+}
+
+spec fn has_changed(proposed: Blend, lots: [Lot]) -> Bool {
+  any draw in proposed.draws {
+    any lot in lots { lot.id == draw.lot.id and lot != draw.lot }
+  }
+}
+
+// Fills an open order with the blends that were found for its batches, if they still meet every
+// rule with their lots as they are now, and the lab hasn't corrected what they were chosen by.
+// Returns whether it did.
+pub fn fill(sales: SalesOfficer, edit tx: Tx, order: Order, proposed: [Blend]) -> Bool {
   // What's saved is the proposed flour, and was checked against lots read in this transaction.
   claim before save(_, _, filled, checked) {
     filled == order
-      and checked.draws.size == proposed.draws.size
-      and (every at, draw in checked.draws {
-        draw.bags == proposed.draws[at].bags
-          and draw.lot.id == proposed.draws[at].lot.id
-          and draw.lot.bags_left <= proposed.draws[at].lot.bags_left
-          and draw.lot.results == proposed.draws[at].lot.results
-          and draw.lot.delivered_on == proposed.draws[at].lot.delivered_on
-      })
+      and checked.size == proposed.size
       and last measured returned current
-      and blend.are_from(checked.draws, current)
+      and batches.are_in_stock(checked, current)
+      and every at, batch in checked {
+        is_as_proposed(batch, proposed[at], batches.left_after(current, proposed[..at]))
+      }
   }
 
   claim if succeeds {
@@ -69,55 +85,91 @@ pub fn fill(sales: SalesOfficer, edit tx: Tx, order: Order, proposed: Blend) -> 
   }
 
   // It only declines if a chosen lot has changed, so a fill doesn't search again for nothing.
-  claim if succeeds and not result and proposed.wanted == order.wanted() {
-    last measured returned current and any draw in proposed.draws {
-      any lot in current { lot.id == draw.lot.id and lot != draw.lot }
+  claim if succeeds and not result and batches.are_for(proposed, order.wanted()) {
+    last measured returned current and any at, batch in proposed {
+      has_changed(batch, batches.left_after(current, proposed[..at]))
     }
   }
 
-  ids = proposed.draws.map(draw => draw.lot.id)
+  ids = proposed.flat_map(batch => batch.draws.map(draw => draw.lot.id))
   current = measured(sales.user, edit tx, access.lots(sales.user).where("id = any({ids})"))
+  save(sales, edit tx, order, recheck_all(order.wanted(), proposed, current) else return false)
+  true
+}
+
+fn recheck_all(wanted: [Wanted], proposed: [Blend], current: [Lot]) -> List<Blend>? {
+  require proposed.size == wanted.size
+
+  var checked = List<Blend>(), left = copy current
+  for at, batch in proposed {
+    checked.push(try recheck(wanted[at], batch, left))
+    batches.deduct(edit left[..], batch)
+  }
+
+  checked
+}
+
+fn recheck(wanted: Wanted, proposed: Blend, left: [Lot]) -> Blend? {
+  claim if result is some(checked) {
+    checked.wanted == wanted and is_as_proposed(checked, proposed, left)
+  } else {
+    proposed.wanted != wanted or has_changed(proposed, left)
+  }
+
   draws = proposed.draws.map(draw => {
-    lot = current.first_where(lot => lot.id == draw.lot.id) else panic("a measured lot stays")
+    lot = left.first_where(lot => lot.id == draw.lot.id) else panic("a measured lot stays")
     Draw { lot, bags: draw.bags }
   })
 
   for at, draw in draws {
     was = proposed.draws[at].lot
-    if draw.lot.results != was.results or draw.lot.delivered_on != was.delivered_on { return false }
+    if draw.lot.results != was.results or draw.lot.delivered_on != was.delivered_on { return none }
 
     // More bags may allow a better blend, but fewer can't.
-    if draw.lot.bags_left > was.bags_left { return false }
+    if draw.lot.bags_left > was.bags_left { return none }
   }
 
-  save(sales, edit tx, order, Blend.of(order.wanted(), draws) else return false)
-  true
+  Blend.of(wanted, draws)
 }
 
-fn save(sales: SalesOfficer, edit tx: Tx, order: Order, checked: Blend) {
-  proved require checked.wanted == order.wanted()
+fn save(sales: SalesOfficer, edit tx: Tx, order: Order, checked: [Blend]) {
+  proved require batches.are_for(checked, order.wanted())
 
-  // Each of the blend's draws is saved once, for this order, and nothing else is.
-  claim before save_draw(_, _, filled, saved) {
-    filled == order and checked.draws.get(save_draw.calls.size) is some(draw) and saved.is_of(draw)
+  // Each batch is saved once, for this order and under its own number, and nothing else is.
+  claim before save_batch(_, _, filled, number, saved) {
+    filled == order and number == save_batch.calls.size + 1 and checked.get(number - 1) == saved
   }
 
-  claim if succeeds { save_draw.calls.size == checked.draws.size }
+  claim if succeeds { save_batch.calls.size == checked.size }
 
   // This comes first, so that a second fill of the order conflicts here and is run again, instead
   // of failing on a duplicate draw.
   tx.must_change("update {access.orders_for(sales)} set status = 'filled' where id = {order.id}")
+  for at, batch in checked { save_batch(sales, edit tx, order, at + 1, batch) }
+}
+
+fn save_batch(sales: SalesOfficer, edit tx: Tx, order: Order, number: Int, checked: Blend) {
+  // Each of the blend's draws is saved once, for this batch, and nothing else is.
+  claim before save_draw(_, _, filled, batch, saved) {
+    filled == order
+      and batch == number
+      and checked.draws.get(save_draw.calls.size) is some(draw)
+      and saved.is_of(draw)
+  }
+
+  claim if succeeds { save_draw.calls.size == checked.draws.size }
+
   for draw in checked.draws {
     saved = SavedDraw { lot_id: draw.lot.id, bags: draw.bags, results: draw.lot.results }
-    save_draw(sales, edit tx, order, saved)
+    save_draw(sales, edit tx, order, number, saved)
   }
 }
 
-fn save_draw(sales: SalesOfficer, edit tx: Tx, order: Order, draw: SavedDraw) {
+fn save_draw(sales: SalesOfficer, edit tx: Tx, order: Order, batch: Int, draw: SavedDraw) {
   Results { moisture, starch, fiber } = draw.results
   tx.execute("""
-    insert into {access.draws_for(sales)} (order_id, lot_id, bags, moisture, starch, fiber)
-    values ({order.id}, {draw.lot_id}, {draw.bags}, {moisture}, {starch}, {fiber})
+    insert into {access.draws_for(sales)} (order_id, batch, lot_id, bags, moisture, starch, fiber)
+    values ({order.id}, {batch}, {draw.lot_id}, {draw.bags}, {moisture}, {starch}, {fiber})
     """)
   tx.must_change("""
     update {access.lots_to_draw(sales)} set bags_drawn = bags_drawn + {draw.bags}
@@ -125,10 +177,14 @@ fn save_draw(sales: SalesOfficer, edit tx: Tx, order: Order, draw: SavedDraw) {
     """)
 }
 
-fn saved_draws(user: SignedIn<Worker>, edit tx: Tx, order: Order) -> List<SavedDraw> {
-  tx.all<SavedDraw>(
-    "select * from {access.draws(user)} where order_id = {order.id} order by lot_id"
+data BatchDraw is Row { batch: Int, draw: SavedDraw }
+
+// Each batch's draws, in mixing order.
+fn saved_draws(user: SignedIn<Worker>, edit tx: Tx, order: Order) -> List<List<SavedDraw>> {
+  rows = tx.all<BatchDraw>(
+    "select * from {access.draws(user)} where order_id = {order.id} order by batch, lot_id"
   )
+  rows.chunks_by(found => found.batch).map(batch => batch.map(found => found.draw))
 }
 
 // The sheet of a filled order.
@@ -136,13 +192,14 @@ pub fn sheet_of(user: SignedIn<Worker>, edit tx: Tx, order: Order) -> Sheet {
   claim if succeeds {
     last saved_draws(order: order) returned drawn
       and last measured returned lots
-      and result.shows([drawn], lots)
+      and result.shows(drawn, lots)
   }
 
   claim if succeeds { result.whole.value.bags == order.bags }
 
   drawn = saved_draws(user, edit tx, order)
-  if drawn.sum(draw => draw.bags) != order.bags { panic("a filled order's draws add up to it") }
-  ids = drawn.map(draw => draw.lot_id)
-  sheet.for_saved([drawn], measured(user, edit tx, access.lots(user).where("id = any({ids})")))
+  ids = drawn.flat_map(batch => batch.map(draw => draw.lot_id))
+  made = sheet.for_saved(drawn, measured(user, edit tx, access.lots(user).where("id = any({ids})")))
+  if made.whole.value.bags != order.bags { panic("a filled order's draws add up to it") }
+  made
 }
