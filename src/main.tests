@@ -728,6 +728,17 @@ test "an order that's smaller than its batch size is one batch, and is refused a
   })
 }
 
+test "of two loads that are filled at once, the one that can't be finished draws nothing" {
+  with_server(() => {
+    stock_five_lots()
+    _ = (place_in_batches(60, "30"), place_in_batches(60, "30"))
+    replies = tasks.map_index(2, at => fill(admin(), at + 1)).sorted_by(reply => reply.status())
+    expect batches_in(replies[0]) == [[(1, 20), (2, 10)], [(2, 10), (3, 20)]]
+    expect stop_in(replies[1]) == ("too_few_bags", 2, 30)
+    expect all_bags_left() == [0, 0, 0, 20, 20]
+  })
+}
+
 // ## What the database refuses, even if the server's own checks were skipped
 
 // Whether filling order 1 by hand, with these bags from lots 1, 2 and so on, breaks that rule.
@@ -960,13 +971,53 @@ test "a fill and any change to a lot that it chose end as if one came wholly bef
   })
 }
 
+test "a fill and any change to a lot in its later batches end as if one came before the other" {
+  set_time_limit(5m)
+  with_server(() => {
+    (method, route, body) = each(
+      ("PATCH", "", `{"bags":4}`),  // That's enough for either batch, but not for both.
+      ("PATCH", "", `{"bags":7}`),
+      ("PATCH", "", `{"delivered_on":"2027-03-01"}`),
+      ("PUT", "/results", `{"moisture":12,"starch":80,"fiber":2}`),
+      ("POST", "/safety-checks", `{"name":"mold","verdict":"failed"}`),
+    )
+    ada = add_member("Adaeze")
+    _ = aged_lot(ada, 1_000, "12", 10)
+
+    delays = [-1_000, 1_000] + List.filled_by(20, step => 3 * step)
+    outcomes = delays.map(delay => {
+      (first, lot) = (aged_lot(ada, 4, "12", 30), aged_lot(ada, 6, "12", 20))
+      order = place_in_batches(12, "4").int_at("id")
+      replies = tasks.map_index(2, at => {
+        wait(1ms * max(0, if at == 0 { -delay } else { delay }))
+        if at == 0 { return fill(admin(), order) }
+        admin().call(method, "/lots/{lot}{route}", body)
+      })
+
+      expect replies[0].status() == 200
+      sheet = replies[0].body.replace("\"lot_id\":{first},", "").replace("\"lot_id\":{lot},", "")
+      told_lab: Int? = if replies[1].status() == 409 {
+        none
+      } else {
+        replies[1].int_at("bags_left")
+      }
+
+      (sheet, told_lab, record_check(admin(), lot, "failed").int_at("bags_left"))
+    })
+
+    expect outcomes[0] != outcomes[1] and Set.of(outcomes[2..]) == Set.of(outcomes[..2])
+  })
+}
+
 test "of a fill and a cancel of one order, just one succeeds" {
   set_time_limit(120s)
   with_server(() => {
-    _ = stock_lot(add_member("Adaeze"), 30, "12")
+    bags = each(1, 2)  // Each is a batch.
+    _ = stock_lot(add_member("Adaeze"), 30 * bags, "12")
     var filled = 0
     for delay in 0..60 by 2 {
-      order = place(admin(), 1).int_at("id")
+      placed = if bags == 1 { place(admin(), 1) } else { place_in_batches(bags, "1") }
+      order = placed.int_at("id")
       statuses = tasks.map_index(2, at => {
         if at == 0 { return fill(admin(), order).status() }
         wait(1ms * delay)
@@ -976,7 +1027,7 @@ test "of a fill and a cancel of one order, just one succeeds" {
       is_filled = admin().get("/orders/{order}").text_at("status") == "filled"
       expect statuses == if is_filled { [200, 409] } else { [409, 200] }
       if is_filled { filled += 1 }
-      expect bags_left(1) == 30 - filled
+      expect bags_left(1) == (30 - filled) * bags
     }
 
     expect 0 < filled < 30  // The delays reach from before the draw to after it.
@@ -1037,10 +1088,15 @@ test "once a token's end has been answered, no request that used it changes anyt
 
 // Whatever fails, a fill draws all of its bags or none, and one that was acknowledged is kept. When
 // it's tried again, it has drawn them exactly once, and credits each member as the match did.
-fn fill_survives(only: [FaultKind] = FaultKind.all, except: [FaultKind] = []) {
+fn fill_survives(
+  only: [FaultKind] = FaultKind.all,
+  except: [FaultKind] = [],
+  in_batches: Bool = false,
+) {
   with_server(() => {
     _ = (stock_lot(add_member("Adaeze"), 20, "10"), stock_lot(add_member("Bola"), 20, "15"))
-    _ = place(admin(), 10)
+    limits = `{"moisture":{"max":13}}`
+    _ = if in_batches { place_in_batches(10, "5", limits) } else { place(admin(), 10, limits) }
     shown = admin().get("/orders/1/match").body
 
     first = simulate(only: only, except: except, () => fill(admin(), 1))
@@ -1075,6 +1131,26 @@ test "a fill survives a crash or a power loss" {
 test "a fill survives any other fault" {
   set_time_limit(120s)
   fill_survives(except: [:lost_request, :lost_reply, :crash, :power_loss])
+}
+
+test "a fill in batches survives a lost call to the database" {
+  set_time_limit(120s)
+  fill_survives(only: [:lost_request], in_batches: true)
+}
+
+test "a fill in batches survives a lost reply from the database" {
+  set_time_limit(120s)
+  fill_survives(only: [:lost_reply], in_batches: true)
+}
+
+test "a fill in batches survives a crash or a power loss" {
+  set_time_limit(120s)
+  fill_survives(only: [:crash, :power_loss], in_batches: true)
+}
+
+test "a fill in batches survives any other fault" {
+  set_time_limit(120s)
+  fill_survives(except: [:lost_request, :lost_reply, :crash, :power_loss], in_batches: true)
 }
 
 fn set_up_workers(name: Str) -> Customer {
