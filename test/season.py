@@ -1,6 +1,7 @@
 #!/usr/bin/env python3
 """Runs two copies of the built server on one database, with 1,000 lots in stock. Orders are filled
-through both at once, and then every sheet and lot is audited in exact fractions."""
+through both at once, and then every sheet and lot is audited in exact fractions. Truckloads are
+then filled from a stock of their own."""
 import datetime
 import json
 import os
@@ -61,9 +62,14 @@ def some_results():
     return [percent(9, 15), percent(65, 85), percent(1, 4)]
 
 
-def add_order(bags, moisture, starch, fiber):
+def add_order(bags, moisture, starch, fiber, **more):
     limits = {"moisture": {"max": moisture}, "starch": {"min": starch}, "fiber": {"max": fiber}}
-    return call("POST", "/orders", {"buyer": "Ibadan Bakery", "bags": bags, "limits": limits})
+    return call("POST", "/orders", {"buyer": "Ibadan Bakery", "bags": bags, "limits": limits, **more})
+
+
+def fill(job):
+    order, copy = job
+    return call("POST", f"/orders/{order['id']}/fill", copy=copy, allowed=(200, 422))
 
 
 def all_lots():
@@ -76,17 +82,32 @@ def all_lots():
         query = "?after=" + page["next"]
 
 
-def audit(order, sheet, lots):
-    parts = [(lots[line["lot_id"]], line["bags"]) for line in sheet["lots"]]
-    assert 1 <= len(parts) <= 3 and sum(bags for _, bags in parts) == order["bags"]
+def audit_mix(order, mix, lots):
+    """Audits a batch or the top of a sheet, and returns the bags that it takes from each lot."""
+    parts = [(lots[line["lot_id"]], line["bags"]) for line in mix["lots"]]
+    taken = Counter({lot["id"]: bags for lot, bags in parts})
+    assert len(taken) == len(parts) and sum(taken.values()) == mix["bags"]
     assert all(lot["safety"] == "passed" for lot, _ in parts)
     for measure in MEASURES:
-        average = sum(lot["results"][measure] * bags for lot, bags in parts) / order["bags"]
+        average = sum(lot["results"][measure] * bags for lot, bags in parts) / mix["bags"]
         assert order["limits"][measure]["min"] <= average <= order["limits"][measure]["max"]
+        assert abs(mix["averages"][measure] - average) <= Fraction(1, 200)
     owed = Counter()
     for lot, bags in parts:
         owed[lot["member_id"]] += bags
-    assert owed == {share["member"]["id"]: share["bags"] for share in sheet["contributions"]}
+    shares = [(share["member"]["id"], share["bags"]) for share in mix["contributions"]]
+    assert sorted(owed.items()) == sorted(shares)
+    return taken
+
+
+def audit(order, sheet, lots):
+    taken, rest = Counter(), order["bags"]
+    for number, batch in enumerate(sheet["batches"], 1):
+        assert batch["number"] == number and 1 <= len(batch["lots"]) <= 3
+        assert batch["bags"] == min(rest, order.get("batch_bags", rest))
+        taken += audit_mix(order, batch, lots)
+        rest -= batch["bags"]
+    assert rest == 0 and audit_mix(order, sheet, lots) == taken
 
 
 def season():
@@ -102,10 +123,8 @@ def season():
     orders = [add_order(10_000, 15, 65, 4), add_order(50, 8, 70, 3)]
     for _ in range(40):
         orders.append(add_order(rng.randint(1, 150), percent(11, 14), percent(68, 78), percent(2, 4)))
-
-    def fill(job):
-        order, copy = job
-        return call("POST", f"/orders/{order['id']}/fill", copy=copy, allowed=(200, 422))
+    for at, bags, batch_bags in [(10, 600, 50), (20, 205, 20), (30, 300, 3)]:
+        orders.insert(at, add_order(bags, 13, 70, 3, batch_bags=batch_bags))
 
     began = time.monotonic()
     with ThreadPoolExecutor(8) as pool:
@@ -124,6 +143,34 @@ def season():
     assert all(0 <= lot["bags_left"] == lot["bags"] - drawn[id] for id, lot in lots.items())
 
 
+def write_off_stock():
+    with ThreadPoolExecutor(4) as pool:
+        drawn = {id: lot["bags"] - lot["bags_left"] for id, lot in all_lots().items() if lot["bags_left"]}
+        list(pool.map(lambda id: call("PATCH", f"/lots/{id}", {"bags": drawn[id]}), drawn))
+
+
+def truckloads():
+    """A usual load and then the largest, from 1,000 lots of 8 to 60 bags."""
+    write_off_stock()
+    for _ in range(1_000):
+        results = [round(rng.gauss(*spread), 2) for spread in [(12, 1.2), (74, 3), (2.1, 0.4)]]
+        add_lot(rng.randint(1, 40), rng.randint(8, 60), rng.randint(1, 90), results, "passed")
+
+    usual = add_order(600, 12, 72, 2, batch_bags=50)
+    largest = add_order(10_000, 16, 65, 4, batch_bags=100)
+    for order in [usual, largest]:
+        before, began = all_lots(), time.monotonic()
+        sheet = fill((order, 0))
+        seconds = time.monotonic() - began
+        print(f"{len(sheet['batches'])} batches took {seconds:.1f} s")
+        assert seconds < 10
+
+        after = all_lots()
+        audit(order, sheet, after)
+        drawn = Counter({line["lot_id"]: line["bags"] for line in sheet["lots"]})
+        assert all(lot["bags_left"] == before[id]["bags_left"] - drawn[id] for id, lot in after.items())
+
+
 servers = []
 try:
     for copy, port in enumerate(PORTS):
@@ -132,6 +179,7 @@ try:
             servers.append(subprocess.Popen([os.environ["PROGRAM"]], env=settings, stderr=log))
         wait_until_up(copy)
     season()
+    truckloads()
 finally:
     for server in servers:
         server.terminate()
