@@ -91,10 +91,14 @@ pub fn fill(sales: SalesOfficer, edit tx: Tx, order: Order, proposed: [Blend]) -
     }
   }
 
-  ids = proposed.flat_map(batch => batch.draws.map(draw => draw.lot.id))
+  ids = lot_ids(proposed)
   current = measured(sales.user, edit tx, access.lots(sales.user).where("id = any({ids})"))
   save(sales, edit tx, order, recheck_all(order.wanted(), proposed, current) else return false)
   true
+}
+
+fn lot_ids(blends: [Blend]) -> List<Int> {
+  blends.flat_map(batch => batch.draws.map(draw => draw.lot.id))
 }
 
 fn recheck_all(wanted: [Wanted], proposed: [Blend], current: [Lot]) -> List<Blend>? {
@@ -145,6 +149,16 @@ fn save(sales: SalesOfficer, edit tx: Tx, order: Order, checked: [Blend]) {
   // This comes first, so that a second fill of the order conflicts here and is run again, instead
   // of failing on a duplicate draw.
   tx.must_change("update {access.orders_for(sales)} set status = 'filled' where id = {order.id}")
+
+  // A batch has its lots in order of id, but two loads could reach the same lots in opposite
+  // orders, and deadlock.
+  if checked.size > 1 {
+    _ = tx.all<Int>("""
+      select id from {access.lots_to_draw(sales)} where id = any({lot_ids(checked)})
+      order by id for no key update
+      """)
+  }
+
   for at, batch in checked { save_batch(sales, edit tx, order, at + 1, batch) }
 }
 

@@ -6,6 +6,7 @@ import datetime
 import json
 import os
 import random
+import statistics
 import subprocess
 import time
 import urllib.error
@@ -171,6 +172,25 @@ def truckloads():
         assert all(lot["bags_left"] == before[id]["bags_left"] - drawn[id] for id, lot in after.items())
 
 
+def opposite_loads():
+    """One load begins with the dampest lot and the other with the driest. If they deadlock, Postgres
+    takes a second to notice."""
+    write_off_stock()
+    seconds = []
+    for _ in range(7):
+        for step in range(30):
+            add_lot(1, 10, 1, [8 + step / 10, 75, 2], "passed")
+        load = {"buyer": "Kano Mills", "bags": 300, "batch_bags": 10}
+        ends = [{"max": 14}, {"min": 5}]
+        orders = [call("POST", "/orders", {**load, "limits": {"moisture": end}}) for end in ends]
+        began = time.monotonic()
+        with ThreadPoolExecutor(2) as pool:
+            replies = list(pool.map(fill, zip(orders, (0, 1))))
+        seconds.append(time.monotonic() - began)
+        assert sorted(reply["outcome"] for reply in replies) == ["blend", "no_match"]
+    assert statistics.median(seconds) < 1, seconds
+
+
 servers = []
 try:
     for copy, port in enumerate(PORTS):
@@ -180,6 +200,7 @@ try:
         wait_until_up(copy)
     season()
     truckloads()
+    opposite_loads()
 finally:
     for server in servers:
         server.terminate()
