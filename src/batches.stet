@@ -1,4 +1,6 @@
 // Splits an order into batches, and chooses a blend for each in turn.
+part proofs/batches
+
 import ./blend { Bags, Blend, Lot, Wanted }
 import ./obstacle { Obstacle }
 import ./ranking
@@ -40,8 +42,18 @@ pub spec fn are_in_stock(blends: [Blend], lots: [Lot]) -> Bool {
   every lot in lots { bags_taken(blends, lot.id) <= lot.bags_left }
 }
 
+// Whether `left` is the stock with exactly these blends' bags taken out.
+pub spec fn is_deducted(left: [Lot], lots: [Lot], blends: [Blend]) -> Bool {
+  left.size == lots.size and every at, lot in lots {
+    left[at] == Lot { ..lot, bags_left: left[at].bags_left }
+      and left[at].bags_left == lot.bags_left - bags_taken(blends, lot.id)
+  }
+}
+
 // Takes a blend's bags out of the lots that it was chosen from.
 pub fn deduct(edit lots: [Lot], found: Blend) {
+  claim is_deducted(lots, old lots, [found])
+
   for edit lot in lots {
     lot.bags_left -= found.draws.sum(draw => if draw.lot.id == lot.id { draw.bags } else { 0 })
   }
@@ -75,10 +87,18 @@ pub fn plan(wanted: [Wanted], lots: [Lot]) -> Plan {
   claim result.is_right_for(wanted, lots)
 
   var blends = List<Blend>(), left = copy lots
-  for batch in wanted {
+  for at, batch in wanted {
+    invariant blends.size == at and is_deducted(left, lots, blends)
+    invariant are_best(blends, wanted, lots)
+
+    proof deducted_is_left(left, lots, blends)
     best =
       search.best_blend(batch, left) else return :stopped(blends, obstacle.explain(batch, left))
+    spec before = left
     deduct(edit left[..], best)
+    proof deductions_add_up(left, before, lots, blends, best)
+    proof deducted_is_left(left, lots, blends + [best])
+    proof one_more_is_best(blends, best, wanted, lots)
     blends.push(best)
   }
 

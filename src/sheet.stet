@@ -1,4 +1,6 @@
 // The mixing sheet: which bags to take, what they average, and whose they are.
+part proofs/sheet
+
 import format { Flat }
 import json { Json }
 import sql { Row }
@@ -146,6 +148,32 @@ pub proof fn reads_back(blends: [Blend], drawn: [List<SavedDraw>], later: [Lot],
   require every at, found in blends { is_kept(found, drawn[at], later) }
   require shown.shows(drawn, later)
   claim shown.offers(blends)
+
+  prove every at in 0..blends.size { shown.batches[at].mix.value.offers(blends[at]) } by {
+    batch_reads_back(blends[at], drawn[at], later, shown.batches[at].mix.value)
+  }
+}
+
+// The top of a sheet has all of the order's bags, and shows no average outside its limits either.
+pub proof fn top_fills_order(shown: Sheet, blends: [Blend], limits: Limits) {
+  require shown.offers(blends) and not blends.is_empty()
+  require every found in blends { found.wanted.limits == limits }
+  claim shown.whole.value.bags == blends.sum(found => found.wanted.bags)
+  claim shown.whole.value.is_within(limits)
+
+  prove every measure: Measure {
+    limits.on(measure).min <= shown.whole.value.averages.of(measure) <= limits.on(measure).max
+  } by {
+    all_meet_limit(shown.batches, blends, limits, measure)
+    rounding_stays_within(
+      shown.whole.value.averages.of(measure),
+      limits.on(measure),
+      weighted_sum(all_lines(shown.batches), measure),
+      shown.whole.value.bags,
+    )
+  }
+
+  all_meet_limit(shown.batches, blends, limits, :moisture)
 }
 
 spec fn is_kept(found: Blend, drawn: [SavedDraw], later: [Lot]) -> Bool {

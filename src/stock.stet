@@ -65,6 +65,19 @@ spec fn has_changed(proposed: Blend, lots: [Lot]) -> Bool {
   }
 }
 
+// In these two, each batch is held to what the earlier ones leave.
+spec fn are_as_proposed(checked: [Blend], proposed: [Blend], lots: [Lot]) -> Bool {
+  checked.size == proposed.size
+    and batches.are_in_stock(checked, lots)
+    and every at, batch in checked {
+      is_as_proposed(batch, proposed[at], batches.left_after(lots, proposed[..at]))
+    }
+}
+
+spec fn any_has_changed(proposed: [Blend], lots: [Lot]) -> Bool {
+  any at, batch in proposed { has_changed(batch, batches.left_after(lots, proposed[..at])) }
+}
+
 // Fills an open order with the blends that were found for its batches, if they still meet every
 // rule with their lots as they are now, and the lab hasn't corrected what they were chosen by.
 // Returns whether it did.
@@ -72,12 +85,8 @@ pub fn fill(sales: SalesOfficer, edit tx: Tx, order: Order, proposed: [Blend]) -
   // What's saved is the proposed flour, and was checked against lots read in this transaction.
   claim before save(_, _, filled, checked) {
     filled == order
-      and checked.size == proposed.size
       and last measured returned current
-      and batches.are_in_stock(checked, current)
-      and every at, batch in checked {
-        is_as_proposed(batch, proposed[at], batches.left_after(current, proposed[..at]))
-      }
+      and are_as_proposed(checked, proposed, current)
   }
 
   claim if succeeds {
@@ -86,9 +95,7 @@ pub fn fill(sales: SalesOfficer, edit tx: Tx, order: Order, proposed: [Blend]) -
 
   // It only declines if a chosen lot has changed, so a fill doesn't search again for nothing.
   claim if succeeds and not result and batches.are_for(proposed, order.wanted()) {
-    last measured returned current and any at, batch in proposed {
-      has_changed(batch, batches.left_after(current, proposed[..at]))
-    }
+    last measured returned current and any_has_changed(proposed, current)
   }
 
   ids = lot_ids(proposed)
@@ -103,13 +110,34 @@ fn lot_ids(blends: [Blend]) -> List<Int> {
 
 fn recheck_all(wanted: [Wanted], proposed: [Blend], current: [Lot]) -> List<Blend>? {
   require proposed.size == wanted.size
+  claim if result is some(checked) {
+    batches.are_for(checked, wanted) and are_as_proposed(checked, proposed, current)
+  }
+
+  claim if result is none and batches.are_for(proposed, wanted) {
+    any_has_changed(proposed, current)
+  }
 
   var checked = List<Blend>(), left = copy current
   for at, batch in proposed {
-    checked.push(try recheck(wanted[at], batch, left))
-    batches.deduct(edit left[..], batch)
+    invariant checked.size == at and batches.is_deducted(left, current, proposed[..at])
+    invariant batches.is_deducted(left, current, checked)
+    invariant every done, made in checked {
+      made.wanted == wanted[done]
+        and is_as_proposed(made, proposed[done], batches.left_after(current, proposed[..done]))
+    }
+
+    proof batches.deducted_is_left(left, current, proposed[..at])
+    again = try recheck(wanted[at], batch, left)
+    spec before = left
+    batches.deduct(edit left[..], again)
+    proof batches.deductions_add_up(left, before, current, checked, again)
+    proof batches.deductions_add_up(left, before, current, proposed[..at], batch)
+    prove proposed[..at] + [batch] == proposed[..at + 1]
+    checked.push(again)
   }
 
+  proof batches.deducted_is_left(left, current, checked)
   checked
 }
 
@@ -118,6 +146,12 @@ fn recheck(wanted: Wanted, proposed: Blend, left: [Lot]) -> Blend? {
     checked.wanted == wanted and is_as_proposed(checked, proposed, left)
   } else {
     proposed.wanted != wanted or has_changed(proposed, left)
+  }
+
+  claim if result is some(checked) {
+    every id: Int {
+      batches.bags_taken([checked], id) == batches.bags_taken([proposed], id)
+    }
   }
 
   draws = proposed.draws.map(draw => {
