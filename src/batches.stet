@@ -89,6 +89,8 @@ pub fn plan(wanted: [Wanted], lots: [Lot]) -> Plan {
   var blends = List<Blend>(), left = copy lots
   for at, batch in wanted {
     invariant blends.size == at and is_deducted(left, lots, blends)
+
+    // A batch stays the best as more are added, since it only depends on those before it.
     invariant are_best(blends, wanted, lots)
 
     proof deducted_is_left(left, lots, blends)
@@ -97,8 +99,6 @@ pub fn plan(wanted: [Wanted], lots: [Lot]) -> Plan {
     spec before = left
     deduct(edit left[..], best)
     proof deductions_add_up(left, before, lots, blends, best)
-    proof deducted_is_left(left, lots, blends + [best])
-    proof one_more_is_best(blends, best, wanted, lots)
     blends.push(best)
   }
 

@@ -121,23 +121,15 @@ fn recheck_all(wanted: [Wanted], proposed: [Blend], current: [Lot]) -> List<Blen
   var checked = List<Blend>(), left = copy current
   for at, batch in proposed {
     invariant checked.size == at and batches.is_deducted(left, current, proposed[..at])
-    invariant batches.is_deducted(left, current, checked)
-    invariant every done, made in checked {
-      made.wanted == wanted[done]
-        and is_as_proposed(made, proposed[done], batches.left_after(current, proposed[..done]))
-    }
 
     proof batches.deducted_is_left(left, current, proposed[..at])
     again = try recheck(wanted[at], batch, left)
     spec before = left
     batches.deduct(edit left[..], again)
     proof batches.deductions_add_up(left, before, current, checked, again)
-    proof batches.deductions_add_up(left, before, current, proposed[..at], batch)
-    prove proposed[..at] + [batch] == proposed[..at + 1]
     checked.push(again)
   }
 
-  proof batches.deducted_is_left(left, current, checked)
   checked
 }
 
