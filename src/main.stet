@@ -13,7 +13,7 @@ import ./access { Role, Worker }
 import ./accounts
 import ./database
 import ./lots
-import ./matching { Retries }
+import ./matching { BatchRetries, Retries }
 import ./members
 import ./orders
 
@@ -46,8 +46,8 @@ fn main() {
   var opened = db.open_from_settings(db.all_serializable())
   opened.migrate<database.Migrations>()
 
-  // The cores that serve requests share the database's connections, and one queue of retries.
-  with Retries = semaphore.Semaphore.new(1) {
+  // The cores that serve requests share the database's connections, and the queues of retries.
+  with Retries = semaphore.Semaphore.new(1), BatchRetries = semaphore.Semaphore.new(1) {
     cores.each(config.core_count(port), _ => {
       with Db = opened {
         http.serve(

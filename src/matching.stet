@@ -84,6 +84,9 @@ fn preview(user: SignedIn<Worker>, request: http.Request, id: Int) -> Outcome {
 // isn't held up by a slow order.
 pub locked port Retries = semaphore.Semaphore
 
+// An order in batches needs a search for each, so those have a queue of their own.
+pub locked port BatchRetries = semaphore.Semaphore
+
 // Draws every batch or none. An order is only filled once, so a repeat gets the same sheet.
 fn fill(sales: SalesCaller, request: http.Request, id: Int) -> http.Response {
   claim before find_match(_, wanted, lots) { is_as_read(id, wanted, lots) }
@@ -99,11 +102,8 @@ fn fill(sales: SalesCaller, request: http.Request, id: Int) -> http.Response {
   claim before http.json(status, _) { status == 200 or last find_match returned :stopped(_, _) }
 
   var attempt = attempt_fill(sales, request, id)
-  while attempt is :overtaken {
-    attempt = semaphore.with_permit(
-      Retries,
-      () => attempt_fill(sales, request, id),
-    ) catch tasks.CancelReason(_) {
+  while attempt is :overtaken(in_batches) {
+    attempt = attempt_in_turn(sales, request, id, in_batches) catch tasks.CancelReason(_) {
       fail error.unavailable("other fills took too long")
     }
   }
@@ -114,7 +114,20 @@ fn fill(sales: SalesCaller, request: http.Request, id: Int) -> http.Response {
 }
 
 // It's overtaken if another request has changed the chosen lots or the order.
-type Attempt = filled | no_match(Refusal) | overtaken
+type Attempt = filled | no_match(Refusal) | overtaken(in_batches: Bool)
+
+fn attempt_in_turn(
+  sales: SalesCaller,
+  request: http.Request,
+  id: Int,
+  in_batches: Bool,
+) -> Attempt {
+  if in_batches {
+    semaphore.with_permit(BatchRetries, () => attempt_fill(sales, request, id))
+  } else {
+    semaphore.with_permit(Retries, () => attempt_fill(sales, request, id))
+  }
+}
 
 fn attempt_fill(sales: SalesCaller, request: http.Request, id: Int) -> Attempt {
   (order, lots) = db.snapshot(tx => {
@@ -129,7 +142,7 @@ fn attempt_fill(sales: SalesCaller, request: http.Request, id: Int) -> Attempt {
       if db.transaction(tx => draw_if_open(sales, edit tx, id, best)) {
         :filled
       } else {
-        :overtaken
+        :overtaken(in_batches: order.batch_bags is not none)
       }
     }
   }

@@ -172,6 +172,28 @@ def truckloads():
         assert all(lot["bags_left"] == before[id]["bags_left"] - drawn[id] for id, lot in after.items())
 
 
+def small_fills_beside_a_load():
+    """Small fills that lose their lots to each other don't wait for a long load's second search."""
+    load, began = add_order(1_200, 12, 72, 2, batch_bags=50), time.monotonic()
+    chosen = call("GET", f"/orders/{load['id']}/match")["lots"][0]["lot_id"]
+    search_seconds, seconds = time.monotonic() - began, []
+    with ThreadPoolExecutor(7) as pool:
+        filling = pool.submit(fill, (load, 0))
+        time.sleep(search_seconds / 4)
+        call("POST", f"/lots/{chosen}/safety-checks", {"name": "mold", "verdict": "failed"})
+        while not filling.done():
+            for _ in range(6):
+                add_lot(1, 10, 1, [99, 1, 99], "passed")  # The load can't use these.
+            small = {"buyer": "Oyo Feeds", "bags": 10, "limits": {"fiber": {"min": 99}}}
+            jobs = [(call("POST", "/orders", small), 0) for _ in range(6)]
+            began = time.monotonic()
+            assert all(reply["outcome"] == "blend" for reply in pool.map(fill, jobs))
+            seconds.append(time.monotonic() - began)
+    print(f"beside a search of {search_seconds:.1f} s, small fills took up to {max(seconds):.1f} s")
+    audit(load, filling.result(), all_lots())
+    assert max(seconds) < search_seconds / 2
+
+
 def opposite_loads():
     """One load begins with the dampest lot and the other with the driest. If they deadlock, Postgres
     takes a second to notice."""
@@ -200,6 +222,7 @@ try:
         wait_until_up(copy)
     season()
     truckloads()
+    small_fills_beside_a_load()
     opposite_loads()
 finally:
     for server in servers:
