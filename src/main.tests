@@ -716,6 +716,18 @@ test "an earlier batch isn't rearranged to help a later one" {
   })
 }
 
+test "a last batch of one bag counts as one bag in the whole order's averages" {
+  with_server(() => {
+    ada = add_member("Adaeze")
+    _ = (aged_lot(ada, 1, "11", 30), aged_lot(ada, 1, "11.01", 20), aged_lot(ada, 1, "11", 10))
+    _ = place_in_batches(3, "2")
+    sheet = fill(admin(), 1)
+    expect batches_in(sheet) == [[(1, 1), (2, 1)], [(3, 1)]]
+    expect ["batches.0.", "batches.1.", ""].map(under => sheet.json_at("{under}averages.moisture"))
+      == ["11.01", "11.00", "11.00"]
+  })
+}
+
 test "an order that's smaller than its batch size is one batch, and is refused as batch 1" {
   with_server(() => {
     _ = (place_in_batches(30, "50"), place(admin(), 30, `{"moisture":{"max":12}}`))
