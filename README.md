@@ -1,6 +1,6 @@
 # Blending cassava flour lots
 
-A cooperative's HTTP service, on Postgres. The lab records members' lots, and sales enters buyers' orders. For each order the service finds a single lot, or a blend of up to three in whole bags, that meets the buyer's limits on moisture, starch and fiber. It returns a mixing sheet with each member's contribution, or names the measure that prevents a match.
+A cooperative's HTTP service, on Postgres. The lab records members' lots, and sales enters buyers' orders. For each order the service finds a single lot, or a blend of up to three in whole bags, that meets the buyer's limits on moisture, starch and fiber. It returns a mixing sheet with each member's contribution, or names the measure that prevents a match. A large order can be mixed in several batches, each a blend of its own.
 
 It picks the blend that gives away the least quality and uses the oldest flour, so the best lots are kept for stricter orders. Quality counts even on a measure that the buyer left open. There's one exception: if a measure's only limit caps how good it may be, such as starch of at most 80, the flour nearest that cap goes first, though it's the better flour. NOTES.md says how quality and age are weighed.
 
@@ -26,12 +26,13 @@ That serves http://127.0.0.1:8080 on a development database. For a real one, set
     api /orders --json '{"buyer": "Ibadan Bakery", "bags": 30, "limits": {"moisture": {"max": 13}, "starch": {"min": 70}}}'
     api /orders/1/fill -X POST
 
-The sheet has 12 bags of Adaeze's dry flour, stretched with 18 of Bola's. Its `lots` are cut short here.
+The sheet has 12 bags of Adaeze's dry flour, stretched with 18 of Bola's. Its `lots` and `batches` are cut short here.
 
     {"outcome": "blend", "bags": 30, "averages": {"moisture": 13.00, "starch": 73.80, "fiber": 2.10},
      "lots": [{"lot_id": 1, "bags": 12, …}, {"lot_id": 2, "bags": 18, …}],
      "contributions": [{"member": {"id": 1, "name": "Adaeze"}, "bags": 12},
-                       {"member": {"id": 2, "name": "Bola"}, "bags": 18}]}
+                       {"member": {"id": 2, "name": "Bola"}, "bags": 18}],
+     "batches": [{"number": 1, "bags": 30, …}]}
 
 An order that can't be met is told why:
 
@@ -47,6 +48,22 @@ An order that can't be met is told why:
 | `out_of_reach` | Each of the `measures` prevents a match by itself |
 | `conflict` | Each of the `measures` can be met, but not all at once |
 
+## Batches
+An order with `batch_bags` is mixed that many bags at a time, in up to 100 batches, and the last has whatever remains. Each batch is a blend of up to three lots that meets every limit by itself. A fill draws every batch or none.
+
+A sheet's `batches` are in mixing order, each with its `number`, `bags`, `averages`, `lots` and `contributions`. The top of the sheet covers the whole order, with each lot and each member once. An order without `batch_bags` has one batch.
+
+If a batch can't be made, the whole order is refused with that batch's `reason` and `measures`, and stays open. `bags_possible` is the smaller load that sales can offer.
+
+    api /orders --json '{"buyer": "Kano Mills", "bags": 40, "batch_bags": 15, "limits": {"moisture": {"max": 13}}}'
+    api /orders/3/match
+
+    {"outcome": "no_match", "reason": "too_few_bags", "measures": [],
+     "message": "Batch 3 can't be made, with 30 bags possible before it. No three safe, tested lots hold 10 bags between them.",
+     "batch": 3, "bags_possible": 30}
+
+**Earlier batches are never rearranged to help a later one.** Each is the best blend of what the earlier ones leave, so the promises about turning an order away and saving the best flour apply batch by batch. An order can be refused though another arrangement would fill it. Say that 10 old bags have moisture 10, 10 fresh ones have 14, and the order is for 20 in batches of 10, with moisture at most 12. The first batch takes all of the old flour and the second can't be made, though five of each would have made both.
+
 ## Routes
 Every request has a bearer token. An account's role is `lab`, `sales` or `manager`. A manager may call any route, and `ADMIN_TOKEN` is the first manager's. No route can revoke or replace that one, so to end it, change the setting and restart.
 
@@ -59,8 +76,8 @@ Every request has a bearer token. An account's role is `lab`, `sales` or `manage
 | `PATCH /lots/:id` | lab | Corrects `bags` or `delivered_on` |
 | `PUT /lots/:id/results` | lab | Records or corrects `moisture`, `starch` and `fiber` |
 | `POST /lots/:id/safety-checks` | lab | Records a `name` and a `verdict`, which is `passed` or `failed` |
-| `POST /orders` | sales | Enters `buyer`, `bags` and `limits`, where each measure may have a `min` and a `max` |
-| `POST /orders/:id/fill` | sales | Draws the best blend and returns its sheet, or 422 with the reason that there's none |
+| `POST /orders` | sales | Enters `buyer`, `bags`, an optional `batch_bags`, and `limits`, where each measure may have a `min` and a `max` |
+| `POST /orders/:id/fill` | sales | Draws the best blend for each batch and returns the sheet, or 422 with the reason that one has none |
 | `POST /orders/:id/cancel` | sales | Cancels an open order |
 | `GET /orders/:id/match` | any role | Shows what a fill would do now, and draws nothing |
 | `GET /orders/:id/sheet` | any role | Shows a filled order's sheet |
@@ -69,21 +86,24 @@ Every request has a bearer token. An account's role is `lab`, `sales` or `manage
 Measures are percentages with up to two decimal places, and a lot or an order has up to 10,000 bags. A list has 100 `items` to a page, and its `next` goes in `?after=`. To retry a POST safely, send an `Idempotency-Key` header. A fill needs none, since a repeat gets the same sheet. `GET /healthz` needs no token.
 
 ## What's proved, and what's only tested
-**Checked on every call, by a check that's proved.** Every blend that's offered or drawn has passed one check. It's proved to accept exactly the blends in which:
+**Checked on every call, by a check that's proved.** Every batch that's offered or drawn has passed one check. It's proved to accept exactly the blends in which:
 - the exact weighted averages are within every limit
 - every lot has passed a safety check and failed none
-- one to three different lots give exactly the bags ordered, and none gives more than it has left.
+- one to three different lots give exactly the batch's bags, and none gives more than it has left.
 
-The check runs again in the transaction that draws the bags. It's proved that the search's blends pass it, as long as no two lots have one id.
+The check runs again in the transaction that draws the bags, on what the earlier batches leave. It's proved that the search's blends pass it, as long as no two lots have one id.
 
 **Proved, for a stock of any size.**
 - The search finds a blend whenever the lots that it's given can make one, and it uses only those lots.
 - No other blend of them is better, with quality and age weighed as in NOTES.md, and none that ties has fewer lots. So none has less quality to spare and flour as old, or older flour and no more to spare. Less to spare means plainer flour, except under a lone cap (above). src/ranking.stet states this apart from the search.
 - When there's no blend, the `reason` and `measures` are true. The blamed measures prevent a match, a conflict has none that could be left out, and an open measure is never blamed.
-- A match or a fill searches with the order and the stock that it has just read. A fill only answers 422 if that search found nothing, and otherwise saves just the draws that it found, each once. The step that saves them only declines if the order or one of their lots has changed. That a fill gets to that step is only tested.
-- A sheet lists each contributing member once, with exactly the bags on their lines, and those add up to its total.
-- An offered sheet has its blend's lots and bags, and its averages are still within the buyer's limits after they're rounded for display.
-- A filled order's sheet has just the draws that were read back, each credited to its lot's member. If those are the draws that were saved, it has the credits that were offered, and averages within the limits.
+- An order's batches have its limits and add up to its bags, and all but the last have `batch_bags`. The three points above hold of each batch, on what the earlier ones leave.
+- Together the batches take no more than a lot has left, both as the search read it and as it's read again for the draw.
+- A match or a fill searches with the order and the stock that it has just read. A fill only answers 422 if that search found nothing for a batch, and otherwise saves just the draws that it found, each once and under its batch's number. The step that saves them only declines if the order or one of their lots has changed. That a fill gets to that step is only tested.
+- A refused match's `batch` is the first that has no blend, and its `bags_possible` is the bags before that. That a fill says the same, and that an order for that many then matches, are only tested.
+- Each batch, and the top of the sheet, lists each contributing member once, with exactly the bags on their lines, and those add up to its total. The top lists each lot once, with its bags from every batch, and its averages are within half a hundredth of the exact ones over all the bags.
+- An offered sheet has its blends' lots and bags, and the averages of each batch and of the whole are still within the buyer's limits after they're rounded for display.
+- A filled order's sheet has just the batches that were read back, with each draw credited to its lot's member. If those are the draws that were saved, it has the credits that were offered, and averages within the limits.
 
 **Where the proofs stop.**
 - They can't see what a SQL statement does, so reading and writing the rows are only tested. So are the replies' JSON and the wording of a `message`.
@@ -91,18 +111,20 @@ The check runs again in the transaction that draws the bags. It's proved that th
 - The best blend is the best of the stock as it was read. A lot that arrives or changes during the search isn't reconsidered, unless it was chosen.
 
 **Checked as it runs.**
-- Postgres refuses any commit that breaks one of the three rules of the check above, changes or deletes a draw or a safety check, reopens an order, or gives a lot to another member.
+- Postgres refuses any commit that breaks one of the three rules of the check above for any batch, fills an order with a batch missing, changes or deletes a draw or a safety check, reopens an order, or gives a lot to another member.
 - A filled order's sheet isn't shown unless its draws add up to the order.
 
 **Only tested.**
 - That fills which race each other, a cancel or the lab draw their bags once, and never from a lot that was ruled out first. A fill and a change to a lot that it chose end as if one came before the other.
-- That a fill draws all of its bags or none under each single fault that the simulation has, such as a crash or a lost reply, and exactly once when it's retried. Faults that come together are only sampled.
+- That a fill draws all of its batches or none under each single fault that the simulation has, such as a crash or a lost reply, and exactly once when it's retried. Faults that come together are only sampled.
 - Who may call each route, and that no route saves anything with a token once it has been revoked or replaced.
-- Two real servers filling orders at once from 1,000 lots (test/season.py).
+- Two real servers filling orders at once from 1,000 lots, and truckloads of up to 100 batches (test/season.py).
 
-The search is also compared with two slow models, in case a claim is wrong. One tries every count of bags in thousands of small stocks. The other tries every set of lots in stocks of up to 300 lots of 8 to 60 bags, and checks a run of fills through the server.
+The search is also compared with two slow models, in case a claim is wrong. One tries every count of bags in thousands of small stocks, for single blends and batch by batch. The other tries every set of lots in stocks of up to 300 lots of 8 to 60 bags, and checks a run of fills through the server.
 
 ## Speed
 The search is exact, and never settles for a worse blend to save time. With 1,000 lots in stock, a usual order takes about 60 ms, and with 10,000 about 2 s. With 1,000 it can take up to 10 s if they all have the same delivery date, or if the buyer pins all three measures to exact values, and those cases grow with nearly the cube of the stock. So with 2,500 lots, such a pinned order runs out of time. With 10,000 lots, an order can also be slow if they all came in one week, and one for thousands of bags that leaves a measure open has taken up to 16 s. A request that's still searching after 30 s fails, and draws nothing.
 
-Fills that come at once often choose the same lots. Those that lose take turns to search again, within each copy of the server. With 1,000 lots, 100 such fills take about 10 s in all. One that's still waiting after 30 s gets 503, and can be sent again.
+Each batch is a search of its own, and they share those 30 s. With 1,000 lots, 600 bags in batches of 50 take about 1 s, and with 10,000 lots about 7 s. Batches get slower as the flour that fits runs low. So 100 batches with tight limits have taken about 20 s with 1,000 lots, and run out of time with 10,000.
+
+Fills that come at once often choose the same lots. Those that lose take turns to search again, within each copy of the server. With 1,000 lots, 100 such fills take about 10 s in all. One that's still waiting after 30 s gets 503, and can be sent again. Orders with `batch_bags` take their turns in a queue of their own, so other fills don't wait for those. Such an order searches all of its batches again if it loses a lot, so send large loads one at a time.
