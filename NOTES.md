@@ -1,7 +1,7 @@
 # Notes
 
 ## Open questions about the spec
-None.
+1. May sales correct a filled or canceled order, if only its buyer's name? The ticket doesn't say, and such an order has always been final. So for now any correction of one gets 409, even an empty one.
 
 ## Rules that must always hold
 1. A buyer never gets a batch whose exact weighted averages miss one of their limits, by however little.
@@ -12,6 +12,8 @@ None.
 6. An order is only turned away if one of its batches has no blend in what the earlier ones leave, and the measure that's blamed really does prevent that batch. An open measure never prevents one, and is never blamed. If `bags_possible` isn't 0, an order for that many, with the same limits and batch size, matches on the same stock.
 7. Better or fresher flour is never used where plainer or older flour would do. That is, no blend is chosen for a batch if another, from what the earlier batches leave, has less quality to spare and flour at least as old, or older flour and no more quality to spare. Age is averaged over the bags, and open measures count. The owner has made one exception to "plainer": where a measure's only limit caps how good it may be, the flour nearest that cap has the least to spare, so it goes first.
 8. A search never settles for a worse blend. Running out of time is a failure that draws nothing, and isn't turning the order away.
+9. A correction to an order is saved whole or not at all, and changes only what it names, even when several are sent at the same moment.
+10. No correction leaves an order with values that couldn't have been entered.
 
 ## Other rules
 - "Quality to spare" is the percentage points by which the averages clear the buyer's limits, added over all three measures. A measure that the buyer leaves open counts as if its limit were moisture at most 100, starch at least 0 or fiber at most 100. If a range has both ends, the one that counts is the most moisture, the least starch or the most fiber.
@@ -25,10 +27,11 @@ None.
 - A failed check is final, even if it was entered by mistake or a retest passes.
 - A match reserves nothing, so a later fill may use other lots. No flour is held back for a particular open order, so it goes to whichever sales fills first. Of fills that overlap, any may draw first.
 - A fill picks the best blends of the stock as it was when its search began. It searches again, from the first batch, if a lot in any batch is ruled out, runs short of what the batches take together, gains bags or has its results or date corrected before the draw, but not if another lot changes or arrives.
-- A filled or canceled order is final, and drawn bags never return to stock.
+- A fill also searches again if a correction changes its order's batches or limits before the draw, but not for a new `buyer`. A correction that comes after the draw is refused.
+- A filled or canceled order is final, and drawn bags never return to stock. Correcting one gets the 409 that canceling it does, before the new values are checked.
 - A filled order's sheet keeps the results that it was mixed by. It shows each lot's safety as it is now, so a later failure appears there.
 - A sheet lists lots by id, in each batch and at the top, and members in the order of their first lot there.
-- A `batch_bags` of null is the same as leaving it out.
+- In a new order, a `batch_bags` of null is the same as leaving it out.
 - If several pairs of measures conflict, the first is named, in the order moisture, starch, fiber.
 - A lot's `bags` includes those already drawn, and can't be corrected to fewer than that.
 - A delivery date is from the year 2000 up to today in Nigeria.
