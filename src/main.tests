@@ -751,6 +751,151 @@ test "of two loads that are filled at once, the one that can't be finished draws
   })
 }
 
+// ## Corrections
+
+fn correct(order: Int, body: Str) -> Reply { admin().patch("/orders/{order}", body) }
+
+// Lot 1 has 10 dry bags and lot 2 has 10 damp ones. Returns an order for 20 in batches of 5.
+fn place_refused_load() -> Reply {
+  ada = add_member("Adaeze")
+  _ = (aged_lot(ada, 10, "10"), aged_lot(ada, 10, "14"))
+  place_in_batches(20, "5")
+}
+
+test "a refused load is cut to the bags possible, and is then filled under its own number" {
+  with_server(() => {
+    entered = place_refused_load()
+    refused = fill(admin(), 1)
+    expect refused.status() == 422 and refused.int_at("bags_possible") == 15
+
+    wait(1h)
+    corrected = correct(1, `{"bags":15}`)
+    expect corrected.status() == 200
+    expect corrected.body == entered.body.replace(`"bags":20`, `"bags":15`)
+    expect admin().get("/orders/1").body == corrected.body
+    listed = admin().get("/orders")
+    expect listed.int_at("items.size") == 1 and listed.int_at("items.0.bags") == 15
+
+    expect batches_in(fill(admin(), 1)) == [[(1, 3), (2, 2)], [(1, 3), (2, 2)], [(1, 3), (2, 2)]]
+    expect all_bags_left() == [1, 4]
+  })
+}
+
+test "an order's batch size can be changed or taken away, and nothing is reserved" {
+  with_server(() => {
+    _ = place_refused_load()
+    expect correct(1, `{"batch_bags":10}`).int_at("batch_bags") == 10
+    expect batches_in(admin().get("/orders/1/match")) == [[(1, 5), (2, 5)], [(1, 5), (2, 5)]]
+
+    for shown in [correct(1, `{"batch_bags":null}`), admin().get("/orders/1")] {
+      expect shown.status() == 200 and not shown.contains("batch_bags")
+    }
+
+    expect batches_in(admin().get("/orders/1/match")) == [[(1, 10), (2, 10)]]
+    expect all_bags_left() == [10, 10]
+  })
+}
+
+fn is_out_of_reach(order: Int, measure: Str) -> Bool {
+  refused = admin().get("/orders/{order}/match")
+  refused.text_at("reason") == "out_of_reach" and refused.json_at("measures") == "[\"{measure}\"]"
+}
+
+test "one end of one limit can be moved or lifted, and the others stay" {
+  with_server(() => {
+    _ = aged_lot(add_member("Adaeze"), 20, "13")
+    _ = place(admin(), 10, `{"moisture":{"min":8,"max":12},"starch":{"min":70}}`)
+    expect is_out_of_reach(1, "moisture")
+
+    looser = correct(1, `{"limits":{"moisture":{"max":13}}}`)
+    expect looser.json_at("limits")
+      == `{"moisture":{"min":8.00,"max":13.00},"starch":{"min":70.00,"max":100.00},`
+        + `"fiber":{"min":0.00,"max":100.00}}`
+    expect lots_in(admin().get("/orders/1/match")) == [(1, 10)]
+
+    _ = correct(1, `{"limits":{"fiber":{"max":1.5}}}`)
+    expect is_out_of_reach(1, "fiber")
+    expect correct(1, `{"limits":{"fiber":{"max":100}}}`).body == looser.body
+    expect lots_in(admin().get("/orders/1/match")) == [(1, 10)]
+  })
+}
+
+fn is_refused_for(reply: Reply, field: Str) -> Bool {
+  reply.status() == 400 and reply.text_at("field") == field
+}
+
+test "a correction makes at most 100 batches, counting the values that it kept" {
+  with_server(() => {
+    _ = place_in_batches(200, "2")
+    expect is_refused_for(correct(1, `{"bags":201}`), "batch_bags")
+    expect is_refused_for(correct(1, `{"batch_bags":1}`), "batch_bags")
+    expect correct(1, `{"bags":201,"batch_bags":3}`).status() == 200
+  })
+}
+
+test "a correction with anything wrong in it saves nothing" {
+  with_server(() => {
+    entered =
+      admin().post("/orders", `{"buyer":"Kano Mils","bags":10,"limits":{"moisture":{"max":12}}}`)
+    expect is_refused_for(correct(1, `{"buyer":"Kano Mills","bags":0}`), "bags")
+    backward = correct(1, `{"buyer":"Kano Mills","limits":{"moisture":{"min":12.01}}}`)
+    expect is_refused_for(backward, "limits.moisture")
+    for body in [
+      `{"bags":null}`,
+      `{"buyer":null}`,
+      `{"limits":null}`,
+      `{"limits":{"moisture":null}}`,
+      `{"limits":{"moisture":{"max":null}}}`,
+      `{"limits":{"moisture":{"max":12.345}}}`,
+      `{"limits":{"moisture":{"max":12.0000000000000000001}}}`,
+      `{"limits":{"moisture":{"maximum":null}}}`,
+      `{"limits":{"fibre":{}}}`,
+      `{"limits":[]}`,
+      `{"status":"filled"}`,
+      `{"status":null}`,
+      `{"id":1}`,
+      `{"created_at":"2027-01-01T00:00:00Z"}`,
+      `{"bags":5,"bags":6}`,
+      `[]`,
+      `null`,
+      "",
+    ] {
+      expect correct(1, body).status() == 400
+    }
+
+    for body in [`{}`, `{"limits":{}}`, `{"limits":{"moisture":{}}}`] {
+      same = correct(1, body)
+      expect same.status() == 200 and same.body == entered.body
+    }
+  })
+}
+
+test "sales or a manager may correct an order, if there is one" {
+  with_server(() => {
+    (sales, body) = (hire("sales"), `{"buyer":"Kano Mills"}`)
+    _ = place(sales, 10)
+    callers = [anonymous(), hire("lab"), sales, hire("manager")]
+    expect callers.map(caller => caller.patch("/orders/1", body).status()) == [401, 403, 200, 200]
+    expect sales.patch("/orders/2", body).status() == 404
+  })
+}
+
+test "a filled or canceled order can't be corrected" {
+  with_server(() => {
+    _ = (stock_lot(add_member("Adaeze"), 20, "12"), place(admin(), 10), place(admin(), 10))
+    _ = (fill(admin(), 1), admin().post("/orders/2/cancel", ""))
+    before = all_rows()
+    for (order, code) in [(1, "filled"), (2, "canceled")] {
+      for body in [`{"buyer":"Kano Mills"}`, `{"bags":5}`, `{"bags":0}`, `{}`] {
+        refused = correct(order, body)
+        expect refused.status() == 409 and refused.text_at("code") == code
+      }
+    }
+
+    expect all_rows() == before
+  })
+}
+
 // ## What the database refuses, even if the server's own checks were skipped
 
 // Whether filling order 1 by hand, with these bags from lots 1, 2 and so on, breaks that rule.
@@ -1068,6 +1213,7 @@ test "once a token's end has been answered, no request that used it changes anyt
       ("lab", "PUT", "/lots/:lot/results", `{"moisture":9,"starch":80,"fiber":1}`),
       ("lab", "POST", "/lots/:lot/safety-checks", `{"name":"cyanide","verdict":"failed"}`),
       ("sales", "POST", "/orders", `{"buyer":"me","bags":1,"limits":{}}`),
+      ("sales", "PATCH", "/orders/:order", `{"bags":1}`),
       ("sales", "POST", "/orders/:order/cancel", ""),
       ("sales", "POST", "/orders/:order/fill", ""),
     )
@@ -1177,7 +1323,7 @@ fn set_up_workers(name: Str) -> Customer {
     sales.get("/orders/{filled}/sheet"),
   )
   _ = sales.post("/orders/{place(sales, 5).int_at("id")}/cancel", "")
-  _ = place(sales, 5)
+  _ = sales.patch("/orders/{place(sales, 5).int_at("id")}", `{"bags":6}`)
   Customer {
     people: [admin(), lab, sales],
     refused: [

@@ -1,4 +1,4 @@
-// The sales officer enters buyers' orders.
+// The sales officer enters buyers' orders, and corrects them.
 import error
 import json { Json }
 import sql { Row }
@@ -18,6 +18,7 @@ pub fn add_routes(edit router: http.Router<Worker>) {
   router.read("GET /orders", list_orders)
   router.query("GET /orders/:id", find)
   router.change("POST /orders", add_order)
+  router.change("PATCH /orders/:id", correct_order)
   router.change("POST /orders/:id/cancel", cancel)
 }
 
@@ -110,16 +111,23 @@ fn list_orders(user: SignedIn<Worker>, filter: Filter, paging: owned.Wanted<100>
   Page { items: page.items.map(found => found.order()), next: page.next }
 }
 
-data NewOrder is Json { buyer: Name, bags: Bags, batch_bags: Bags?, limits: Limits }
+// What sales enters, and may correct.
+data Terms is Json { buyer: Name, bags: Bags, batch_bags: Bags?, limits: Limits }
+
+fn Order.terms(self) -> Terms {
+  Terms { buyer: @buyer, bags: @bags, batch_bags: @batch_bags, limits: @limits }
+}
 
 const max_batches = 100
 
-fn add_order(sales: SalesOfficer, edit tx: Tx, new: NewOrder) -> Created<Order> {
-  if new.batch_bags is some(size) {
-    valid: Bags? = if new.bags <= max_batches * size { size } else { none }
-    _ = error.check_field("batch_bags", valid, "must make at most 100 batches")
-  }
+fn Terms.check_batch_count(self) {
+  size = @batch_bags else return
+  valid: Bags? = if @bags <= max_batches * size { size } else { none }
+  _ = error.check_field("batch_bags", valid, "must make at most 100 batches")
+}
 
+fn add_order(sales: SalesOfficer, edit tx: Tx, new: Terms) -> Created<Order> {
+  new.check_batch_count()
   Limits { moisture, starch, fiber } = new.limits
   added = tx.execute_one<OrderRow>("""
     insert into {access.orders_for(sales)} (buyer, bags, batch_bags,
@@ -129,6 +137,27 @@ fn add_order(sales: SalesOfficer, edit tx: Tx, new: NewOrder) -> Created<Order> 
     returning *
     """)
   Created(row.required(added).order())
+}
+
+fn correct_order(sales: SalesOfficer, edit tx: Tx, id: Int, patch: http.Patch<Terms>) -> Order {
+  order = find(sales.user, edit tx, id)
+  order.require_open()
+  corrected = patch.applied_to(order.terms())
+  corrected.check_batch_count()
+  save_terms(sales, edit tx, id, corrected)
+}
+
+fn save_terms(sales: SalesOfficer, edit tx: Tx, id: Int, terms: Terms) -> Order {
+  Limits { moisture, starch, fiber } = terms.limits
+  saved = tx.execute_one<OrderRow>("""
+    update {access.orders_for(sales)}
+    set buyer = {terms.buyer}, bags = {terms.bags}, batch_bags = {terms.batch_bags},
+      moisture_min = {moisture.min}, moisture_max = {moisture.max},
+      starch_min = {starch.min}, starch_max = {starch.max},
+      fiber_min = {fiber.min}, fiber_max = {fiber.max}
+    where id = {id} returning *
+    """)
+  row.required(saved).order()
 }
 
 fn cancel(sales: SalesOfficer, edit tx: Tx, id: Int) -> Order {
