@@ -755,6 +755,11 @@ test "of two loads that are filled at once, the one that can't be finished draws
 
 fn correct(order: Int, body: Str) -> Reply { admin().patch("/orders/{order}", body) }
 
+// An order as it's shown, but for its id and when it was entered.
+fn terms_in(order: Reply) -> Text {
+  order.body.replace("\"id\":{order.int_at("id")},", "").replace(order.text_at("created_at"), "")
+}
+
 // Lot 1 has 10 dry bags and lot 2 has 10 damp ones. Returns an order for 20 in batches of 5.
 fn place_refused_load() -> Reply {
   ada = add_member("Adaeze")
@@ -1188,6 +1193,43 @@ test "of a fill and a cancel of one order, just one succeeds" {
     }
 
     expect 0 < filled < 30  // The delays reach from before the draw to after it.
+  })
+}
+
+test "a fill and any correction of its order end as if one came wholly before the other" {
+  set_time_limit(5m)
+  with_server(() => {
+    (batch_bags, body) = each(
+      ("null", `{"limits":{"moisture":{"max":14}}}`),  // The old blend fits, but isn't the best.
+      ("null", `{"limits":{"moisture":{"max":11}}}`),
+      ("null", `{"limits":{"fiber":{"max":1}}}`),  // Nothing fits.
+      ("null", `{"bags":6}`),
+      ("null", `{"batch_bags":4}`),
+      ("null", `{"buyer":"Ibadan Bakery"}`),
+      ("4", `{"limits":{"moisture":{"max":14}}}`),
+      ("4", `{"bags":4}`),
+      ("4", `{"bags":12}`),
+      ("4", `{"batch_bags":6}`),
+      ("4", `{"batch_bags":null}`),
+    )
+
+    ada = add_member("Adaeze")
+    _ = (aged_lot(ada, 1_000, "10"), aged_lot(ada, 1_000, "14", 30))
+
+    delays = [-1_000, 1_000] + List.filled_by(20, step => 3 * step)
+    outcomes = delays.map(delay => {
+      (order, before) = (place_in_batches(8, batch_bags).int_at("id"), all_bags_left())
+      replies = tasks.map_index(2, at => {
+        wait(1ms * max(0, if at == 0 { -delay } else { delay }))
+        if at == 0 { fill(admin(), order) } else { correct(order, body) }
+      })
+
+      (after, kept) = (all_bags_left(), terms_in(admin().get("/orders/{order}")))
+      (replies[0].body, replies[1].status(), kept, before[0] - after[0], before[1] - after[1])
+    })
+
+    expect (outcomes[0].1, outcomes[1].1) == (200, 409)
+    expect Set.of(outcomes[2..]) == Set.of(outcomes[..2])
   })
 }
 

@@ -79,8 +79,8 @@ spec fn any_has_changed(proposed: [Blend], lots: [Lot]) -> Bool {
 }
 
 // Fills an open order with the blends that were found for its batches, if they still meet every
-// rule with their lots as they are now, and the lab hasn't corrected what they were chosen by.
-// Returns whether it did.
+// rule with their lots as they are now, and neither the lab nor sales has corrected what they were
+// chosen by. Returns whether it did.
 pub fn fill(sales: SalesOfficer, edit tx: Tx, order: Order, proposed: [Blend]) -> Bool {
   // What's saved is the proposed flour, and was checked against lots read in this transaction.
   claim before save(_, _, filled, checked) {
@@ -98,9 +98,13 @@ pub fn fill(sales: SalesOfficer, edit tx: Tx, order: Order, proposed: [Blend]) -
     last measured returned current and any_has_changed(proposed, current)
   }
 
+  // A blend may well meet corrected limits without being the best for them.
+  wanted = order.wanted()
+  if proposed.map(batch => batch.wanted) != wanted { return false }
+
   ids = lot_ids(proposed)
   current = measured(sales.user, edit tx, access.lots(sales.user).where("id = any({ids})"))
-  save(sales, edit tx, order, recheck_all(order.wanted(), proposed, current) else return false)
+  save(sales, edit tx, order, recheck_all(wanted, proposed, current) else return false)
   true
 }
 
