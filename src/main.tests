@@ -1233,6 +1233,37 @@ test "a fill and any correction of its order end as if one came wholly before th
   })
 }
 
+test "fills that wait for their turn go by their orders as they've been corrected meanwhile" {
+  set_time_limit(120s)
+  with_server(() => {
+    ada = add_member("Adaeze")
+    for age in 0..24 { _ = aged_lot(ada, 4, "12", age) }
+
+    // Each order changes from one queue to the other.
+    (entered, body) =
+      each(("null", `{"bags":6,"batch_bags":3}`), ("2", `{"bags":6,"batch_bags":null}`))
+    for _ in 0..12 { _ = place_in_batches(4, entered) }
+    replies = tasks.map_index(24, at => {
+      if at < 12 { return fill(admin(), at + 1) }
+      wait(15ms * (at - 12))
+      correct(24 - at, body)
+    })
+
+    var drawn = 0
+    for order in 1..=12 {
+      (sheet, status) = (replies[order - 1], replies[24 - order].status())
+      expect status is 200 | 409
+      expect sheet.int_at("bags") == if status == 200 { 6 } else { 4 }
+      has_batches = (entered == "null") == (status == 200)
+      expect sheet.int_at("batches.size") == if has_batches { 2 } else { 1 }
+      drawn += sheet.int_at("bags")
+    }
+
+    expect all_bags_left().sum() == 96 - drawn
+    expect 48 < drawn < 72  // Some corrections came before their draws, and some after.
+  })
+}
+
 fn all_rows() -> List<List<Text?>> {
   test_db.rows("""
     select account::text from account union all select member::text from member

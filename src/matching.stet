@@ -87,6 +87,12 @@ pub locked port Retries = semaphore.Semaphore
 // An order in batches needs a search for each, so those have a queue of their own.
 pub locked port BatchRetries = semaphore.Semaphore
 
+type Queue = plain | in_batches
+
+fn queue_for(order: Order) -> Queue {
+  if order.batch_bags is none { :plain } else { :in_batches }
+}
+
 // Draws every batch or none. An order is only filled once, so a repeat gets the same sheet.
 fn fill(sales: SalesCaller, request: http.Request, id: Int) -> http.Response {
   claim before find_match(_, wanted, lots) { is_as_read(id, wanted, lots) }
@@ -102,8 +108,8 @@ fn fill(sales: SalesCaller, request: http.Request, id: Int) -> http.Response {
   claim before http.json(status, _) { status == 200 or last find_match returned :stopped(_, _) }
 
   var attempt = attempt_fill(sales, request, id)
-  while attempt is :overtaken(in_batches) {
-    attempt = attempt_in_turn(sales, request, id, in_batches) catch tasks.CancelReason(_) {
+  while attempt is :overtaken(queue) {
+    attempt = attempt_in_turn(sales, request, id, queue) catch tasks.CancelReason(_) {
       fail error.unavailable("other fills took too long")
     }
   }
@@ -114,44 +120,44 @@ fn fill(sales: SalesCaller, request: http.Request, id: Int) -> http.Response {
 }
 
 // It's overtaken if another request has changed the chosen lots or the order.
-type Attempt = filled | no_match(Refusal) | overtaken(in_batches: Bool)
+type Attempt = filled | no_match(Refusal) | overtaken(Queue)
 
-fn attempt_in_turn(
-  sales: SalesCaller,
-  request: http.Request,
-  id: Int,
-  in_batches: Bool,
-) -> Attempt {
-  if in_batches {
-    semaphore.with_permit(BatchRetries, () => attempt_fill(sales, request, id))
-  } else {
-    semaphore.with_permit(Retries, () => attempt_fill(sales, request, id))
+fn attempt_in_turn(sales: SalesCaller, request: http.Request, id: Int, queue: Queue) -> Attempt {
+  match queue {
+    :plain => semaphore.with_permit(Retries, () => attempt_fill(sales, request, id, queue))
+    :in_batches => {
+      semaphore.with_permit(BatchRetries, () => attempt_fill(sales, request, id, queue))
+    }
   }
 }
 
-fn attempt_fill(sales: SalesCaller, request: http.Request, id: Int) -> Attempt {
+fn attempt_fill(
+  sales: SalesCaller,
+  request: http.Request,
+  id: Int,
+  turn: Queue? = none,
+) -> Attempt {
   (order, lots) = db.snapshot(tx => {
     (orders.find(sales.user, edit tx, id), stock.on_hand(sales.user, edit tx))
   })
 
   if order.status == :filled { return :filled }
   order.require_open()
+
+  // The order may have been corrected while this waited for its turn.
+  if turn is some(queue) and queue != queue_for(order) { return :overtaken(queue_for(order)) }
+
   match find_match(request, order.wanted(), lots) {
     :stopped(earlier, why) => :no_match(refusal(order, earlier, why))
-    :complete(best) => {
-      if db.transaction(tx => draw_if_open(sales, edit tx, id, best)) {
-        :filled
-      } else {
-        :overtaken(in_batches: order.batch_bags is not none)
-      }
-    }
+    :complete(best) => db.transaction(tx => draw_if_open(sales, edit tx, id, best))
   }
 }
 
-fn draw_if_open(sales: SalesCaller, edit tx: Tx, id: Int, best: [Blend]) -> Bool {
+fn draw_if_open(sales: SalesCaller, edit tx: Tx, id: Int, best: [Blend]) -> Attempt {
   officer = sales.as_officer(edit tx)
   order = orders.find(sales.user, edit tx, id)
-  order.status == :open and stock.fill(officer, edit tx, order, best)
+  if order.status == :open and stock.fill(officer, edit tx, order, best) { return :filled }
+  :overtaken(queue_for(order))
 }
 
 fn show_sheet(user: SignedIn<Worker>, edit tx: Tx, id: Int) -> Outcome {
