@@ -31,6 +31,7 @@
 - A filled or canceled order is final, and drawn bags never return to stock. Correcting one gets the 409 that canceling it does, before the new values are checked.
 - A filled order's sheet keeps the results that it was mixed by. It shows each lot's safety as it is now, so a later failure appears there.
 - A sheet lists lots by id, in each batch and at the top, and members in the order of their first lot there.
+- If several of a corrected order's values are bad, the first is named, in the order `buyer`, `bags`, `batch_bags`, `limits`. The number of batches is checked last.
 - In a new order, a `batch_bags` of null is the same as leaving it out.
 - If several pairs of measures conflict, the first is named, in the order moisture, starch, fiber.
 - A lot's `bags` includes those already drawn, and can't be corrected to fewer than that.

@@ -1,6 +1,7 @@
 // These tests run the real server beside an empty database, on a simulated network and clock.
 import json
 import keys { FakeKeys }
+import random
 import sim { FaultKind }
 import sql
 import tasks
@@ -875,6 +876,14 @@ test "a correction with anything wrong in it saves nothing" {
   })
 }
 
+test "of several bad values in a correction, the one that comes first in an order is named" {
+  with_server(() => {
+    _ = place_in_batches(10, each("null", "5"))
+    refused = correct(1, `{"limits":{"moisture":{"min":-1}},"batch_bags":0}`)
+    expect is_refused_for(refused, "batch_bags")
+  })
+}
+
 test "sales or a manager may correct an order, if there is one" {
   with_server(() => {
     (sales, body) = (hire("sales"), `{"buyer":"Kano Mills"}`)
@@ -898,6 +907,75 @@ test "a filled or canceled order can't be corrected" {
     }
 
     expect all_rows() == before
+  })
+}
+
+// What may be sent for each value of an order. The last two of each can't be entered.
+const choices: List<(Text, List<Text>)> = [
+  ("buyer", [`"Kano Mills"`, `"Ọ̀yọ́ \"Feeds\""`, `" Eko "`, `" "`, `7`]),
+  ("bags", ["1", "100", "101", "200", "201", "10000", "0", "2.5"]),
+  ("batch_bags", ["null", "1", "2", "100", "10000", "10001", `"2"`]),
+  ("moisture.min", ["0", "8", "12", "12.01", "-0.01", "null"]),
+  ("moisture.max", ["100", "12", "13.5", "0", "12.345", "100.01"]),
+  ("starch.min", ["0", "70", "80.01", "100", "101", `"70"`]),
+  ("starch.max", ["100", "80", "90.25", "null", "1e400"]),
+  ("fiber.min", ["0", "0.01", "1.5", "0.001", "[]"]),
+  ("fiber.max", ["100", "1.49", "1.5", "4", "-1", "true"]),
+]
+
+fn members_under(prefix: Str, values: Map<Text, Text>) -> List<Text> {
+  choices.filter_map(((path, _)) => {
+    name = try path.strip_prefix(prefix)
+    if name.has('.') { return none }
+    "\"{name}\":{try values.get(path)}"
+  })
+}
+
+// A body with just these values.
+fn body_with(values: Map<Text, Text>) -> Text {
+  limits = ["moisture", "starch", "fiber"].filter_map(name => {
+    ends = members_under("{name}.", values)
+    if ends.is_empty() { return none }
+    "\"{name}\":\{{ends.join(",")}}"
+  })
+
+  members = members_under("", values) + ["\"limits\":\{{limits.join(",")}}"]
+  "\{{members.join(",")}}"
+}
+
+test "each of a run of corrections is answered as typing the whole order again would be" {
+  set_time_limit(120s)
+  with_server(() => {
+    var rng = random.new(each(1, 2, 3)), saved = 0
+    var kept = Map<Text, Text>()
+    for (path, values) in choices { kept[path] = values[0] }
+    other = admin().post("/orders", body_with(kept))
+    var shown = admin().post("/orders", body_with(kept))
+    for _ in 0..150 {
+      var sent = Map<Text, Text>(), whole = copy kept
+      for (path, values) in choices {
+        if rng.below(4) > 0 { continue }
+        value = values[rng.below(values.size)]
+        sent[path] = value
+        whole[path] = value
+      }
+
+      (corrected, retyped) =
+        (correct(2, body_with(sent)), admin().post("/orders", body_with(whole)))
+      if retyped.status() == 201 {
+        expect corrected.status() == 200 and terms_in(corrected) == terms_in(retyped)
+        (kept, shown) = (whole, corrected)
+        saved += 1
+      } else {
+        expect retyped.status() == 400 and corrected.status() == 400
+        expect corrected.text_at("field") == retyped.text_at("field")
+      }
+
+      expect admin().get("/orders/2").body == shown.body
+    }
+
+    expect 30 < saved < 120
+    expect admin().get("/orders/1").body == other.body
   })
 }
 

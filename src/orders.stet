@@ -112,7 +112,11 @@ fn list_orders(user: SignedIn<Worker>, filter: Filter, paging: owned.Wanted<100>
 }
 
 // What sales enters, and may correct.
-data Terms is Json { buyer: Name, bags: Bags, batch_bags: Bags?, limits: Limits }
+data Terms { buyer: Name, bags: Bags, batch_bags: Bags?, limits: Limits }
+
+// A patch is merged into this JSON. A null holds `batch_bags` in its place there, so that of
+// several bad fields, the first is named whether or not the order had one.
+Terms is Json { writes_null = true }
 
 fn Order.terms(self) -> Terms {
   Terms { buyer: @buyer, bags: @bags, batch_bags: @batch_bags, limits: @limits }
