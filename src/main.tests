@@ -1342,6 +1342,79 @@ test "fills that wait for their turn go by their orders as they've been correcte
   })
 }
 
+test "corrections of different values that are sent at once are all kept" {
+  set_time_limit(120s)
+  with_server(() => {
+    bodies = [
+      `{"buyer":"Kano Mills"}`,
+      `{"bags":30}`,
+      `{"batch_bags":5}`,
+      `{"limits":{"moisture":{"min":8}}}`,
+      `{"limits":{"moisture":{"max":14}}}`,
+      `{}`,
+    ][..each(2, 6)]
+    callers = [hire("sales"), admin(), hire("sales")]
+    in_turn = place(admin(), 10).int_at("id")
+    for body in bodies { _ = correct(in_turn, body) }
+    expected = admin().get("/orders/{in_turn}")
+    expect expected.text_at("buyer") == "Kano Mills" and expected.int_at("bags") == 30
+
+    for delay in 0..10 {
+      order = place(admin(), 10).int_at("id")
+      statuses = tasks.map_index(bodies.size, at => {
+        wait(1ms * delay * at)
+        callers[at % 3].patch("/orders/{order}", bodies[at]).status()
+      })
+
+      expect statuses.all(status => status == 200)
+      expect terms_in(admin().get("/orders/{order}")) == terms_in(expected)
+    }
+  })
+}
+
+test "of two corrections at once that only pass apart, one is saved and the other is refused" {
+  set_time_limit(120s)
+  with_server(() => {
+    (bodies, field) = each(
+      ([`{"bags":300}`, `{"batch_bags":2}`], "batch_bags"),
+      ([`{"limits":{"starch":{"min":80}}}`, `{"limits":{"starch":{"max":70}}}`], "limits.starch"),
+    )
+    for delay in 0..20 {
+      order = place_in_batches(200, "3").int_at("id")
+      replies = tasks
+        .map_index(2, at => {
+          wait(1ms * delay * at)
+          correct(order, bodies[at])
+        })
+        .sorted_by(reply => reply.status())
+
+      expect admin().get("/orders/{order}").body == replies[0].body
+      expect is_refused_for(replies[1], field)
+    }
+  })
+}
+
+test "a correction that races a cancel is in the canceled order, or is refused" {
+  set_time_limit(120s)
+  with_server(() => {
+    var outcomes = Set<Int>()
+    for delay in -15..15 {
+      order = place(admin(), 10).int_at("id")
+      replies = tasks.map_index(2, at => {
+        wait(1ms * max(0, if at == 0 { -delay } else { delay }))
+        if at == 0 { return correct(order, `{"bags":30}`) }
+        admin().post("/orders/{order}/cancel", "")
+      })
+
+      expect admin().get("/orders/{order}").body == replies[1].body
+      expect replies[0].status() == if replies[1].int_at("bags") == 30 { 200 } else { 409 }
+      outcomes.add(replies[0].status())
+    }
+
+    expect outcomes.size == 2
+  })
+}
+
 fn all_rows() -> List<List<Text?>> {
   test_db.rows("""
     select account::text from account union all select member::text from member
@@ -1460,6 +1533,22 @@ test "a fill in batches survives a crash or a power loss" {
 test "a fill in batches survives any other fault" {
   set_time_limit(120s)
   fill_survives(except: [:lost_request, :lost_reply, :crash, :power_loss], in_batches: true)
+}
+
+test "whatever fails, a correction is saved whole or not at all, and is kept if it was answered" {
+  set_time_limit(120s)
+  with_server(() => {
+    (entered, _) = (place(admin(), 10).body, place(admin(), 10))
+    body = `{"buyer":"Kano Mills","bags":30,"batch_bags":5,"limits":{"fiber":{"max":2}}}`
+    whole = terms_in(correct(2, body))
+
+    reply = simulate(() => correct(1, body))
+    now = admin().get("/orders/1")
+    expect now.body == entered or terms_in(now) == whole
+    if reply.end is :status(code) and code < 500 {
+      expect reply.body == now.body and terms_in(now) == whole
+    }
+  })
 }
 
 fn set_up_workers(name: Str) -> Customer {
