@@ -1,7 +1,7 @@
 #!/usr/bin/env python3
 """Runs two copies of the built server on one database, with 1,000 lots in stock. Orders are filled
 through both at once, and then every sheet and lot is audited in exact fractions. Truckloads are
-then filled from a stock of their own."""
+then filled from a stock of their own, and orders are corrected through both."""
 import datetime
 import json
 import os
@@ -194,6 +194,41 @@ def small_fills_beside_a_load():
     assert max(seconds) < search_seconds / 2
 
 
+def correct(order, changes, copy=0, allowed=(200,)):
+    return call("PATCH", f"/orders/{order['id']}", changes, copy, allowed)
+
+
+def corrections_at_once():
+    """Each value of an order gets a correction of its own, up to the largest that it may be."""
+    limits = {measure: {"min": 1, "max": 99} for measure in MEASURES}
+    terms = {"buyer": "\u1ecc" * 200, "bags": 10_000, "batch_bags": 100}
+    changes = [{name: value} for name, value in terms.items()]
+    changes += [{"limits": {name: {end: limits[name][end]}}} for name in limits for end in ("min", "max")]
+    with ThreadPoolExecutor(len(changes)) as pool:
+        for _ in range(10):
+            order = add_order(10, 12, 72, 2)
+            list(pool.map(lambda at: correct(order, changes[at], at % 2), range(len(changes))))
+            assert call("GET", f"/orders/{order['id']}") == {**order, **terms, "limits": limits}
+
+
+def load_corrected_during_its_fill():
+    """The other server gets the correction, usually while the first is still searching."""
+    for changes in [{"bags": 100}, {"limits": {"moisture": {"max": 13}}}]:
+        load = add_order(150, 12, 72, 2, batch_bags=50)
+        twin = correct(add_order(150, 12, 72, 2, batch_bags=50), changes)
+        as_corrected, began = call("GET", f"/orders/{twin['id']}/match"), time.monotonic()
+        as_entered = call("GET", f"/orders/{load['id']}/match")
+        search_seconds = time.monotonic() - began
+        with ThreadPoolExecutor(1) as pool:
+            filling = pool.submit(fill, (load, 0))
+            time.sleep(search_seconds / 4)
+            reply = correct(load, changes, copy=1, allowed=(200, 409))
+        was_too_late = reply.get("code") == "filled"
+        print(f"a correction came {'after' if was_too_late else 'before'} the draw")
+        assert filling.result() == (as_entered if was_too_late else as_corrected)
+        audit(call("GET", f"/orders/{load['id']}"), filling.result(), all_lots())
+
+
 def opposite_loads():
     """One load begins with the dampest lot and the other with the driest. If they deadlock, Postgres
     takes a second to notice."""
@@ -223,6 +258,8 @@ try:
     season()
     truckloads()
     small_fills_beside_a_load()
+    corrections_at_once()
+    load_corrected_during_its_fill()
     opposite_loads()
 finally:
     for server in servers:
