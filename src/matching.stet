@@ -137,6 +137,11 @@ fn attempt_fill(
   id: Int,
   turn: Queue? = none,
 ) -> Attempt {
+  // An order in batches is never searched for in a plain fill's turn.
+  claim before find_match(_, _, _) {
+    last orders.find(id: id) returned current and (current.batch_bags is none or turn != :plain)
+  }
+
   (order, lots) = db.snapshot(tx => {
     (orders.find(sales.user, edit tx, id), stock.on_hand(sales.user, edit tx))
   })
@@ -149,15 +154,18 @@ fn attempt_fill(
 
   match find_match(request, order.wanted(), lots) {
     :stopped(earlier, why) => :no_match(refusal(order, earlier, why))
-    :complete(best) => db.transaction(tx => draw_if_open(sales, edit tx, id, best))
+    :complete(best) => {
+      (is_drawn, current) = db.transaction(tx => draw_if_open(sales, edit tx, id, best))
+      if is_drawn { :filled } else { :overtaken(queue_for(current)) }
+    }
   }
 }
 
-fn draw_if_open(sales: SalesCaller, edit tx: Tx, id: Int, best: [Blend]) -> Attempt {
+// Returns whether it drew, and the order as it found it.
+fn draw_if_open(sales: SalesCaller, edit tx: Tx, id: Int, best: [Blend]) -> (Bool, Order) {
   officer = sales.as_officer(edit tx)
   order = orders.find(sales.user, edit tx, id)
-  if order.status == :open and stock.fill(officer, edit tx, order, best) { return :filled }
-  :overtaken(queue_for(order))
+  (order.status == :open and stock.fill(officer, edit tx, order, best), order)
 }
 
 fn show_sheet(user: SignedIn<Worker>, edit tx: Tx, id: Int) -> Outcome {

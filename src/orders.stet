@@ -124,13 +124,20 @@ fn Order.terms(self) -> Terms {
 
 const max_batches = 100
 
+// The types of the fields have all the other rules for an order.
+spec fn Terms.could_be_entered(self) -> Bool { @bags.ceil_div(@batch_bags else @bags) <= 100 }
+
 fn Terms.check_batch_count(self) {
+  claim succeeds == @could_be_entered()
+
   size = @batch_bags else return
   valid: Bags? = if @bags <= max_batches * size { size } else { none }
   _ = error.check_field("batch_bags", valid, "must make at most 100 batches")
 }
 
 fn add_order(sales: SalesOfficer, edit tx: Tx, new: Terms) -> Created<Order> {
+  claim if succeeds { new.could_be_entered() }
+
   new.check_batch_count()
   Limits { moisture, starch, fiber } = new.limits
   added = tx.execute_one<OrderRow>("""
@@ -144,6 +151,18 @@ fn add_order(sales: SalesOfficer, edit tx: Tx, new: Terms) -> Created<Order> {
 }
 
 fn correct_order(sales: SalesOfficer, edit tx: Tx, id: Int, patch: http.Patch<Terms>) -> Order {
+  // What's saved is the patch over this order's values, as this transaction read them.
+  claim before save_terms(_, _, saved_id, terms) {
+    saved_id == id
+      and last find(id: id) returned found
+      and found.status == :open
+      and last Order.terms(self: found) returned kept
+      and last http.Patch<Terms>.applied_to(current: kept) returned patched
+      and patched == terms
+  }
+
+  claim if succeeds { save_terms.calls.size == 1 }
+
   order = find(sales.user, edit tx, id)
   order.require_open()
   corrected = patch.applied_to(order.terms())
@@ -152,6 +171,8 @@ fn correct_order(sales: SalesOfficer, edit tx: Tx, id: Int, patch: http.Patch<Te
 }
 
 fn save_terms(sales: SalesOfficer, edit tx: Tx, id: Int, terms: Terms) -> Order {
+  proved require terms.could_be_entered()
+
   Limits { moisture, starch, fiber } = terms.limits
   saved = tx.execute_one<OrderRow>("""
     update {access.orders_for(sales)}

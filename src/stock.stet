@@ -89,11 +89,14 @@ pub fn fill(sales: SalesOfficer, edit tx: Tx, order: Order, proposed: [Blend]) -
       and are_as_proposed(checked, proposed, current)
   }
 
+  // Flour that was chosen for other batches or limits than the order now has is never drawn.
+  claim before save(_, _, _, _) { batches.are_for(proposed, order.wanted()) }
+
   claim if succeeds {
     save.calls.size == if result { 1 } else { 0 }
   }
 
-  // It only declines if a chosen lot has changed, so a fill doesn't search again for nothing.
+  // Otherwise it only declines if a chosen lot has changed, so no fill searches again for nothing.
   claim if succeeds and not result and batches.are_for(proposed, order.wanted()) {
     last measured returned current and any_has_changed(proposed, current)
   }
