@@ -64,6 +64,15 @@ If a batch can't be made, the whole order is refused with that batch's `reason` 
 
 **Earlier batches are never rearranged to help a later one.** Each is the best blend of what the earlier ones leave, so the promises about turning an order away and saving the best flour apply batch by batch. An order can be refused though another arrangement would fill it. Say that 10 old bags have moisture 10, 10 fresh ones have 14, and the order is for 20 in batches of 10, with moisture at most 12. The first batch takes all of the old flour and the second can't be made, though five of each would have made both.
 
+## Correcting an order
+Sales can correct an open order, which keeps its `id` and `created_at`. Here the buyer has agreed to the smaller load, and to damper flour.
+
+    api /orders/3 -X PATCH --json '{"bags": 30, "limits": {"moisture": {"max": 14}}}'
+
+Whatever isn't sent keeps its value, down to each end of each limit. A `min` of 0 or a `max` of 100 lifts that end, and a `batch_bags` of null makes it an order without `batch_bags`. Any other null, or any other field, gets 400. So does an order that, as corrected, couldn't have been entered. A filled or canceled order gets 409.
+
+A correction needs no flour in stock, and reserves none. If a fill is under way, the two end as if one came wholly before the other, so a correction that's too late for the draw gets 409.
+
 ## Routes
 Every request has a bearer token. An account's role is `lab`, `sales` or `manager`. A manager may call any route, and `ADMIN_TOKEN` is the first manager's. No route can revoke or replace that one, so to end it, change the setting and restart.
 
@@ -77,6 +86,7 @@ Every request has a bearer token. An account's role is `lab`, `sales` or `manage
 | `PUT /lots/:id/results` | lab | Records or corrects `moisture`, `starch` and `fiber` |
 | `POST /lots/:id/safety-checks` | lab | Records a `name` and a `verdict`, which is `passed` or `failed` |
 | `POST /orders` | sales | Enters `buyer`, `bags`, an optional `batch_bags`, and `limits`, where each measure may have a `min` and a `max` |
+| `PATCH /orders/:id` | sales | Corrects any of an open order's `buyer`, `bags`, `batch_bags` and `limits`, and returns the order |
 | `POST /orders/:id/fill` | sales | Draws the best blend for each batch and returns the sheet, or 422 with the reason that one has none |
 | `POST /orders/:id/cancel` | sales | Cancels an open order |
 | `GET /orders/:id/match` | any role | Shows what a fill would do now, and draws nothing |
@@ -100,6 +110,7 @@ The check runs again in the transaction that draws the bags, on what the earlier
 - An order's batches have its limits and add up to its bags, and all but the last have `batch_bags`. The three points above hold of each batch, on what the earlier ones leave.
 - Together the batches take no more than a lot has left, both as the search read it and as it's read again for the draw.
 - A match or a fill searches with the order and the stock that it has just read. A fill only answers 422 if that search found nothing for a batch, and otherwise saves just the draws that it found, each once and under its batch's number. The step that saves them only declines if the order or one of their lots has changed. That a fill gets to that step is only tested.
+- A fill never draws blends that were found for other batches or limits than the order had when the fill last read it. That it reads the order again in the transaction that draws is only tested.
 - A refused match's `batch` is the first that has no blend, and its `bags_possible` is the bags before that. That a fill says the same, and that an order for that many then matches, are only tested.
 - Each batch, and the top of the sheet, lists each contributing member once, with exactly the bags on their lines, and those add up to its total. The top lists each lot once, with its bags from every batch, and its averages are within half a hundredth of the exact ones over all the bags.
 - An offered sheet has its blends' lots and bags, and the averages of each batch and of the whole are still within the buyer's limits after they're rounded for display.
@@ -112,13 +123,16 @@ The check runs again in the transaction that draws the bags, on what the earlier
 
 **Checked as it runs.**
 - Postgres refuses any commit that breaks one of the three rules of the check above for any batch, fills an order with a batch missing, changes or deletes a draw or a safety check, reopens an order, or gives a lot to another member.
+- A corrected order is read into the same type as a new one, and has the same check on its number of batches. It's proved that this check passes exactly the orders with up to 100, and that a correction is only saved after it, for an order that was read as open.
 - A filled order's sheet isn't shown unless its draws add up to the order.
 
 **Only tested.**
 - That fills which race each other, a cancel or the lab draw their bags once, and never from a lot that was ruled out first. A fill and a change to a lot that it chose end as if one came before the other.
 - That a fill draws all of its batches or none under each single fault that the simulation has, such as a crash or a lost reply, and exactly once when it's retried. Faults that come together are only sampled.
+- That a correction changes only what it names, and is saved whole or not at all under faults. Runs of corrections are compared with entering the whole order again.
+- That corrections which race each other, a fill or a cancel end as if they came one at a time.
 - Who may call each route, and that no route saves anything with a token once it has been revoked or replaced.
-- Two real servers filling orders at once from 1,000 lots, and truckloads of up to 100 batches (test/season.py).
+- Two real servers filling orders at once from 1,000 lots, truckloads of up to 100 batches, and corrections through both (test/season.py).
 
 The search is also compared with two slow models, in case a claim is wrong. One tries every count of bags in thousands of small stocks, for single blends and batch by batch. The other tries every set of lots in stocks of up to 300 lots of 8 to 60 bags, and checks a run of fills through the server.
 
@@ -127,4 +141,4 @@ The search is exact, and never settles for a worse blend to save time. With 1,00
 
 Each batch is a search of its own, and they share those 30 s. With 1,000 lots, 600 bags in batches of 50 take about 1 s, and with 10,000 lots about 7 s. Batches get slower as the flour that fits runs low. So 100 batches with tight limits have taken about 20 s with 1,000 lots, and run out of time with 10,000.
 
-Fills that come at once often choose the same lots. Those that lose take turns to search again, within each copy of the server. With 1,000 lots, 100 such fills take about 10 s in all. One that's still waiting after 30 s gets 503, and can be sent again. Orders with `batch_bags` take their turns in a queue of their own, so other fills don't wait for those. Such an order searches all of its batches again if it loses a lot, so send large loads one at a time.
+Fills that come at once often choose the same lots. Those that lose take turns to search again, within each copy of the server. With 1,000 lots, 100 such fills take about 10 s in all. One that's still waiting after 30 s gets 503, and can be sent again. Orders with `batch_bags` take their turns in a queue of their own, so other fills don't wait for those. Such an order searches all of its batches again if it loses a lot, so send large loads one at a time. A fill also searches again, within the same 30 s, if its order's batches or limits are corrected before the draw.
