@@ -105,30 +105,35 @@ The check runs again in the transaction that draws the bags, on what the earlier
 
 **Proved, for a stock of any size.**
 - The search finds a blend whenever the lots that it's given can make one, and it uses only those lots.
-- No other blend of them is better, with quality and age weighed as in NOTES.md, and none that ties has fewer lots. So none has less quality to spare and flour as old, or older flour and no more to spare. Less to spare means plainer flour, except under a lone cap (above). src/ranking.stet states this apart from the search.
-- When there's no blend, the `reason` and `measures` are true. The blamed measures prevent a match, a conflict has none that could be left out, and an open measure is never blamed.
+- No other blend of them is better, with quality and age weighed as in NOTES.md, and none that ties has fewer lots. So none has less quality to spare and flour as old, or older flour and no more to spare. Less to spare means plainer flour, except where a measure's only limit caps how good it may be.
+- When the search finds no blend, its `reason` and `measures` are true. The blamed measures prevent a match, a conflict has none that could be left out, and an open measure is never blamed.
 - An order's batches have its limits and add up to its bags, and all but the last have `batch_bags`. The three points above hold of each batch, on what the earlier ones leave.
-- Together the batches take no more than a lot has left, both as the search read it and as it's read again for the draw.
-- A match or a fill searches with the order and the stock that it has just read. A fill only answers 422 if that search found nothing for a batch, and otherwise saves just the draws that it found, each once and under its batch's number. The step that saves them only declines if the order or one of their lots has changed. That a fill gets to that step is only tested.
-- A fill never draws blends that were found for other batches or limits than the order had when the fill last read it. That it reads the order again in the transaction that draws is only tested.
-- A refused match's `batch` is the first that has no blend, and its `bags_possible` is the bags before that. That a fill says the same, and that an order for that many then matches, are only tested.
-- Each batch, and the top of the sheet, lists each contributing member once, with exactly the bags on their lines, and those add up to its total. The top lists each lot once, with its bags from every batch, and its averages are within half a hundredth of the exact ones over all the bags.
-- An offered sheet has its blends' lots and bags, and the averages of each batch and of the whole are still within the buyer's limits after they're rounded for display.
-- A filled order's sheet has just the batches that were read back, with each draw credited to its lot's member. If those are the draws that were saved, it has the credits that were offered, and averages within the limits.
+- Together the batches take no more than a lot has left, both at the search and at the draw.
+- A match or a fill searches with the order and the stock as it last read them.
+- A match shows the blends that the search found, or its `reason` and `measures`. In a refusal, `batch` is the first that has no blend, and `bags_possible` is the bags before that.
+- A fill only answers 422 if the search found no blend for a batch.
+- If a fill draws, it draws just the blends that the search found, each once and under its batch's number. They were found for the order's batches and limits as the fill last read them.
+- The check at the draw only rejects those blends if the order or one of their lots has changed.
+- Each batch, and the top of the sheet, lists each contributing member once, with exactly the bags from their lots, and those add up to its total. The top lists each lot once, with its bags from every batch, and its averages are within half a hundredth of the exact ones over all the bags.
+- On a match's sheet, the averages of each batch and of the whole are still within the buyer's limits after they're rounded for display.
+- A filled order's sheet has just the draws that were read from the database, each credited to its lot's member. If those are the draws that the fill saved, it has that fill's credits, and averages within the limits.
 
 **Where the proofs stop.**
-- They can't see what a SQL statement does, so reading and writing the rows are only tested. So are the replies' JSON and the wording of a `message`.
-- They cover a search that returns. That it doesn't overflow or run out of time is only tested, and if it does, the request fails and draws nothing.
-- The best blend is the best of the stock as it was read. A lot that arrives or changes during the search isn't reconsidered, unless it was chosen.
+- Reading and writing the database are only tested. That includes giving the search the buyer's limits and every tested lot in stock, with its bags left and all of its safety checks, and taking drawn bags off a lot.
+- A fill's steps are proved, but much of what joins them is only tested: that it goes on to draw what it found, that it reads the order again at the draw and the stock again for a new search, and that it only answers 200 for a filled order.
+- That a fill or `GET /orders/:id/sheet` replies with the right sheet is only tested. So is what a fill's 422 says, and so are every reply's JSON and the wording of a `message`.
+- The proofs cover a search that returns. That it doesn't overflow is only tested, and some searches do run out of time (see Speed, and REVIEWS.md). Either way the request fails and draws nothing.
+- A blend is the best of the stock as it was when the search began. A lot that arrives or changes during the search isn't reconsidered, unless a fill chose it. A refusal is for the stock and the order as they were then, even if the order has since been corrected or canceled.
 
 **Checked as it runs.**
-- Postgres refuses any commit that breaks one of the three rules of the check above for any batch, fills an order with a batch missing, changes or deletes a draw or a safety check, reopens an order, or gives a lot to another member.
+- Postgres refuses any commit that draws a batch against one of the three rules of the check above, fills an order with a batch missing, changes or deletes a draw or a safety check, reopens an order, or gives a lot to another member.
 - A corrected order is read into the same type as a new one, and has the same check on its number of batches. It's proved that this check passes exactly the orders with up to 100, and that a correction is only saved after it, for an order that was read as open.
 - A filled order's sheet isn't shown unless its draws add up to the order.
 
 **Only tested.**
 - That fills which race each other, a cancel or the lab draw their bags once, and never from a lot that was ruled out first. A fill and a change to a lot that it chose end as if one came before the other.
 - That a fill draws all of its batches or none under each single fault that the simulation has, such as a crash or a lost reply, and exactly once when it's retried. Faults that come together are only sampled.
+- That an order for `bags_possible` matches on the same stock.
 - That a correction changes only what it names, and is saved whole or not at all under faults. Runs of corrections are compared with entering the whole order again.
 - That corrections which race each other, a fill or a cancel end as if they came one at a time.
 - Who may call each route, and that no route saves anything with a token once it has been revoked or replaced.
