@@ -40,3 +40,34 @@ README.md or NOTES.md allows each of these. I saw each happen, and each could hu
 5. **A refusal can be out of date when it arrives.** A load was cut from 10,000 bags to 100 during its fill, and the correction got 200. The fill answered 13 s later that batch 68 can't be made, though the order now had one batch. An order that's canceled during its fill gets that 422 too.
 6. **A lot that's entered under the wrong member can't be moved,** and a check that's failed by mistake can't be undone. The lab can enter the lot again, but bags that were drawn stay credited to the wrong member.
 7. **Three that the owner has settled still cost orders or flour.** An order for starch at most 80 took the lot at 79 and left the one at 66, and the next, for at least 75, was refused. README.md's load of 20 in batches of 10 is refused, though another arrangement would fill it. An old lot that was entered during a fill's search wasn't used.
+
+## 2027-01-08, of 31cc47c
+One new bug, which is minor and loses no data. The code is the same as in the review above, so its two bugs stand, and I didn't try them again.
+
+### What I tried
+I looked where that review didn't, on the built server with Postgres and four cores.
+- A failing database. Six callers retried each request while its connections were cut about 10,000 times. All 905 lots and 699 fills were saved once and added up, and no lot was drawn after it had failed. In 2,754 more fills and corrections, none that a cut left with "it can't be done now" had been saved.
+- An upgrade from the first release (7be8611) with both builds serving, a dump and restore, a stop during a fill, and a caller who hangs up. Nothing was lost. Postgres refused the old build's fill of a load in batches, and eight rule-breaking statements after the restore.
+- Pages of lists over 4,000 lots and 19,000 draws, 100 loads from the same two lots, 200 matches at once among 10,000 lots, and a small match beside eight slow ones.
+- 108 orders with open, tight, narrow or pinned limits, on lots of up to 10,000 bags. Only those that pin all three measures took over a second.
+- Odd results, checks and recounts, 16 lab workers at once, managers revoking each other at once, and one `Idempotency-Key` across callers, routes, servers and a new token.
+
+### Bug
+**1. A repeated fill can get 503 long after its order was filled.** Nothing is drawn twice, but sales is told that a fill failed when the bags are gone.
+
+Input: 1,000 lots, numbered n from 0, each with a passed check. Lot n has 8 + (7n mod 53) bags and came n mod 91 days ago. In hundredths, its moisture is 900 + (37n² mod 601), its starch 6600 + (53n² mod 1601) and its fiber 100 + (29n² mod 223). There are four orders in batches of 50, with moisture at most 11, starch at least 76 and fiber at most 1.9. A is for 5,000 bags, and the others for 1,000 each. Fill A, and send that fill again 15 s later, as a caller who's tired of waiting would. When the first answers, fill the other three at once.
+
+Right answer: 200 with A's sheet for the repeat. README.md says that "a repeat gets the same sheet". It does advise sending large loads one at a time, but its 503 is for fills that lost their lots and have to search again, and A had nothing left to search for.
+
+What it did: the first fill got 200 after 22 s. About 23 s after that, the repeat got 503, "it can't be done now", which is what a fill that drew nothing gets. That happened in two runs of three. A small order shows the wait too. While another load was searching again, 200 bags in batches of 50 (moisture at most 14, starch at least 67, fiber at most 3.2) were filled twice at once. One reply took 0.04 s, and the other up to 12 s.
+
+### For the owner to decide
+No document rules these out. I saw each happen.
+1. **A fill ignores a body and a query.** `{"bags": 5}` sent to the fill of an order for 20 drew all 20, for good, and so did `?dry_run=true`. A correction refuses a field that it doesn't know. Should a fill?
+2. **A recount is easy to get wrong.** `bags` includes those drawn, which README.md doesn't say. With 10 of 40 drawn, a lab worker who counts 30 in the store and sends `{"bags": 30}` leaves 20 for sale. Writing the lot off with `{"bags": 0}` gets 409.
+3. **`bags_possible` counts only whole batches, so sales may offer too little.** For 100 bags in batches of 50, it's 0 with 45 good bags in stock, and 50 with 99. Orders for 45 and for 99 both matched.
+4. **Unlikely entries from the lab get no warning.** A lot with moisture 11, starch 97 (for 79) and fiber 2 adds up to 110%. Four bags of it lifted 16 at starch 66 over a minimum of 72, so the buyer would get 68.6. A lot dated 2017 for 2027 went first to a loose order, and the strict order that needed it was refused.
+5. **Slow orders without `batch_bags` hold up small ones.** Among 1,000 lots, while eight fills that pin all three measures took their turns, five of six 40-bag fills took 17 s. The sixth took 0.2 s.
+6. **Revoking a manager doesn't end the tokens that they issued.** One who had made a second manager's account used it to get a new token for their own. `GET /accounts` doesn't show which accounts have a token, or who issued it.
+7. **`GET /healthz` answers 200 while the database can't be reached,** and other requests get 503.
+8. **No reply says when an order was filled,** and no route corrects a member's name. Both matter if members are paid from the sheets.
