@@ -372,6 +372,25 @@ test "filling an order draws the bags that the match showed, once" {
   })
 }
 
+test "a fill or a cancel that asks for part of an order, or for a dry run, is refused" {
+  with_server(() => {
+    (lab, sales, part) = (hire("lab"), hire("sales"), `{"bags":5}`)
+    _ = (aged_lot(add_member("Adaeze"), 40, "12"), place(sales, 20, `{"moisture":{"max":12}}`))
+    expect is_refused_for(sales.post("/orders/1/fill", part), "bags")
+    expect sales.post("/orders/1/fill?dry_run=true", "").status() == 400
+    for body in ["[]", "five bags"] { expect sales.post("/orders/1/fill", body).status() == 400 }
+    expect is_refused_for(sales.post("/orders/1/cancel", part), "bags")
+    expect anonymous().post("/orders/1/fill", part).status() == 401
+    expect lab.post("/orders/1/fill", part).status() == 403
+    expect sales.get("/orders/1").text_at("status") == "open" and bags_left(1) == 40
+
+    sheet = sales.post("/orders/1/fill", `{}`)
+    expect sheet.status() == 200 and bags_left(1) == 20
+    expect fill(sales, 1).body == sheet.body
+    expect is_refused_for(sales.post("/orders/1/fill", part), "bags")
+  })
+}
+
 test "a loose order leaves the best flour for the strict one that follows" {
   with_server(() => {
     ada = add_member("Adaeze")
