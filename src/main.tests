@@ -1443,6 +1443,60 @@ fn all_rows() -> List<List<Text?>> {
     """)
 }
 
+// This finds each route by itself, including any that are added later.
+fn actions_on_orders() -> List<Text> {
+  scenarios.served_routes()
+    .filter(((method, path)) => method == "POST" and path.starts_with("/orders/:id/"))
+    .map(((_, path)) => path)
+}
+
+test "every action on an order refuses a body or a query, whatever the order's status" {
+  with_server(() => {
+    _ = stock_lot(add_member("Adaeze"), 100, "12")
+    for _ in 0..3 { _ = place(admin(), 10) }
+    _ = (fill(admin(), 2), admin().post("/orders/3/cancel", ""))
+    sales = each(hire("sales"), admin().with_header("idempotency-key", "k"))
+    (actions, before) = (actions_on_orders(), all_rows())
+    expect actions.size >= 2
+
+    for action in actions {
+      for order in 1..=3 {
+        path = action.replace(":id", "{order}")
+        for field in ["bags", "batch_bags", "buyer", "id", "status", "dry_run", "limits"] {
+          for value in ["5", "null", `{}`] {
+            expect is_refused_for(sales.post(path, "\{\"{field}\":{value}}"), field)
+          }
+
+          expect sales.post(path, "{field}=5", :form).status() == 400
+          for body in ["", `{}`] { expect sales.post("{path}?{field}=5", body).status() == 400 }
+        }
+
+        for body in ["[]", "[\{}]", "null", "5", "true", `""`, " ", `{`, `{}{}`, `{} 5`] {
+          expect sales.post(path, body).status() == 400
+        }
+
+        for query in ["dry_run", "dry_run=", "=5", "%20", "?"] {
+          expect sales.post("{path}?{query}", "").status() == 400
+        }
+      }
+    }
+
+    expect all_rows() == before
+  })
+}
+
+test "every action on an order takes no body, or an empty object" {
+  with_server(() => {
+    _ = stock_lot(add_member("Adaeze"), 100, "12")
+    for action in actions_on_orders() {
+      for (query, body) in [("", ""), ("", `{}`), ("", " \{ }\n"), ("?", "")] {
+        path = action.replace(":id", "{place(admin(), 1).int_at("id")}")
+        expect admin().post(path + query, body).status() == 200
+      }
+    }
+  })
+}
+
 test "once a token's end has been answered, no request that used it changes anything" {
   set_time_limit(5m)
   with_server(() => {
