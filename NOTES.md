@@ -1,7 +1,7 @@
 # Notes
 
 ## Open questions about the spec
-1. May sales correct a filled or canceled order, if only its buyer's name? The ticket doesn't say, and such an order has always been final. So for now any correction of one gets 409, even an empty one.
+None.
 
 ## Rules that must always hold
 1. A buyer never gets a batch whose exact weighted averages miss one of their limits, by however little.
@@ -14,6 +14,7 @@
 8. A search never settles for a worse blend. Running out of time is a failure that draws nothing, and isn't turning the order away.
 9. A correction to an order is saved whole or not at all, and changes only what it names, even when several are sent at the same moment.
 10. No correction leaves an order with values that couldn't have been entered.
+11. A fill or a cancel that carries something it doesn't understand changes nothing.
 
 ## Other rules
 - "Quality to spare" is the percentage points by which the averages clear the buyer's limits, added over all three measures. A measure that the buyer leaves open counts as if its limit were moisture at most 100, starch at least 0 or fiber at most 100. If a range has both ends, the one that counts is the most moisture, the least starch or the most fiber.
@@ -28,7 +29,8 @@
 - A match reserves nothing, so a later fill may use other lots. No flour is held back for a particular open order, so it goes to whichever sales fills first. Of fills that overlap, any may draw first.
 - A fill picks the best blends of the stock as it was when its search began. It searches again, from the first batch, if a lot in any batch is ruled out, runs short of what the batches take together, gains bags or has its results or date corrected before the draw, but not if another lot changes or arrives.
 - A fill also searches again if a correction changes its order's batches or limits before the draw, but not for a new `buyer`. A correction that comes after the draw is refused.
-- A filled or canceled order is final, and drawn bags never return to stock. Correcting one gets the 409 that canceling it does, before the new values are checked.
+- A filled or canceled order is final, and drawn bags never return to stock. Any correction of one gets the 409 that canceling it does, before the new values are checked.
+- A fill's or a cancel's body and query are checked after the token and the role, and before the order is looked up. A `?` with nothing after it isn't a query.
 - A filled order's sheet keeps the results that it was mixed by. It shows each lot's safety as it is now, so a later failure appears there.
 - A sheet lists lots by id, in each batch and at the top, and members in the order of their first lot there.
 - If several of a corrected order's values are bad, the first is named, in the order `buyer`, `bags`, `batch_bags`, `limits`. The number of batches is checked last.

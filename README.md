@@ -93,6 +93,8 @@ Every request has a bearer token. An account's role is `lab`, `sales` or `manage
 | `GET /orders/:id/sheet` | any role | Shows a filled order's sheet |
 | `GET /members`, `/lots`, `/lots/:id`, `/orders`, `/orders/:id` | any role | Lots can be filtered by `member_id` and `in_stock`, and orders by `status` and `lot_id` |
 
+A fill or a cancel is for the whole order. It takes no query parameters, and no body but an empty object. Anything else gets 400 and changes nothing, and an unknown field in the body is named in `field`.
+
 Measures are percentages with up to two decimal places, and a lot or an order has up to 10,000 bags. A list has 100 `items` to a page, and its `next` goes in `?after=`. To retry a POST safely, send an `Idempotency-Key` header. A fill needs none, since a repeat gets the same sheet. `GET /healthz` needs no token.
 
 ## What's proved, and what's only tested
@@ -136,6 +138,7 @@ The check runs again in the transaction that draws the bags, on what the earlier
 - That an order for `bags_possible` matches on the same stock.
 - That a correction changes only what it names, and is saved whole or not at all under faults. Runs of corrections are compared with entering the whole order again.
 - That corrections which race each other, a fill or a cancel end as if they came one at a time.
+- That a fill or a cancel refuses a body or a query, and then changes nothing.
 - Who may call each route, and that no route saves anything with a token once it has been revoked or replaced.
 - Two real servers filling orders at once from 1,000 lots, truckloads of up to 100 batches, and corrections through both (test/season.py).
 

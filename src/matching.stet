@@ -12,6 +12,7 @@ import server/verbs { Verbs }
 import ./access { SalesCaller, Worker }
 import ./batches { Plan }
 import ./blend { Blend, Lot, Wanted }
+import ./no_input { NoFields }
 import ./obstacle { Obstacle }
 import ./orders { Order }
 import ./sheet { Sheet }
@@ -94,7 +95,13 @@ fn queue_for(order: Order) -> Queue {
 }
 
 // Draws every batch or none. An order is only filled once, so a repeat gets the same sheet.
-fn fill(sales: SalesCaller, request: http.Request, id: Int) -> http.Response {
+fn fill(
+  sales: SalesCaller,
+  request: http.Request,
+  id: Int,
+  body: http.Body,
+  fields: http.Later<NoFields>,
+) -> http.Response {
   claim before find_match(_, wanted, lots) { is_as_read(id, wanted, lots) }
   claim before stock.fill(_, _, order, proposed) {
     last orders.find(id: id) returned current
@@ -107,6 +114,7 @@ fn fill(sales: SalesCaller, request: http.Request, id: Int) -> http.Response {
   // It's only turned away if the search found nothing for one of its batches.
   claim before http.json(status, _) { status == 200 or last find_match returned :stopped(_, _) }
 
+  no_input.check_request(request, body, fields)
   var attempt = attempt_fill(sales, request, id)
   while attempt is :overtaken(queue) {
     attempt = attempt_in_turn(sales, request, id, queue) catch tasks.CancelReason(_) {

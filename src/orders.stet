@@ -12,6 +12,7 @@ import ./access { Orders, SalesOfficer, Worker }
 import ./batches
 import ./blend { Bags, Wanted }
 import ./name { Name }
+import ./no_input { NoFields }
 import ./quality { Limits, Percent, Range }
 
 pub fn add_routes(edit router: http.Router<Worker>) {
@@ -185,7 +186,15 @@ fn save_terms(sales: SalesOfficer, edit tx: Tx, id: Int, terms: Terms) -> Order 
   row.required(saved).order()
 }
 
-fn cancel(sales: SalesOfficer, edit tx: Tx, id: Int) -> Order {
+fn cancel(
+  sales: SalesOfficer,
+  edit tx: Tx,
+  request: http.Request,
+  id: Int,
+  body: http.Body,
+  fields: http.Later<NoFields>,
+) -> Order {
+  no_input.check_request(request, body, fields)
   order = find(sales.user, edit tx, id)
   order.require_open()
   tx.must_change("update {access.orders_for(sales)} set status = 'canceled' where id = {id}")
