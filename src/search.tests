@@ -1,7 +1,9 @@
 import ./large_model
 import ./model
+import ./obstacle
 import ./quality { Range }
-import ./samples { at_least, at_most, lot, order }
+import ./samples { at_least, at_most, days_ago, lot, order }
+import ./sheet
 
 // Each lot's id and bags, or nothing if there's no blend.
 fn drawn(wanted: Wanted, lots: [Lot]) -> List<(Int, Int)> {
@@ -120,6 +122,42 @@ test "an order is matched in time from 3,000 lots whose measures go together" {
 
   found = drawn(order(30, starch: at_least(78)), lots)
   expect found.size == 1 and lots[found[0].0].results.starch == 78
+}
+
+// These two have no `set_time_limit`, so they fail if they take too many steps.
+test "an order that needs a bag of the one odd lot among 1,200 round ones is matched in time" {
+  round = List.filled_by(1_200, n => {
+    (moisture, starch, fiber) = (10 + n % 5, 70 + n % 9, 1 + n % 3)
+    lot(n, 40, Percent(moisture), Percent(starch), Percent(fiber), age: n % 91)
+  })
+
+  found = drawn(order(25, Range { min: 12.5, max: 12.5 }), round + [lot(1_200, 40, 12.5, 74, 2)])
+  older: List<List<(Int, Int)>> = [
+    [(272, 18), (909, 6)],
+    [(90, 9), (909, 15)],
+    [(909, 15), (1_000, 9)],
+    [(181, 12), (909, 12)],
+    [(909, 12), (1_091, 12)],
+  ]
+  expect older.any(pair => found == pair + [(1_200, 1)])
+}
+
+test "an order that two grades only meet with half a bag is refused in time, until a third comes" {
+  graded = List.filled_by(1_000, n => {
+    if n % 2 == 0 { lot(n, 40, 10, 78, age: n % 90) } else { lot(n, 40, 14, 70, age: n % 90) }
+  })
+
+  wanted = order(33, Range { min: 12, max: 13 }, at_least(74))
+  expect drawn(wanted, graded) == []
+  why = obstacle.explain(wanted, graded)
+  expect why.reason == :conflict and why.measures == [:moisture, :starch]
+
+  found = best_blend(wanted, graded + [lot(1_000, 40, 12.5, 76)]) else panic("there's a blend")
+  expect found.draws.map(draw => (draw.lot.delivered_on, Int(draw.bags))).sorted()
+    == [(days_ago(89), 16), (days_ago(88), 16), (days_ago(0), 1)]
+  expect found.draws[2].lot.id == 1_000
+  expect sheet.for_blends([found]).whole.value.averages
+    == quality.Results { moisture: 12.02, starch: 74.06, fiber: 2 }
 }
 
 // The search's blend as the model writes one, with a count of bags for each lot.
