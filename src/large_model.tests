@@ -3,7 +3,7 @@
 import random
 import ./blend { Lot, Verdict, Wanted }
 import ./model
-import ./quality { Percent, Range }
+import ./quality { Measure, Percent, Range, Results }
 import ./samples { lot, order }
 
 // One bag of a lot. `room` is how far it's inside each end of each of the buyer's ranges.
@@ -112,4 +112,37 @@ pub fn real_world(seed: u64, size: Int) -> (Wanted, List<Lot>) {
     some_range(edit rng, 100, 400),
   )
   (wanted, lots)
+}
+
+fn some_results(edit rng: random.Rng, step: Int) -> Results {
+  Results {
+    moisture: between(edit rng, 900, 1_500, step),
+    starch: between(edit rng, 6_500, 8_500, step),
+    fiber: between(edit rng, 100, 400, step),
+  }
+}
+
+// Lots whose results are round or fall in a few grades, apart from a few. The order has limits
+// halfway between two lots, and pins one or two measures, so whole bags often just miss it.
+pub fn graded_world(seed: u64, size: Int) -> (Wanted, List<Lot>) {
+  var rng = random.new(seed), grades = List<Results>(), lots = List<Lot>()
+  (count, step) = [(2, 1), (3, 1), (5, 10), (size, 10), (size, 50), (size, 100)][rng.below(6)]
+  for _ in 0..count { grades.push(some_results(edit rng, step)) }
+
+  (odd_lots, ages, sizes) = (rng.below(5), [7, 90][rng.below(2)], [1, 53][rng.below(2)])
+  for id in 0..size {
+    results = if id < odd_lots { some_results(edit rng, 5) } else { grades[rng.below(count)] }
+    lots.push(Lot { ..lot(id, 60 - rng.below(sizes), age: rng.below(ages)), results })
+  }
+
+  (pinned, unpinned) = (rng.below(3), rng.below(3))
+  var ranges = List<Range>()
+  for at, measure in Measure.all {
+    middle = Percent.units((grades[0].of(measure).units + grades[1].of(measure).units) / 2)
+    others = [Range {}, Range { min: middle }, Range { max: middle }]
+    is_pinned = at == pinned or (at != unpinned and pinned != unpinned and rng.below(3) == 0)
+    ranges.push(if is_pinned { Range { min: middle, max: middle } } else { others[rng.below(3)] })
+  }
+
+  (order(1 + rng.below([40, 120][rng.below(2)]), ranges[0], ranges[1], ranges[2]), lots)
 }

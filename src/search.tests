@@ -124,7 +124,7 @@ test "an order is matched in time from 3,000 lots whose measures go together" {
   expect found.size == 1 and lots[found[0].0].results.starch == 78
 }
 
-// These two have no `set_time_limit`, so they fail if they take too many steps.
+// These three have no `set_time_limit`, so they fail if they take too many steps.
 test "an order that needs a bag of the one odd lot among 1,200 round ones is matched in time" {
   round = List.filled_by(1_200, n => {
     (moisture, starch, fiber) = (10 + n % 5, 70 + n % 9, 1 + n % 3)
@@ -158,6 +158,11 @@ test "an order that two grades only meet with half a bag is refused in time, unt
   expect found.draws[2].lot.id == 1_000
   expect sheet.for_blends([found]).whole.value.averages
     == quality.Results { moisture: 12.02, starch: 74.06, fiber: 2 }
+}
+
+test "any narrow order is answered in time from 1,000 lots that are round or in a few grades" {
+  (wanted, lots) = large_model.graded_world(u64(each(0..100)), 1_000)
+  if best_blend(wanted, lots) is none { _ = obstacle.explain(wanted, lots) }
 }
 
 // The search's blend as the model writes one, with a count of bags for each lot.
@@ -217,6 +222,13 @@ test "finds the best blend among 100 to 300 lots of real sizes" {
     agrees_with_large_model(large_model.real_world(u64(seed), sizes[seed]))
   })
 
+  expect Set.of(used) == Set.of([0, 1, 2, 3])
+}
+
+test "finds the best blend among 60 lots that are round or in a few grades" {
+  set_time_limit(5m)
+  used =
+    List.filled_by(300, seed => agrees_with_large_model(large_model.graded_world(u64(seed), 60)))
   expect Set.of(used) == Set.of([0, 1, 2, 3])
 }
 
