@@ -6,6 +6,7 @@ part proofs/branching, proofs/sources
 
 import ./blend { Blend, Draw, Lot, Wanted }
 import ./bound
+import ./grades
 import ./grain
 import ./groups { Tree }
 import ./quality { Limits, Measure, Percent }
@@ -93,10 +94,45 @@ fn usable(lots: [Lot]) -> List<Lot> {
 data Choice { positions: List<Int>, split: Split }
 
 // A branch and bound search, which picks a group of sources for each place in the blend.
-type Search { tree: Tree, total: Int, cost_grain: Int, sources: ProofOnly<List<Source>> }
+type Search {
+  tree: Tree,
+  total: Int,
+  cost_grain: Int,
+  has_needed: List<Bool>,  // For each group, whether the best blend may need one of its sources.
+  is_needed: ProofOnly<List<Bool>>,
+  sources: ProofOnly<List<Source>>,
+}
   claim @tree.is_of(@sources) and groups.have_same_limits(@sources)
   claim bound.are_lower_bounds(@sources, @total)
   claim grain.is_grain(@cost_grain, @sources.map(source => source.cost))
+  claim grades.are_enough(@is_needed, @sources, @total)
+  claim @has_needed.size == @tree.groups.size and every at, group in @tree.groups {
+    every leaf in group.start..group.end {
+      if @tree.leaves.get(leaf) is some(position) and @is_needed.get(position) == true {
+        @has_needed[at]
+      }
+    }
+  }
+
+fn Search.new(sources: [Source], total: Int) -> Search {
+  proved require groups.have_same_limits(sources) and bound.are_lower_bounds(sources, total)
+  claim result.sources == sources and result.total == total
+
+  tree = groups.tree(sources)
+
+  // Leaves further left are tried first, so this skips no blend that would have won a tie.
+  is_needed = grades.needed(sources, tree.leaves, total)
+  Search {
+    has_needed: tree.groups.map(
+      group => tree.leaves[group.start..group.end].any(at => is_needed[at])
+    ),
+    tree,
+    total,
+    cost_grain: grain.of(sources.map(source => source.cost)),
+    is_needed: proof_only(is_needed),
+    sources: proof_only(sources),
+  }
+}
 
 // Whether a source can be taken from each picked group, going from left to right. Only such picks
 // are searched, so that each set of sources comes up once.
@@ -135,7 +171,7 @@ fn Search.improve(self, edit picked: [Int], edit best: Choice?) {
   claim is_improved(best, old best, picked.size)
   claim @is_searched(picked, best)
 
-  if not @is_in_order(picked) { return }
+  if not picked.all(at => @has_needed[at]) or not @is_in_order(picked) { return }
   ideals = picked.map(at => @tree.groups[at].ideal)
   budget = best.map(choice => choice.split.cost - @cost_grain)
   proof ideals_stand_in(self, picked, ideals, best, budget)
@@ -172,8 +208,7 @@ fn cheapest_choice(sources: [Source], total: Int) -> Choice? {
   proved require groups.have_same_limits(sources) and bound.are_lower_bounds(sources, total)
   claim is_valid(result, sources, total) and is_best(result, sources, total, 3)
 
-  cost_grain = grain.of(sources.map(source => source.cost))
-  search = Search { tree: groups.tree(sources), total, cost_grain, sources: proof_only(sources) }
+  search = Search(sources, total)
   var best: Choice? = none
   for size in 1..min(3, sources.size) + 1 {
     // Smaller blends come first, and only a cheaper one replaces them, so fewer lots win a tie.

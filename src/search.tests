@@ -162,7 +162,8 @@ test "an order that two grades only meet with half a bag is refused in time, unt
 
 test "any narrow order is answered in time from 1,000 lots that are round or in a few grades" {
   (wanted, lots) = large_model.graded_world(u64(each(0..100)), 1_000)
-  if best_blend(wanted, lots) is none { _ = obstacle.explain(wanted, lots) }
+  expect best_blend(wanted, lots) is not none
+    or obstacle.explain(wanted, lots).reason != :too_few_bags
 }
 
 // The search's blend as the model writes one, with a count of bags for each lot.

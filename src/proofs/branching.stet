@@ -68,13 +68,18 @@ spec fn Search.at_leaves(self, leaves: [Int]) -> [Source] {
   sources_at(@sources, @positions(leaves))
 }
 
+spec fn Search.are_needed(self, positions: [Int]) -> Bool {
+  every at in positions { @is_needed.get(at) == true }
+}
+
 spec fn Search.is_beaten(self, picked: [Int], best: Choice?, leaves: [Int], bags: [Int]) -> Bool {
   @covers(picked, leaves)
+    and @are_needed(@positions(leaves))
     and split.fits(@at_leaves(leaves), bags, @total)
     and not costs_at_most(best, split.total_cost(@at_leaves(leaves), bags))
 }
 
-// Whether no blend from the picked groups is cheaper than `best`.
+// Whether no blend of needed sources from the picked groups is cheaper than `best`.
 spec fn Search.is_searched(self, picked: [Int], best: Choice?) -> Bool {
   every leaves: List<Int> {
     every bags: List<Int> { not @is_beaten(picked, best, leaves, bags) }
@@ -244,6 +249,7 @@ proof fn order_is_ignored(
 ) {
   require search.are_roots(picked) and search.is_searched(picked, best)
   require leaves.size == picked.size and all_differ(leaves)
+  require search.are_needed(search.positions(leaves))
   require split.fits(search.at_leaves(leaves), bags, search.total)
   claim costs_at_most(best, split.total_cost(search.at_leaves(leaves), bags))
   decreases disorder(leaves)
@@ -260,7 +266,7 @@ spec fn Search.are_roots(self, picked: [Int]) -> Bool {
   every at in picked { @start(at) == 0 and @end(at) == @tree.leaves.size }
 }
 
-proof fn rival_is_searched(
+proof fn needed_rival_is_searched(
   search: Search,
   picked: [Int],
   best: Choice?,
@@ -269,6 +275,7 @@ proof fn rival_is_searched(
 ) {
   require search.are_roots(picked) and search.is_searched(picked, best)
   require positions.size == picked.size and is_rival(search.sources, search.total, positions, bags)
+  require search.are_needed(positions)
   claim costs_at_most(best, split.total_cost(sources_at(search.sources, positions), bags))
 
   prove every at in positions { search.tree.leaves.has(at) } by {
@@ -278,6 +285,77 @@ proof fn rival_is_searched(
   leaves = positions.map(at => Int(search.tree.leaves.find(at) else 0))
   prove search.positions(leaves) == positions
   order_is_ignored(search, picked, best, leaves, bags)
+}
+
+proof fn replacement_is_rival(
+  sources: [Source],
+  total: Int,
+  positions: [Int],
+  bags: [Int],
+  place: Int,
+  other: Int,
+) {
+  spec replaced = positions.with_item_at(place, other)
+
+  require is_rival(sources, total, positions, bags) and 0 <= place < positions.size
+  require 0 <= other < sources.size
+    and every at, position in positions { at == place or position != other }
+  require grades.can_replace(sources[other], sources_at(sources, positions)[place], total)
+
+  claim is_rival(sources, total, replaced, bags)
+  claim split.total_cost(sources_at(sources, replaced), bags)
+    <= split.total_cost(sources_at(sources, positions), bags)
+}
+
+// The search skips sources that aren't needed, but each can be replaced by one that is. The rival's
+// first `place` sources are needed.
+proof fn rival_is_searched(
+  search: Search,
+  picked: [Int],
+  best: Choice?,
+  positions: [Int],
+  bags: List<Int>,
+  place: Int,
+) {
+  spec rival = sources_at(search.sources, positions)
+
+  require search.are_roots(picked) and search.is_searched(picked, best)
+  require positions.size == picked.size and is_rival(search.sources, search.total, positions, bags)
+  require 0 <= place <= positions.size and search.are_needed(positions[..place])
+
+  claim costs_at_most(best, split.total_cost(rival, bags))
+
+  decreases positions.size - place
+
+  if place == positions.size {
+    needed_rival_is_searched(search, picked, best, positions, bags)
+  } else if search.is_needed.get(positions[place]) == true {
+    rival_is_searched(search, picked, best, positions, bags, place + 1)
+  } else {
+    prove grades.is_covered(positions[place], search.is_needed, search.sources, search.total)
+    prove every others: List<Int> {
+      if grades.are_stand_ins(
+        others,
+        rival[place],
+        search.is_needed,
+        search.sources,
+        search.total,
+      ) {
+        costs_at_most(best, split.total_cost(rival, bags))
+      }
+    } by {
+      other = if not positions.has(others[0]) {
+        others[0]
+      } else if not positions.has(others[1]) {
+        others[1]
+      } else {
+        others[2]
+      }
+
+      replacement_is_rival(search.sources, search.total, positions, bags, place, other)
+      rival_is_searched(search, picked, best, positions.with_item_at(place, other), bags, place + 1)
+    }
+  }
 }
 
 proof fn best_of_one_more(search: Search, picked: [Int], before: Choice?, best: Choice?) {
@@ -293,7 +371,7 @@ proof fn best_of_one_more(search: Search, picked: [Int], before: Choice?, best: 
       }
     }
   } by {
-    if positions.size == picked.size { rival_is_searched(search, picked, best, positions, bags) }
+    if positions.size == picked.size { rival_is_searched(search, picked, best, positions, bags, 0) }
   }
 }
 
