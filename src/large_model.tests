@@ -122,8 +122,8 @@ fn some_results(edit rng: random.Rng, step: Int) -> Results {
   }
 }
 
-// Lots whose results are round or fall in a few grades, apart from a few. The order has limits
-// halfway between two lots, and pins one or two measures, so whole bags often just miss it.
+// Lots whose results are round or fall in a few grades, apart from a few. The order's limits are
+// about halfway between two lots, and pin one or two measures, so whole bags often just miss them.
 pub fn graded_world(seed: u64, size: Int) -> (Wanted, List<Lot>) {
   var rng = random.new(seed), grades = List<Results>(), lots = List<Lot>()
   (count, step) = [(2, 1), (3, 1), (5, 10), (size, 10), (size, 50), (size, 100)][rng.below(6)]
@@ -135,13 +135,20 @@ pub fn graded_world(seed: u64, size: Int) -> (Wanted, List<Lot>) {
     lots.push(Lot { ..lot(id, 60 - rng.below(sizes), age: rng.below(ages)), results })
   }
 
-  (pinned, unpinned) = (rng.below(3), rng.below(3))
+  pinned = rng.below(3)
+  (one, other) = (grades[rng.below(count)], grades[rng.below(count)])
   var ranges = List<Range>()
   for at, measure in Measure.all {
-    middle = Percent.units((grades[0].of(measure).units + grades[1].of(measure).units) / 2)
-    others = [Range {}, Range { min: middle }, Range { max: middle }]
-    is_pinned = at == pinned or (at != unpinned and pinned != unpinned and rng.below(3) == 0)
-    ranges.push(if is_pinned { Range { min: middle, max: middle } } else { others[rng.below(3)] })
+    halfway = (one.of(measure).units + other.of(measure).units) / 2
+    middle = Percent.units(halfway + rng.below(2) * step / 4)
+    others = [
+      Range {},
+      Range { min: middle },
+      Range { max: middle },
+      Range { min: middle, max: middle + 1 },
+    ]
+    is_pinned = at == pinned or (at == (pinned + 1) % 3 and rng.below(3) == 0)
+    ranges.push(if is_pinned { Range { min: middle, max: middle } } else { others[rng.below(4)] })
   }
 
   (order(1 + rng.below([40, 120][rng.below(2)]), ranges[0], ranges[1], ranges[2]), lots)

@@ -124,7 +124,7 @@ test "an order is matched in time from 3,000 lots whose measures go together" {
   expect found.size == 1 and lots[found[0].0].results.starch == 78
 }
 
-// These three have no `set_time_limit`, so they fail if they take too many steps.
+// These four have no `set_time_limit`, so they fail if they take too long.
 test "an order that needs a bag of the one odd lot among 1,200 round ones is matched in time" {
   round = List.filled_by(1_200, n => {
     (moisture, starch, fiber) = (10 + n % 5, 70 + n % 9, 1 + n % 3)
@@ -160,8 +160,18 @@ test "an order that two grades only meet with half a bag is refused in time, unt
     == quality.Results { moisture: 12.02, starch: 74.06, fiber: 2 }
 }
 
-test "any narrow order is answered in time from 1,000 lots that are round or in a few grades" {
-  (wanted, lots) = large_model.graded_world(u64(each(0..100)), 1_000)
+test "an odd lot is found in time among round ones that are nearly all of different grades" {
+  round = List.filled_by(1_200, n => {
+    (moisture, starch) = (Percent.units(900 + 10 * (n % 61)), Percent.units(7_000 + 10 * (n % 97)))
+    lot(n, 40, moisture, starch, age: n % 91)
+  })
+
+  wanted = order(25, Range { min: 12.25, max: 12.25 }, at_least(72))
+  expect drawn(wanted, round + [lot(1_200, 40, 12.25, 74)]).last() == (1_200, 1)
+}
+
+test "any narrow order is answered in time from 2,000 lots that are round or in a few grades" {
+  (wanted, lots) = large_model.graded_world(u64(each(0..100)), 2_000)
   expect best_blend(wanted, lots) is not none
     or obstacle.explain(wanted, lots).reason != :too_few_bags
 }
