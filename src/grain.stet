@@ -3,8 +3,6 @@
 // lot.
 part proofs/grain
 
-import ./blend { Draw, Lot, Wanted }
-import ./quality { Measure }
 import ./split
 
 pub spec fn is_grain(step: Int, values: [Int]) -> Bool {
@@ -14,6 +12,23 @@ pub spec fn is_grain(step: Int, values: [Int]) -> Bool {
 // Sums of equally many of these values differ by a multiple of the result.
 pub fn of(values: [Int]) -> Int {
   claim is_grain(result, values)
+
+  if values.is_empty() { 1 } else { max(Grid.of(values).step, 1) }
+}
+
+// The numbers that are a whole number of steps from `start`. If the step is 0, that's just `start`.
+pub data Grid { start: Int, step: Int } where step >= 0
+
+pub spec fn Grid.has(self, value: Int) -> Bool { divides(@step, value - @start) }
+
+pub spec fn Grid.has_all(self, values: [Int]) -> Bool {
+  every value in values { @has(value) }
+}
+
+// The coarsest grid that has all of these values.
+pub fn Grid.of(values: [Int]) -> Grid {
+  require not values.is_empty()
+  claim result.start == values[0] and result.has_all(values)
 
   var step = 0
   for at, value in values {
@@ -25,28 +40,49 @@ pub fn of(values: [Int]) -> Int {
     step = finer
   }
 
-  max(step, 1)
+  Grid { start: values[0], step }
 }
 
-// Whether the range is so narrow that it lies between two averages that whole bags can make.
-pub fn is_too_narrow(wanted: Wanted, stock: [Lot], measure: Measure) -> Bool {
-  claim every draws: List<Draw> {
-    if blend.are_from(draws, stock) and blend.fills(draws, wanted) { not result }
+pub fn Grid.merged_with(self, other: Grid) -> Grid {
+  claim every value: Int {
+    if @has(value) or other.has(value) { result.has(value) }
   }
 
-  (range, values) = (wanted.limits.on(measure), stock.map(lot => lot.results.of(measure).units))
-  first = values.first() else return false
-  step = of(values)
-  step_up = ((first - range.min.units) * wanted.bags).floor_mod(step)
-  prove every draws: List<Draw> {
-    if blend.are_from(draws, stock) and blend.fills(draws, wanted) {
-      step_up <= (range.max.units - range.min.units) * wanted.bags
+  shared_step = @step.gcd(other.step)
+  step = shared_step.gcd(other.start - @start)
+  proof divides_multiples(step, shared_step, @step)
+  proof divides_multiples(step, shared_step, other.step)
+  prove every value: Int {
+    if @has(value) or other.has(value) { divides(step, value - @start) }
+  } by {
+    if @has(value) {
+      divides_multiples(step, @step, value - @start)
+    } else {
+      divides_multiples(step, other.step, value - other.start)
+      divides_sum(step, value - other.start, other.start - @start)
+    }
+  }
+
+  Grid { start: @start, step }
+}
+
+// If `total` bags of values on this grid add up to zero or more, they add up to at least this.
+pub fn Grid.least_sum(self, total: Int) -> Int {
+  claim every chosen: List<Int> {
+    every bags: List<Int> {
+      if 1 <= chosen.size <= 3
+          and bags.size == chosen.size
+          and bags.sum() == total
+          and @has_all(chosen)
+          and split.weighted(bags, chosen) >= 0 {
+        result <= split.weighted(bags, chosen)
+      }
     }
   } by {
-    range_holds_a_sum(wanted, stock, measure, step, draws)
+    if @step > 0 { sum_is_past_remainder(self, chosen, bags) }
   }
 
-  step_up > (range.max.units - range.min.units) * wanted.bags
+  if @step == 0 { 0 } else { (@start * total).floor_mod(@step) }
 }
 
 // So a split that's cheaper than another is cheaper by at least the grain of the costs.

@@ -6,6 +6,7 @@ part proofs/branching, proofs/sources
 
 import ./blend { Blend, Draw, Lot, Wanted }
 import ./bound
+import ./gaps { Band }
 import ./grades
 import ./grain
 import ./groups { Tree }
@@ -98,6 +99,7 @@ type Search {
   tree: Tree,
   total: Int,
   cost_grain: Int,
+  bands: List<Band>,
   has_needed: List<Bool>,  // For each group, whether the best blend may need one of its sources.
   is_needed: ProofOnly<List<Bool>>,
   sources: ProofOnly<List<Source>>,
@@ -105,6 +107,7 @@ type Search {
   claim @tree.is_of(@sources) and groups.have_same_limits(@sources)
   claim bound.are_lower_bounds(@sources, @total)
   claim grain.is_grain(@cost_grain, @sources.map(source => source.cost))
+  claim every band in @bands { band.is_of(@tree, @sources) }
   claim grades.are_enough(@is_needed, @sources, @total)
   claim @has_needed.size == @tree.groups.size and every at, group in @tree.groups {
     every leaf in group.start..group.end {
@@ -126,6 +129,7 @@ fn Search.new(sources: [Source], total: Int) -> Search {
     has_needed: tree.groups.map(
       group => tree.leaves[group.start..group.end].any(at => is_needed[at])
     ),
+    bands: gaps.bands(tree, sources),
     tree,
     total,
     cost_grain: grain.of(sources.map(source => source.cost)),
@@ -181,6 +185,13 @@ fn Search.improve(self, edit picked: [Int], edit best: Choice?) {
   whole = picked[largest]
   match @tree.groups[whole].contents {
     :halves(left, right) => {
+      // For a few sources, this test would cost more than it saves.
+      is_large = @tree.groups[whole].size() > 4
+      if is_large and @bands.any(band => band.is_missed_by(picked, @total)) {
+        proof bands_allow_leaves(self, picked)
+        return
+      }
+
       picked[largest] = left
 
       // allow(may-not-terminate): each call halves one of the picked groups.
@@ -241,7 +252,6 @@ fn cheapest_blend(wanted: Wanted, stock: [Lot], sources: [Source]) -> Blend? {
     }
   }
 
-  if Measure.all.any(measure => grain.is_too_narrow(wanted, stock, measure)) { return none }
   best = cheapest_choice(sources, wanted.bags)
   proof beats_every_blend(wanted, stock, sources, best)
   choice = try best

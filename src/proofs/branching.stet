@@ -174,6 +174,15 @@ proof fn ideals_stand_in(
   }
 }
 
+proof fn bands_allow_leaves(search: Search, picked: [Int]) {
+  require search.are_groups(picked)
+  claim every band in search.bands {
+    every leaves: List<Int> {
+      if search.covers(picked, leaves) { band.may_pick(picked, search.at_leaves(leaves)) }
+    }
+  }
+}
+
 proof fn halves_cover_whole(
   search: Search,
   picked: [Int],

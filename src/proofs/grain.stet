@@ -10,6 +10,11 @@ proof fn divides_multiples(fine: Int, coarse: Int, n: Int) {
   claim divides(fine, n)
 }
 
+proof fn divides_sum(step: Int, a: Int, b: Int) {
+  require step >= 0 and divides(step, a) and divides(step, b)
+  claim divides(step, a + b)
+}
+
 proof fn multiples_are_apart(step: Int, low: Int, high: Int) {
   require step >= 1 and step * low < step * high
   claim step * low + step <= step * high
@@ -44,30 +49,14 @@ proof fn sum_is_in_steps(step: Int, values: [Int], chosen: [Int], bags: [Int]) {
   )
 }
 
-proof fn range_holds_a_sum(
-  wanted: Wanted,
-  stock: [Lot],
-  measure: Measure,
-  step: Int,
-  draws: [Draw],
-) {
-  spec range = wanted.limits.on(measure)
-  spec values = stock.map(lot => lot.results.of(measure).units)
+proof fn sum_is_past_remainder(grid: Grid, chosen: [Int], bags: [Int]) {
+  require grid.step > 0
+    and grid.has_all(chosen)
+    and 1 <= chosen.size <= 3
+    and bags.size == chosen.size
+  require split.weighted(bags, chosen) >= 0
+  claim (grid.start * bags.sum()).floor_mod(grid.step) <= split.weighted(bags, chosen)
 
-  require stock.size > 0 and is_grain(step, values)
-  require blend.are_from(draws, stock) and blend.fills(draws, wanted)
-
-  claim ((values[0] - range.min.units) * wanted.bags).floor_mod(step)
-    <= (range.max.units - range.min.units) * wanted.bags
-
-  (chosen, bags) =
-    (draws.map(draw => draw.lot.results.of(measure).units), draws.map(draw => Int(draw.bags)))
-  prove bags.sum() == wanted.bags
-  prove blend.is_within(range, split.weighted(bags, chosen), wanted.bags) by { cases draws.size }
-  sum_is_in_steps(step, values, chosen, bags)
-  remainder_is_least(
-    (values[0] - range.min.units) * wanted.bags,
-    step,
-    steps(step, values[0], chosen, bags),
-  )
+  sum_is_in_steps(grid.step, [grid.start] + chosen, chosen, bags)
+  remainder_is_least(grid.start * bags.sum(), grid.step, steps(grid.step, grid.start, chosen, bags))
 }
