@@ -701,6 +701,32 @@ test "a lot that served two batches keeps its results in both, and shows a later
   })
 }
 
+test "a sheet shows the lab's correction of a lot beside the results that it was mixed by" {
+  with_server(() => {
+    ada = add_member("Adaeze")
+    _ = (aged_lot(ada, 10, "10"), aged_lot(ada, 10, "14"), place_in_batches(20, "10"))
+    first = fill(admin(), 1)
+    expect batches_in(first) == [[(1, 5), (2, 5)], [(1, 5), (2, 5)]]
+    expect not first.contains("corrected_results")
+
+    _ = measure(admin(), 2, "21", "72")
+    sheet = admin().get("/orders/1/sheet")
+    corrected = `{"moisture":21.00,"starch":72.00,"fiber":2.00}`
+    for under in ["", "batches.0.", "batches.1."] {
+      expect sheet.json_at("{under}lots.1.corrected_results") == corrected
+      expect sheet.json_at("{under}lots.1.results") == corrected.replace("21.00", "14.00")
+      expect not sheet.json_at("{under}lots.0").contains("corrected_results")
+      expect sheet.json_at("{under}averages.moisture") == "12.00"
+    }
+
+    expect sheet.body.replace(",\"corrected_results\":{corrected}", "") == first.body
+    expect fill(admin(), 1).body == sheet.body
+
+    _ = measure(admin(), 2, "14", "72")
+    expect admin().get("/orders/1/sheet").body == first.body
+  })
+}
+
 test "if one batch can't be made, nothing is drawn, and sales is told of a smaller load" {
   with_server(() => {
     ada = add_member("Adaeze")
