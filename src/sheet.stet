@@ -14,6 +14,7 @@ pub data Line is Json {
   delivered_on: Date,
   bags: Bags,
   results: Results,
+  corrected_results: Results? = none,  // The lot's results now, if they differ from those.
   safety: Safety,
 }
 
@@ -79,12 +80,16 @@ pub spec fn Sheet.offers(self, blends: [Blend]) -> Bool {
 // The sheet of an open order, with a batch for each blend.
 pub fn for_blends(blends: [Blend]) -> Sheet {
   claim result.offers(blends)
+  claim every line in result.whole.value.lots + all_lines(result.batches) {
+    line.corrected_results is none
+  }
 
   of_batches(blends.map(mix_for_blend))
 }
 
 fn mix_for_blend(found: Blend) -> Mix {
   claim result.offers(found) and result.sums_up(result.lots)
+  claim every line in result.lots { line.corrected_results is none }
 
   made = of_lines(found.draws.map(line_for))
   prove made.bags == found.wanted.bags
@@ -122,12 +127,19 @@ spec fn Line.describes(self, lot: Lot) -> Bool {
     and @member == lot.member
     and @delivered_on == lot.delivered_on
     and @safety == blend.safety(lot.checks)
+    and match @corrected_results {
+      none => lot.results == @results
+      some(now) => now == lot.results and now != @results
+    }
 }
 
 // The sheet of a filled order, from each batch's draws. It has the results as they were then, and
 // safety as it is now.
 pub fn for_saved(drawn: [List<SavedDraw>], lots: [Lot]) -> Sheet {
   claim result.shows(drawn, lots)
+  claim every line in result.whole.value.lots {
+    any lot in lots { line.describes(lot) }
+  }
 
   of_batches(drawn.map(batch => mix_for_saved(batch, lots)))
 }
