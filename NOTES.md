@@ -15,6 +15,7 @@ None.
 9. A correction to an order is saved whole or not at all, and changes only what it names, even when several are sent at the same moment.
 10. No correction leaves an order with values that couldn't have been entered.
 11. A fill or a cancel that carries something it doesn't understand changes nothing.
+12. A filled order's sheet shows every lot whose results are no longer those that it was mixed by.
 
 ## Other rules
 - "Quality to spare" is the percentage points by which the averages clear the buyer's limits, added over all three measures. A measure that the buyer leaves open counts as if its limit were moisture at most 100, starch at least 0 or fiber at most 100. If a range has both ends, the one that counts is the most moisture, the least starch or the most fiber.
@@ -31,7 +32,7 @@ None.
 - A fill also searches again if a correction changes its order's batches or limits before the draw, but not for a new `buyer`. A correction that comes after the draw is refused.
 - A filled or canceled order is final, and drawn bags never return to stock. Any correction of one gets the 409 that canceling it does, before the new values are checked.
 - A fill's or a cancel's body and query are checked after the token and the role, and before the order is looked up. A `?` with nothing after it isn't a query.
-- A filled order's sheet keeps the results that it was mixed by. It shows each lot's safety as it is now, so a later failure appears there.
+- A filled order's sheet shows each lot's safety as it is now, so a later failure appears there.
 - A sheet lists lots by id, in each batch and at the top, and members in the order of their first lot there.
 - If several of a corrected order's values are bad, the first is named, in the order `buyer`, `bags`, `batch_bags`, `limits`. The number of batches is checked last.
 - In a new order, a `batch_bags` of null is the same as leaving it out.

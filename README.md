@@ -34,6 +34,8 @@ The sheet has 12 bags of Adaeze's dry flour, stretched with 18 of Bola's. Its `l
                        {"member": {"id": 2, "name": "Bola"}, "bags": 18}],
      "batches": [{"number": 1, "bags": 30, …}]}
 
+If the lab later corrects a lot's results, that lot on a filled order's sheet also has `corrected_results`, with all three current values, at the top and in each batch. It's there only while they differ from `results`. Those, and the averages, bags and credits, stay as they were mixed.
+
 An order that can't be met is told why:
 
     api /orders --json '{"buyer": "Lagos Biscuits", "bags": 10, "limits": {"fiber": {"max": 1}}}'
@@ -119,6 +121,7 @@ The check runs again in the transaction that draws the bags, on what the earlier
 - Each batch, and the top of the sheet, lists each contributing member once, with exactly the bags from their lots, and those add up to its total. The top lists each lot once, with its bags from every batch, and its averages are within half a hundredth of the exact ones over all the bags.
 - On a match's sheet, the averages of each batch and of the whole are still within the buyer's limits after they're rounded for display.
 - A filled order's sheet has just the draws that were read from the database, each credited to its lot's member. If those are the draws that the fill saved, it has that fill's credits, and averages within the limits.
+- At the top and in each batch, a filled order's lot has `corrected_results` just if the results that were read for it differ from those that it was mixed by, and they're the ones that were read. A match's lots have none.
 
 **Where the proofs stop.**
 - Reading and writing the database are only tested. That includes giving the search the buyer's limits and every tested lot in stock, with its bags left and all of its safety checks, and taking drawn bags off a lot.

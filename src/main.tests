@@ -456,8 +456,10 @@ test "each filled order's sheet credits its own members, even once their lots ar
       expect measure(admin(), lot, "14", "60", "4").int_at("bags_left") == 0
     }
 
+    correction = `"corrected_results":{"moisture":14.00,"starch":60.00,"fiber":4.00},`
     for at, sheet in sheets {
-      expect admin().get("/orders/{at + 1}/sheet").body == sheet.body
+      expect admin().get("/orders/{at + 1}/sheet").body
+        == sheet.body.replace(`"safety"`, correction + `"safety"`)
     }
   })
 }
@@ -483,6 +485,9 @@ test "an order that an earlier release filled has one batch, as does one that it
     sheet = admin().get("/orders/1/sheet")
     expect has_one_batch(sheet) and sheet.int_at("lots.1.bags") == 6
     expect fill(admin(), 2).body == sheet.body
+
+    _ = measure(admin(), 2, "15", fiber: "2.01")
+    expect admin().get("/orders/1/sheet").json_at("lots.1.corrected_results.fiber") == "2.01"
   })
 }
 

@@ -134,11 +134,13 @@ spec fn Line.describes(self, lot: Lot) -> Bool {
 }
 
 // The sheet of a filled order, from each batch's draws. It has the results as they were then, and
-// safety as it is now.
+// any correction and safety as they are now.
 pub fn for_saved(drawn: [List<SavedDraw>], lots: [Lot]) -> Sheet {
   claim result.shows(drawn, lots)
   claim every line in result.whole.value.lots {
     any lot in lots { line.describes(lot) }
+  } by {
+    top_describes_lot(result, drawn, lots, line)
   }
 
   of_batches(drawn.map(batch => mix_for_saved(batch, lots)))
@@ -149,7 +151,8 @@ fn mix_for_saved(drawn: [SavedDraw], lots: [Lot]) -> Mix {
 
   of_lines(drawn.map(draw => {
     lot = lots.first_where(lot => lot.id == draw.lot_id) else panic("a measured lot stays")
-    Line { ..line_for(Draw { lot, bags: draw.bags }), results: draw.results }
+    corrected_results: Results? = if lot.results == draw.results { none } else { lot.results }
+    Line { ..line_for(Draw { lot, bags: draw.bags }), results: draw.results, corrected_results }
   }))
 }
 

@@ -1,4 +1,5 @@
-// Why a sheet's batches, and all of them together, are within the buyer's limits.
+// Why a sheet's batches, and all of them together, are within the buyer's limits, and why its top
+// says the same of a lot as they do.
 part of sheet
 
 proof fn batch_reads_back(found: Blend, drawn: [SavedDraw], later: [Lot], shown: Mix) {
@@ -43,4 +44,21 @@ proof fn all_meet_limit(batches: [Batch], blends: [Blend], limits: Limits, measu
 proof fn rounding_stays_within(shown: Percent, range: Range, sum: Int, bags: Int) {
   require bags > 0 and blend.is_within(range, sum, bags) and is_nearest(shown, sum, bags)
   claim range.min <= shown <= range.max
+}
+
+proof fn top_describes_lot(shown: Sheet, drawn: [List<SavedDraw>], lots: [Lot], total: Line) {
+  require shown.shows(drawn, lots) and shown.whole.value.lots.has(total)
+  claim any lot in lots { total.describes(lot) }
+
+  prove every batch in shown.batches {
+    every line in batch.mix.value.lots {
+      any lot in lots { line.describes(lot) }
+    }
+  }
+
+  prove every line in all_lines(shown.batches) {
+    any lot in lots { line.describes(lot) }
+  }
+
+  prove any line in all_lines(shown.batches) { Line { ..line, bags: total.bags } == total }
 }
