@@ -7,7 +7,9 @@ import sql
 import tasks
 import server/access_test { Customer }
 import server/db { Schema }
-import server/scenarios { Reply, TestClient, anonymous, as_user, becomes_true, checkpoint, wait }
+import server/scenarios {
+  Reply, TestClient, anonymous, as_user, becomes_true, checkpoint, set_peer, wait,
+}
 import server/test_db
 import ./blend { Lot }
 import ./large_model
@@ -547,6 +549,41 @@ test "an order that's filled twice at once is drawn once" {
     before = bags_left(1)
     expect tasks.map_index(3, _ => fill(admin(), 1).status()) == [200, 200, 200]
     expect bags_left(1) == before - 10
+  })
+}
+
+// Fills orders that all want the same lots, twice each. The database is slow, so they wait long for
+// their turns. Returns each order's two replies in the order they came, and the time between them.
+fn fill_crowd_twice(
+  orders: Int,
+  batch_bags: Str,
+  repeat_after: Duration,
+) -> List<(Reply, Reply, Duration)> {
+  ada = add_member("Adaeze")
+  for age in 0..orders {
+    _ = (aged_lot(ada, 4, "12", age), place_in_batches(4, batch_bags))
+  }
+
+  set_peer("sql", :slow(100ms))
+  tasks.map_index(orders, at => {
+    replies = tasks
+      .map([0s, repeat_after], delay => {
+        wait(delay)
+        (fill(admin(), at + 1), Clock.now())
+      })
+      .sorted_by(((_, came)) => came)
+    (replies[0].0, replies[1].0, replies[1].1 - replies[0].1)
+  })
+}
+
+test "a repeated fill doesn't wait for other loads once its own has been filled" {
+  set_time_limit(120s)
+  with_server(() => {
+    for (first, repeat, later_by) in fill_crowd_twice(6, "2", 0s) {
+      expect first.status() == 200 and repeat.body == first.body and later_by < 3s
+    }
+
+    expect all_bags_left().sum() == 0
   })
 }
 
