@@ -587,6 +587,64 @@ test "a repeated fill doesn't wait for other loads once its own has been filled"
   })
 }
 
+test "once one fill of an order has its sheet, so does the other, however long the queue is" {
+  set_time_limit(5m)
+  with_server(() => {
+    var statuses = Set<Int>()
+    for (first, repeat, later_by) in fill_crowd_twice(30, each("null", "2"), each(0s, 700ms, 5s)) {
+      if first.status() == 200 { expect repeat.body == first.body and later_by < 3s }
+      statuses.add(first.status())
+    }
+
+    expect statuses == Set.of([200, 503])  // The queue is longer than a fill may wait.
+  })
+}
+
+// A search takes none of a test's time, so this holds a request up as it reads the stock instead.
+// What `meanwhile` saves is too late for that read.
+fn held_up(seconds: Int, meanwhile: sql.Statement, request: fn() -> Reply) -> Reply {
+  (reply, _) = tasks.all(
+    () => {
+      wait(500ms)
+      request()
+    },
+    () => with db.Pool = db.new_pool(), db.Db = test_db.of_scene() {
+      db.transaction_no_retry(tx => {
+        // A transaction that's idle for long is rolled back.
+        for _ in 0..seconds {
+          _ = tx.try_execute("lock table safety_check")
+          wait(1s)
+        }
+
+        _ = tx.try_execute(meanwhile)
+      })
+    },
+  )
+  reply
+}
+
+test "however a fill would have ended, it gets the sheet if its order was filled meanwhile" {
+  with_server(() => {
+    // The first has a blend and the second has none. The longer hold outlasts a fill's time.
+    (limits, seconds) = (each(`{}`, `{"moisture":{"max":11}}`), each(1, 32))
+    _ = (stock_lot(add_member("Adaeze"), 30, "12"), place(admin(), 10, limits))
+
+    // As if through another copy of the server, the order is corrected and then filled.
+    reply = held_up(
+      seconds,
+      """
+        with filled as (update sales_order set moisture_max = 12, status = 'filled'),
+          drawn as (update lot set bags_drawn = 10)
+        insert into draw select 1, id, 10, moisture, starch, fiber from lot
+        """,
+      () => fill(admin(), 1),
+    )
+
+    expect reply.status() == 200 and reply.body == admin().get("/orders/1/sheet").body
+    expect bags_left(1) == 20
+  })
+}
+
 fn record_lot(member: Int, lot: Lot) {
   id = deliver(admin(), member, lot.bags_left, "{lot.delivered_on}").int_at("id")
   _ = admin().put("/lots/{id}/results", json.encode(lot.results))
