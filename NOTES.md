@@ -16,6 +16,7 @@ None.
 10. No correction leaves an order with values that couldn't have been entered.
 11. A fill or a cancel that carries something it doesn't understand changes nothing.
 12. A filled order's sheet shows every lot whose results are no longer those that it was mixed by.
+13. A fill isn't turned away, and doesn't give up for lack of time, if its order has been filled by then.
 
 ## Other rules
 - "Quality to spare" is the percentage points by which the averages clear the buyer's limits, added over all three measures. A measure that the buyer leaves open counts as if its limit were moisture at most 100, starch at least 0 or fiber at most 100. If a range has both ends, the one that counts is the most moisture, the least starch or the most fiber.

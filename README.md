@@ -115,7 +115,7 @@ The check runs again in the transaction that draws the bags, on what the earlier
 - Together the batches take no more than a lot has left, both at the search and at the draw.
 - A match or a fill searches with the order and the stock as it last read them.
 - A match shows the blends that the search found, or its `reason` and `measures`. In a refusal, `batch` is the first that has no blend, and `bags_possible` is the bags before that.
-- A fill only answers 422 if the search found no blend for a batch.
+- A fill only answers 422 if the search found no blend for a batch, and its order was read as unfilled after that.
 - If a fill draws, it draws just the blends that the search found, each once and under its batch's number. They were found for the order's batches and limits as the fill last read them.
 - The check at the draw only rejects those blends if the order or one of their lots has changed.
 - Each batch, and the top of the sheet, lists each contributing member once, with exactly the bags from their lots, and those add up to its total. The top lists each lot once, with its bags from every batch, and its averages are within half a hundredth of the exact ones over all the bags.
@@ -127,7 +127,7 @@ The check runs again in the transaction that draws the bags, on what the earlier
 - Reading and writing the database are only tested. That includes giving the search the buyer's limits and every tested lot in stock, with its bags left and all of its safety checks, and taking drawn bags off a lot.
 - A fill's steps are proved, but much of what joins them is only tested: that it goes on to draw what it found, that it reads the order again at the draw and the stock again for a new search, and that it only answers 200 for a filled order.
 - That a fill or `GET /orders/:id/sheet` replies with the right sheet is only tested. So is what a fill's 422 says, and so are every reply's JSON and the wording of a `message`.
-- The proofs cover a search that returns. That it doesn't overflow is only tested, and some searches do run out of time (see Speed). Either way the request fails and draws nothing.
+- The proofs cover a search that returns. That it doesn't overflow is only tested, and some searches do run out of time (see Speed). Either way the request draws nothing.
 - A blend is the best of the stock as it was when the search began. A lot that arrives or changes during the search isn't reconsidered, unless a fill chose it. A refusal is for the stock and the order as they were then, even if the order has since been corrected or canceled.
 
 **Checked as it runs.**
@@ -137,6 +137,7 @@ The check runs again in the transaction that draws the bags, on what the earlier
 
 **Only tested.**
 - That fills which race each other, a cancel or the lab draw their bags once, and never from a lot that was ruled out first. A fill and a change to a lot that it chose end as if one came before the other.
+- That a fill whose order has been filled by another gets the sheet, instead of waiting in a queue or failing for lack of time.
 - That a fill draws all of its batches or none under each single fault that the simulation has, such as a crash or a lost reply, and exactly once when it's retried. Faults that come together are only sampled.
 - That an order for `bags_possible` matches on the same stock.
 - That a correction changes only what it names, and is saved whole or not at all under faults. Runs of corrections are compared with entering the whole order again.
@@ -148,7 +149,7 @@ The check runs again in the transaction that draws the bags, on what the earlier
 The search is also compared with two slow models, in case a claim is wrong. One tries every count of bags in thousands of small stocks, for single blends and batch by batch. The other tries every set of lots in stocks of up to 300 lots of 8 to 60 bags, including stocks that are round or in a few grades, and checks a run of fills through the server.
 
 ## Speed
-The search is exact, and never settles for a worse blend to save time. With 1,000 lots in stock, a usual order takes about 60 ms, and with 10,000 about 2 s. With 1,000 it can take up to 10 s if they all have the same delivery date, or if the buyer pins all three measures to exact values, and those cases grow with nearly the cube of the stock. So with 2,500 lots, such a pinned order runs out of time. With 10,000 lots, an order can also be slow if they all came in one week, and one for thousands of bags that leaves a measure open has taken up to 16 s. A request that's still searching after 30 s fails, and draws nothing.
+The search is exact, and never settles for a worse blend to save time. With 1,000 lots in stock, a usual order takes about 60 ms, and with 10,000 about 2 s. With 1,000 it can take up to 10 s if they all have the same delivery date, or if the buyer pins all three measures to exact values, and those cases grow with nearly the cube of the stock. So with 2,500 lots, such a pinned order runs out of time. With 10,000 lots, an order can also be slow if they all came in one week, and one for thousands of bags that leaves a measure open has taken up to 16 s. A search that's still going after 30 s fails, and draws nothing.
 
 Round results, or a few grades of flour, don't slow a narrow order down, even if whole bags only just miss it or it needs one of a few odd lots. With 1,000 such lots it usually takes under 0.1 s, and has taken up to 4 s. Two more kinds of order are slow with 1,000 lots, and also grow with nearly the cube of the stock:
 - If one measure follows exactly from another in nearly every lot, over dozens of values or more, an order that only just meets or misses its limits on both has taken up to 26 s.
@@ -156,4 +157,4 @@ Round results, or a few grades of flour, don't slow a narrow order down, even if
 
 Each batch is a search of its own, and they share those 30 s. With 1,000 lots, 600 bags in batches of 50 take about 1 s, and with 10,000 lots about 7 s. Batches get slower as the flour that fits runs low. So 100 batches with tight limits have taken about 20 s with 1,000 lots, and run out of time with 10,000.
 
-Fills that come at once often choose the same lots. Those that lose take turns to search again, within each copy of the server. With 1,000 lots, 100 such fills take about 10 s in all. One that's still waiting after 30 s gets 503, and can be sent again. Orders with `batch_bags` take their turns in a queue of their own, so other fills don't wait for those. Such an order searches all of its batches again if it loses a lot, so send large loads one at a time. A fill also searches again, within the same 30 s, if its order's batches or limits are corrected before the draw.
+Fills that come at once often choose the same lots. Those that lose take turns to search again, within each copy of the server. With 1,000 lots, 100 such fills take about 10 s in all. One that's still waiting after 30 s gets 503, and can be sent again. If another request fills its order, through any copy, it stops waiting within about half a second and gets that sheet. It finishes a search that it has begun, and then gets the sheet even if that found nothing or ran out of time. Orders with `batch_bags` take their turns in a queue of their own, so other fills don't wait for those. Such an order searches all of its batches again if it loses a lot, so send large loads one at a time. A fill also searches again, within the same 30 s, if its order's batches or limits are corrected before the draw.

@@ -553,7 +553,8 @@ test "an order that's filled twice at once is drawn once" {
 }
 
 // Fills orders that all want the same lots, twice each. The database is slow, so they wait long for
-// their turns. Returns each order's two replies in the order they came, and the time between them.
+// their turns. Returns each order's two replies in the order they came, and how long the second
+// took once the first had come.
 fn fill_crowd_twice(
   orders: Int,
   batch_bags: Str,
@@ -566,13 +567,15 @@ fn fill_crowd_twice(
 
   set_peer("sql", :slow(100ms))
   tasks.map_index(orders, at => {
+    wait(200ms * at)  // All at once, they'd also wait for the database's connections and locks.
+    repeated_at = Clock.now() + repeat_after
     replies = tasks
       .map([0s, repeat_after], delay => {
         wait(delay)
         (fill(admin(), at + 1), Clock.now())
       })
       .sorted_by(((_, came)) => came)
-    (replies[0].0, replies[1].0, replies[1].1 - replies[0].1)
+    (replies[0].0, replies[1].0, replies[1].1 - max(replies[0].1, repeated_at))
   })
 }
 
@@ -580,7 +583,7 @@ test "a repeated fill doesn't wait for other loads once its own has been filled"
   set_time_limit(120s)
   with_server(() => {
     for (first, repeat, later_by) in fill_crowd_twice(6, "2", 0s) {
-      expect first.status() == 200 and repeat.body == first.body and later_by < 3s
+      expect first.status() == 200 and repeat.body == first.body and later_by < 2s
     }
 
     expect all_bags_left().sum() == 0
@@ -589,10 +592,12 @@ test "a repeated fill doesn't wait for other loads once its own has been filled"
 
 test "once one fill of an order has its sheet, so does the other, however long the queue is" {
   set_time_limit(5m)
-  with_server(() => {
+
+  // So many fills would use up the usual 16 connections to so slow a database.
+  test_db.run(main, database.Migrations.steps, settings: ["SQL_POOL=64"], () => {
     var statuses = Set<Int>()
-    for (first, repeat, later_by) in fill_crowd_twice(30, each("null", "2"), each(0s, 700ms, 5s)) {
-      if first.status() == 200 { expect repeat.body == first.body and later_by < 3s }
+    for (first, repeat, later_by) in fill_crowd_twice(80, each("null", "2"), each(0s, 700ms, 5s)) {
+      if first.status() == 200 { expect repeat.body == first.body and later_by < 2s }
       statuses.add(first.status())
     }
 
@@ -600,27 +605,42 @@ test "once one fill of an order has its sheet, so does the other, however long t
   })
 }
 
-// A search takes none of a test's time, so this holds a request up as it reads the stock instead.
-// What `meanwhile` saves is too late for that read.
-fn held_up(seconds: Int, meanwhile: sql.Statement, request: fn() -> Reply) -> Reply {
-  (reply, _) = tasks.all(
+// A search takes none of a test's time, so this holds a request up as it reads the stock instead,
+// and does something else meanwhile.
+fn held_up(seconds: Int, request: concurrent fn() -> Reply, meanwhile: fn()) -> Reply {
+  (_, reply, _) = tasks.all(
     () => {
       wait(500ms)
+      meanwhile()
+    },
+    () => {
+      wait(200ms)
       request()
     },
     () => with db.Pool = db.new_pool(), db.Db = test_db.of_scene() {
-      db.transaction_no_retry(tx => {
-        // A transaction that's idle for long is rolled back.
-        for _ in 0..seconds {
-          _ = tx.try_execute("lock table safety_check")
+      // A transaction that's idle for long is rolled back.
+      db.transaction_no_retry(
+        tx => for _ in 0..seconds {
+          _ = tx.try_execute("lock table member")
           wait(1s)
         }
-
-        _ = tx.try_execute(meanwhile)
-      })
+      )
     },
   )
   reply
+}
+
+// As if through another copy of the server, order 1 is corrected, and gets 10 bags of the one lot.
+fn fill_by_hand() {
+  with db.Pool = db.new_pool(), db.Db = test_db.of_scene() {
+    _ = db.execute("""
+      with filled as (update sales_order set moisture_max = 12, status = 'filled'),
+        drawn as (update lot set bags_drawn = 10)
+      insert into draw select 1, id, 10, moisture, starch, fiber from lot
+      """) catch e {
+      panic("{e}")
+    }
+  }
 }
 
 test "however a fill would have ended, it gets the sheet if its order was filled meanwhile" {
@@ -628,18 +648,7 @@ test "however a fill would have ended, it gets the sheet if its order was filled
     // The first has a blend and the second has none. The longer hold outlasts a fill's time.
     (limits, seconds) = (each(`{}`, `{"moisture":{"max":11}}`), each(1, 32))
     _ = (stock_lot(add_member("Adaeze"), 30, "12"), place(admin(), 10, limits))
-
-    // As if through another copy of the server, the order is corrected and then filled.
-    reply = held_up(
-      seconds,
-      """
-        with filled as (update sales_order set moisture_max = 12, status = 'filled'),
-          drawn as (update lot set bags_drawn = 10)
-        insert into draw select 1, id, 10, moisture, starch, fiber from lot
-        """,
-      () => fill(admin(), 1),
-    )
-
+    reply = held_up(seconds, () => fill(admin(), 1), fill_by_hand)
     expect reply.status() == 200 and reply.body == admin().get("/orders/1/sheet").body
     expect bags_left(1) == 20
   })

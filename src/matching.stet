@@ -111,31 +111,84 @@ fn fill(
       and best == proposed
   }
 
-  // It's only turned away if the search found nothing for one of its batches.
-  claim before http.json(status, _) { status == 200 or last find_match returned :stopped(_, _) }
-
-  no_input.check_request(request, body, fields)
-  var attempt = attempt_fill(sales, request, id)
-  while attempt is :overtaken(queue) {
-    attempt = attempt_in_turn(sales, request, id, queue) catch tasks.CancelReason(_) {
-      fail error.unavailable("other fills took too long")
-    }
+  // It's only turned away if the search found nothing for one of its batches, and its order still
+  // hadn't been filled after that.
+  claim before http.json(status, _) {
+    status == 200
+      or (last find_match returned :stopped(_, _) and last is_filled_by_now(id: id) returned false)
   }
 
-  if attempt is :no_match(why) { return http.json(422, json.encode(Outcome.no_match(why))) }
-  drawn = db.snapshot(tx => show_sheet(sales.user, edit tx, id))
+  claim before find_match(_, _, _) { is_filled_by_now never called }
+
+  no_input.check_request(request, body, fields)
+  attempt: Attempt = attempt_until_decided(sales, request, id) catch e {
+    // If this read fails too, it's the first failure that says whether anything was saved.
+    if not (is_filled_by_now(sales.user, id) catch _ { false }) { fail e }
+    :filled
+  }
+
+  if attempt is :no_match(why) and not is_filled_by_now(sales.user, id) {
+    return http.json(422, json.encode(Outcome.no_match(why)))
+  }
+
+  drawn = as_cleanup(() => db.snapshot(tx => show_sheet(sales.user, edit tx, id)))
   http.json(200, json.encode(drawn))
+}
+
+// Another request may have filled the order, on any copy of the server. This reads it even if the
+// request's time has run out.
+fn is_filled_by_now(user: SignedIn<Worker>, id: Int) -> Bool {
+  as_cleanup(() => orders.is_filled(user, id))
 }
 
 // It's overtaken if another request has changed the chosen lots or the order.
 type Attempt = filled | no_match(Refusal) | overtaken(Queue)
 
-fn attempt_in_turn(sales: SalesCaller, request: http.Request, id: Int, queue: Queue) -> Attempt {
-  match queue {
-    :plain => semaphore.with_permit(Retries, () => attempt_fill(sales, request, id, queue))
-    :in_batches => {
-      semaphore.with_permit(BatchRetries, () => attempt_fill(sales, request, id, queue))
+fn attempt_until_decided(sales: SalesCaller, request: http.Request, id: Int) -> Attempt {
+  claim if succeeds and result is :no_match(_) { last find_match returned :stopped(_, _) }
+
+  var attempt = attempt_fill(sales, request, id)
+  while attempt is :overtaken(queue) {
+    invariant if attempt is :no_match(_) { last find_match returned :stopped(_, _) }
+
+    attempt = attempt_in_turn(sales, request, id, queue) catch tasks.CancelReason(_) {
+      fail error.unavailable("other fills took too long")
     }
+  }
+
+  attempt
+}
+
+// Whether one fill's turn has come.
+shared port Turn = TurnState { begin, has_begun }
+
+type TurnState { is_begun: Bool = false }
+
+fn TurnState.begin(edit self) { @is_begun = true }
+fn TurnState.has_begun(self) -> Bool { @is_begun }
+
+// If another request fills the order, this stops waiting and fails.
+fn attempt_in_turn(sales: SalesCaller, request: http.Request, id: Int, queue: Queue) -> Attempt {
+  claim if succeeds and result is :no_match(_) { last find_match returned :stopped(_, _) }
+
+  with Turn = TurnState {} {
+    tasks.cancel_when(
+      () => in_turn(queue, () => {
+        Turn.begin()
+        attempt_fill(sales, request, id, queue)
+      }),
+      () => while tasks.sleep(500ms) is :woke {
+        // The server may stop a long search whose request holds a database connection.
+        if not Turn.has_begun() and (orders.is_filled(sales.user, id) catch _ { false }) { return }
+      },
+    )
+  }
+}
+
+fn in_turn<E>(queue: Queue, attempt: fn() -> Attempt fails E) -> Attempt {
+  match queue {
+    :plain => semaphore.with_permit(Retries, attempt)
+    :in_batches => semaphore.with_permit(BatchRetries, attempt)
   }
 }
 
@@ -164,7 +217,7 @@ fn attempt_fill(
     :stopped(earlier, why) => :no_match(refusal(order, earlier, why))
     :complete(best) => {
       (is_drawn, current) = db.transaction(tx => draw_if_open(sales, edit tx, id, best))
-      if is_drawn { :filled } else { :overtaken(queue_for(current)) }
+      if is_drawn or current.status == :filled { :filled } else { :overtaken(queue_for(current)) }
     }
   }
 }

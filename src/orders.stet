@@ -96,6 +96,10 @@ pub fn find(user: SignedIn<Worker>, edit tx: Tx, id: Int) -> Order {
   error.found(tx.find<OrderRow>(access.orders(user), id)).order()
 }
 
+pub fn is_filled(user: SignedIn<Worker>, id: Int) -> Bool {
+  db.one<Status>("select status from {access.orders(user)} where id = {id}") == :filled
+}
+
 // `lot_id` finds the buyers who got a lot, as when it fails a later check.
 data Filter is http.Query { status: Status? = none, lot_id: Int? = none }
 
