@@ -1676,6 +1676,20 @@ test "once a token's end has been answered, no request that used it changes anyt
   })
 }
 
+test "a match or a refused fill whose token is revoked during its search gets 401" {
+  with_server(() => {
+    (sales, (method, action)) = (hire("sales"), each(("GET", "match"), ("POST", "fill")))
+    _ = (stock_lot(add_member("Adaeze"), 30, "14"), place(sales, 10))
+    reply = held_up(
+      1,
+      () => sales.call(method, "/orders/1/{action}", ""),
+      () => { expect admin().delete("/accounts/2/token").status() == 204 },
+    )
+
+    expect reply.status() == 401 and admin().get("/orders/1").text_at("status") == "open"
+  })
+}
+
 // Whatever fails, a fill draws all of its bags or none, and one that was acknowledged is kept. When
 // it's tried again, it has drawn them exactly once, and credits each member as the match did.
 fn fill_survives(
