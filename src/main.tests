@@ -1690,6 +1690,58 @@ test "a match or a refused fill whose token is revoked during its search gets 40
   })
 }
 
+type Meanwhile = nothing | filled | canceled
+
+test "however a search would have ended, a token that ends during it is told only that" {
+  set_time_limit(5m)
+  with_server(() => {
+    (role, method, action) = each(("lab", "GET", "match"), ("sales", "POST", "fill"))
+    (limits, seconds) = each((`{}`, 1), (`{"moisture":{"max":11}}`, 1), (`{}`, 32))
+    (worker, ending, meanwhile) = (hire(role), each("DELETE", "POST"), each(Meanwhile.all))
+    _ = (stock_lot(add_member("Adaeze"), 30, "12"), place(admin(), 10, limits))
+    reply = held_up(
+      seconds,
+      () => worker.call(method, "/orders/1/{action}", ""),
+      () => {
+        expect admin().call(ending, "/accounts/2/token", "").status() < 300
+        match meanwhile {
+          :nothing => {}
+          :filled => fill_by_hand()
+          :canceled => expect admin().post("/orders/1/cancel", "").status() == 200
+        }
+      },
+    )
+
+    expect reply.status() == 401 and reply.text_at("code") == "token_ended"
+    expect not reply.contains("outcome") and not reply.contains("Adaeze")
+    expect bags_left(1) == if meanwhile == :filled { 20 } else { 30 }
+  })
+}
+
+test "a fill whose token ends just as it draws gets the sheet if it drew, and otherwise 401" {
+  set_time_limit(120s)
+  with_server(() => {
+    _ = (hire("sales"), stock_lot(add_member("Adaeze"), 100, "12"))
+    var outcomes = Set<Int>()
+    for delay in 0..60 by 2 {
+      sales = with_token("sales", admin().post("/accounts/2/token", "").text_at("token"))
+      (order, before) = (place(admin(), 1).int_at("id"), bags_left(1))
+      (reply, _) = tasks.all(
+        () => fill(sales, order),
+        () => {
+          wait(1ms * delay)
+          admin().delete("/accounts/2/token")
+        },
+      )
+
+      expect reply.status() == if bags_left(1) < before { 200 } else { 401 }
+      outcomes.add(reply.status())
+    }
+
+    expect outcomes.size == 2
+  })
+}
+
 // Whatever fails, a fill draws all of its bags or none, and one that was acknowledged is kept. When
 // it's tried again, it has drawn them exactly once, and credits each member as the match did.
 fn fill_survives(
