@@ -17,6 +17,7 @@ None.
 11. A fill or a cancel that carries something it doesn't understand changes nothing.
 12. A filled order's sheet shows every lot whose results are no longer those that it was mixed by.
 13. A fill isn't turned away, and doesn't give up for lack of time, if its order has been filled by then.
+14. If a token is revoked or replaced during a search, the match or the fill gets 401, with no sheet or reason.
 
 ## Other rules
 - "Quality to spare" is the percentage points by which the averages clear the buyer's limits, added over all three measures. A measure that the buyer leaves open counts as if its limit were moisture at most 100, starch at least 0 or fiber at most 100. If a range has both ends, the one that counts is the most moisture, the least starch or the most fiber.
@@ -40,5 +41,5 @@ None.
 - If several pairs of measures conflict, the first is named, in the order moisture, starch, fiber.
 - A lot's `bags` includes those already drawn, and can't be corrected to fewer than that.
 - A delivery date is from the year 2000 up to today in Nigeria.
-- Once a token has been revoked or replaced, nothing more is saved with it. A request that was under way gets 401.
+- Once a token has been revoked or replaced, nothing more is saved with it. A write that was under way gets 401, unless it was saved first. So a fill that drew before its token ended still gets its sheet.
 - Members don't sign in, and two may have the same name.

@@ -116,6 +116,7 @@ The check runs again in the transaction that draws the bags, on what the earlier
 - A match or a fill searches with the order and the stock as it last read them.
 - A match shows the blends that the search found, or its `reason` and `measures`. In a refusal, `batch` is the first that has no blend, and `bags_possible` is the bags before that.
 - A fill only answers 422 if the search found no blend for a batch, and its order was read as unfilled after that.
+- A match only shows its outcome, and a fill that didn't draw only sends a sheet or a refusal, if a check after its last search found that the caller's token hadn't ended.
 - If a fill draws, it draws just the blends that the search found, each once and under its batch's number. They were found for the order's batches and limits as the fill last read them.
 - The check at the draw only rejects those blends if the order or one of their lots has changed.
 - Each batch, and the top of the sheet, lists each contributing member once, with exactly the bags from their lots, and those add up to its total. The top lists each lot once, with its bags from every batch, and its averages are within half a hundredth of the exact ones over all the bags.
@@ -144,6 +145,7 @@ The check runs again in the transaction that draws the bags, on what the earlier
 - That corrections which race each other, a fill or a cancel end as if they came one at a time.
 - That a fill or a cancel refuses a body or a query, and then changes nothing.
 - Who may call each route, and that no route saves anything with a token once it has been revoked or replaced.
+- That the check after a search notices a token that has ended, and that the reply is then 401, even if the search failed.
 - Two real servers filling orders at once from 1,000 lots, truckloads of up to 100 batches, and corrections through both (test/season.py).
 
 The search is also compared with two slow models, in case a claim is wrong. One tries every count of bags in thousands of small stocks, for single blends and batch by batch. The other tries every set of lots in stocks of up to 300 lots of 8 to 60 bags, including stocks that are round or in a few grades, and checks a run of fills through the server.

@@ -55,8 +55,19 @@ fn hold_token(user: SignedIn<Worker>, edit tx: Tx) {
   hash = user.id.token_hash else return
   own = Accounts.writable(user.owner())
   held = tx.one<Int>("select id from {own} where token_hash = {hash} for no key update")
-  if held is none { fail error.new(401, code: "token_ended") }
+  if held is none { fail token_ended() }
 }
+
+// Fails if the caller's token has ended since they signed in, for a reply that took long to work
+// out. It locks nothing, and goes ahead even if the request's time has run out.
+pub fn confirm_token(user: SignedIn<Worker>) {
+  hash = user.id.token_hash else return
+  own = Accounts.readable(user.owner())
+  found = as_cleanup(() => db.one<Int>("select id from {own} where token_hash = {hash}"))
+  if found is none { fail token_ended() }
+}
+
+fn token_ended() -> error.Error { error.new(401, code: "token_ended") }
 
 fn require_role(user: SignedIn<Worker>, role: Role) {
   if user.role != Int(role) and user.role != Int(Role.manager) { fail error.forbidden() }

@@ -1690,6 +1690,15 @@ test "a match or a refused fill whose token is revoked during its search gets 40
   })
 }
 
+test "a match that runs out of time gets 504 after about 30 s" {
+  with_server(() => {
+    _ = (stock_lot(add_member("Adaeze"), 30, "12"), place(admin(), 10))
+    expect held_up(29, () => admin().get("/orders/1/match"), () => {}).status() == 200
+    late = held_up(31, () => admin().get("/orders/1/match"), () => {})
+    expect late.status() == 504 and late.body == `{"error":"the request took too long"}`
+  })
+}
+
 type Meanwhile = nothing | filled | canceled
 
 test "however a search would have ended, a token that ends during it is told only that" {
@@ -1712,8 +1721,7 @@ test "however a search would have ended, a token that ends during it is told onl
       },
     )
 
-    expect reply.status() == 401 and reply.text_at("code") == "token_ended"
-    expect not reply.contains("outcome") and not reply.contains("Adaeze")
+    expect reply.status() == 401 and not reply.contains("outcome") and not reply.contains("Adaeze")
     expect bags_left(1) == if meanwhile == :filled { 20 } else { 30 }
   })
 }

@@ -19,7 +19,12 @@ import ./sheet { Sheet }
 import ./stock
 
 pub fn add_routes(edit router: http.Router<Worker>) {
-  router.read("GET /orders/:id/match", preview)
+  // A read that runs out of time gets 504 whatever it answers. But on a route with a limit of its
+  // own, the library signs the caller in again after 30 s, so a token that has ended gets 401.
+  router.with(http.Options { time_limit: 30.5s }, group => {
+    group.read("GET /orders/:id/match", preview)
+  })
+
   router.write("POST /orders/:id/fill", fill)
   router.query("GET /orders/:id/sheet", show_sheet)
 }
@@ -72,9 +77,15 @@ fn preview(user: SignedIn<Worker>, request: http.Request, id: Int) -> Outcome {
     }
   }
 
+  // It's only shown to a caller whose token still worked after the search.
+  claim if succeeds { last access.confirm_token(user: user) returned _ }
+  claim before find_match(_, _, _) { access.confirm_token never called }
+
   (order, lots) = db.snapshot(tx => (orders.find(user, edit tx, id), stock.on_hand(user, edit tx)))
   order.require_open()
-  match find_match(request, order.wanted(), lots) {
+  found = find_match(request, order.wanted(), lots)
+  access.confirm_token(user)
+  match found {
     :complete(best) => :blend(sheet.for_blends(best))
     :stopped(earlier, why) => :no_match(refusal(order, earlier, why))
   }
@@ -118,15 +129,31 @@ fn fill(
       or (last find_match returned :stopped(_, _) and last is_filled_by_now(id: id) returned false)
   }
 
-  claim before find_match(_, _, _) { is_filled_by_now never called }
+  // Unless this request drew, it only answers a caller whose token still worked after the search.
+  claim before http.json(_, _) {
+    last stock.fill returned true or last access.confirm_token(user: sales.user) returned _
+  }
+
+  claim before find_match(_, _, _) {
+    is_filled_by_now never called and access.confirm_token never called
+  }
 
   no_input.check_request(request, body, fields)
   attempt: Attempt = attempt_until_decided(sales, request, id) catch e {
-    // If this read fails too, it's the first failure that says whether anything was saved.
-    if not (is_filled_by_now(sales.user, id) catch _ { false }) { fail e }
-    :filled
+    // If these reads fail too, it's the first failure that says whether anything was saved.
+    if not (is_filled_by_now(sales.user, id) catch _ { false }) {
+      access.confirm_token(sales.user) catch why {
+        if why.status == 401 { fail why }
+      }
+
+      fail e
+    }
+
+    :already_filled
   }
 
+  // A draw holds the token, and its sheet is sent whatever happens to that afterward.
+  if attempt is not :drawn { access.confirm_token(sales.user) }
   if attempt is :no_match(why) and not is_filled_by_now(sales.user, id) {
     return http.json(422, json.encode(Outcome.no_match(why)))
   }
@@ -141,15 +168,26 @@ fn is_filled_by_now(user: SignedIn<Worker>, id: Int) -> Bool {
   as_cleanup(() => orders.is_filled(user, id))
 }
 
-// It's overtaken if another request has changed the chosen lots or the order.
-type Attempt = filled | no_match(Refusal) | overtaken(Queue)
+type Attempt =
+  | drawn
+  | already_filled
+  | no_match(Refusal)
+  | overtaken(Queue)  // Another request has changed the chosen lots or the order.
+
+spec fn Attempt.is_as_it_went(self) -> Bool {
+  match self {
+    :drawn => last stock.fill returned true
+    :no_match(_) => last find_match returned :stopped(_, _)
+    :already_filled | :overtaken(_) => true
+  }
+}
 
 fn attempt_until_decided(sales: SalesCaller, request: http.Request, id: Int) -> Attempt {
-  claim if succeeds and result is :no_match(_) { last find_match returned :stopped(_, _) }
+  claim if succeeds { result.is_as_it_went() }
 
   var attempt = attempt_fill(sales, request, id)
   while attempt is :overtaken(queue) {
-    invariant if attempt is :no_match(_) { last find_match returned :stopped(_, _) }
+    invariant attempt.is_as_it_went()
 
     attempt = attempt_in_turn(sales, request, id, queue) catch tasks.CancelReason(_) {
       fail error.unavailable("other fills took too long")
@@ -169,7 +207,7 @@ fn TurnState.has_begun(self) -> Bool { @is_begun }
 
 // If another request fills the order, this stops waiting and fails.
 fn attempt_in_turn(sales: SalesCaller, request: http.Request, id: Int, queue: Queue) -> Attempt {
-  claim if succeeds and result is :no_match(_) { last find_match returned :stopped(_, _) }
+  claim if succeeds { result.is_as_it_went() }
 
   with Turn = TurnState {} {
     tasks.cancel_when(
@@ -207,7 +245,7 @@ fn attempt_fill(
     (orders.find(sales.user, edit tx, id), stock.on_hand(sales.user, edit tx))
   })
 
-  if order.status == :filled { return :filled }
+  if order.status == :filled { return :already_filled }
   order.require_open()
 
   // The order may have been corrected while this waited for its turn.
@@ -217,7 +255,8 @@ fn attempt_fill(
     :stopped(earlier, why) => :no_match(refusal(order, earlier, why))
     :complete(best) => {
       (is_drawn, current) = db.transaction(tx => draw_if_open(sales, edit tx, id, best))
-      if is_drawn or current.status == :filled { :filled } else { :overtaken(queue_for(current)) }
+      if is_drawn { return :drawn }
+      if current.status == :filled { :already_filled } else { :overtaken(queue_for(current)) }
     }
   }
 }
