@@ -58,16 +58,21 @@ fn hold_token(user: SignedIn<Worker>, edit tx: Tx) {
   if held is none { fail token_ended() }
 }
 
-// Fails if the caller's token has ended since they signed in, for a reply that took long to work
-// out. It locks nothing, and goes ahead even if the request's time has run out.
-pub fn confirm_token(user: SignedIn<Worker>) {
-  hash = user.id.token_hash else return
+pub fn token_ended() -> error.Error { error.new(401, code: "token_ended") }
+
+// This locks nothing, and reads the token even if the request's time has run out.
+pub fn has_token_ended(user: SignedIn<Worker>) -> Bool {
+  hash = user.id.token_hash else return false
   own = Accounts.readable(user.owner())
-  found = as_cleanup(() => db.one<Int>("select id from {own} where token_hash = {hash}"))
-  if found is none { fail token_ended() }
+  as_cleanup(() => db.one<Int>("select id from {own} where token_hash = {hash}")) is none
 }
 
-fn token_ended() -> error.Error { error.new(401, code: "token_ended") }
+// A reply that took long to work out is only sent after this.
+pub fn confirm_token(user: SignedIn<Worker>) {
+  claim if succeeds { last has_token_ended(user: user) returned false }
+
+  if has_token_ended(user) { fail token_ended() }
+}
 
 fn require_role(user: SignedIn<Worker>, role: Role) {
   if user.role != Int(role) and user.role != Int(Role.manager) { fail error.forbidden() }

@@ -1690,7 +1690,7 @@ test "a match or a refused fill whose token is revoked during its search gets 40
   })
 }
 
-test "a match that runs out of time gets 504 after about 30 s" {
+test "a match that runs out of time gets 504 after 30 s" {
   with_server(() => {
     _ = (stock_lot(add_member("Adaeze"), 30, "12"), place(admin(), 10))
     expect held_up(29, () => admin().get("/orders/1/match"), () => {}).status() == 200

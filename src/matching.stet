@@ -19,12 +19,7 @@ import ./sheet { Sheet }
 import ./stock
 
 pub fn add_routes(edit router: http.Router<Worker>) {
-  // A read that runs out of time gets 504 whatever it answers. But on a route with a limit of its
-  // own, the library signs the caller in again after 30 s, so a token that has ended gets 401.
-  router.with(http.Options { time_limit: 30.5s }, group => {
-    group.read("GET /orders/:id/match", preview)
-  })
-
+  router.read("GET /orders/:id/match", preview)
   router.write("POST /orders/:id/fill", fill)
   router.query("GET /orders/:id/sheet", show_sheet)
 }
@@ -81,14 +76,38 @@ fn preview(user: SignedIn<Worker>, request: http.Request, id: Int) -> Outcome {
   claim if succeeds { last access.confirm_token(user: user) returned _ }
   claim before find_match(_, _, _) { access.confirm_token never called }
 
+  outcome = tasks.cancel_when(
+    () => match_now(user, request, id),
+    () => watch_token_at_deadline(user, request),
+  ) catch e {
+    fail failure_to_tell(user, e)
+  }
+
+  access.confirm_token(user)
+  outcome
+}
+
+fn match_now(user: SignedIn<Worker>, request: http.Request, id: Int) -> Outcome {
   (order, lots) = db.snapshot(tx => (orders.find(user, edit tx, id), stock.on_hand(user, edit tx)))
   order.require_open()
-  found = find_match(request, order.wanted(), lots)
-  access.confirm_token(user)
-  match found {
+  match find_match(request, order.wanted(), lots) {
     :complete(best) => :blend(sheet.for_blends(best))
     :stopped(earlier, why) => :no_match(refusal(order, earlier, why))
   }
+}
+
+// A read that runs out of time gets 504 whatever it answers. So this returns just before that if
+// the token has ended, and otherwise waits to be canceled.
+fn watch_token_at_deadline(user: SignedIn<Worker>, request: http.Request) {
+  if tasks.sleep(Duration.from_ms(request.time_limit_ms()) - 500ms) is not :woke { return }
+  if access.has_token_ended(user) catch _ { false } { return }
+  _ = tasks.sleep(forever)
+}
+
+// A caller whose token has ended is told only that. If it can't be read, the first failure stands,
+// since that says whether anything was saved.
+fn failure_to_tell(user: SignedIn<Worker>, take failure: error.Error) -> error.Error {
+  if access.has_token_ended(user) catch _ { false } { access.token_ended() } else { failure }
 }
 
 // Fills that come at once tend to choose the same lots. If all those that lost searched again
@@ -140,13 +159,8 @@ fn fill(
 
   no_input.check_request(request, body, fields)
   attempt: Attempt = attempt_until_decided(sales, request, id) catch e {
-    // If these reads fail too, it's the first failure that says whether anything was saved.
     if not (is_filled_by_now(sales.user, id) catch _ { false }) {
-      access.confirm_token(sales.user) catch why {
-        if why.status == 401 { fail why }
-      }
-
-      fail e
+      fail failure_to_tell(sales.user, e)
     }
 
     :already_filled
