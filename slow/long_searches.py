@@ -14,6 +14,7 @@ import urllib.request
 from concurrent.futures import ThreadPoolExecutor
 
 ADMIN = "a token for this script only"
+SALES_TOKEN = "/accounts/2/token"
 PORTS = [int(os.environ.get("PORT", 8080)) + copy for copy in (0, 1)]
 pool = ThreadPoolExecutor(8)
 
@@ -72,13 +73,12 @@ def bags_left():
 
 
 def tokens_ended_during_searches():
-    token_path = f"/accounts/{done('POST', '/accounts', {'name': 'Sade', 'role': 'sales'})['id']}/token"
     for order in [add_load(10_000, 100, 10, 78, 1.6), add_load(1_000)]:
         for ending in ["DELETE", "POST"]:
-            token = done("POST", token_path)["token"]
+            token = done("POST", SALES_TOKEN)["token"]
             asked = [pool.submit(call, method, order + action, token=token) for method, action in [("GET", "/match"), ("POST", "/fill")]]
             time.sleep(0.2)
-            done(ending, token_path)
+            done(ending, SALES_TOKEN)
             for status, text, _ in (reply.result() for reply in asked):
                 assert status == 401 and b"outcome" not in text, (status, text)
             assert done("GET", order)["status"] == "open"
@@ -108,18 +108,21 @@ def repeat_beside_other_loads():
     assert before - bags_left() == 5_000 + 1_000 * statuses.count(200)
 
 
-def repeat_that_runs_out_of_time():
-    """The first search would take minutes, but the order is cut down and filled meanwhile."""
-    pinned = {name: {"min": value, "max": value} for name, value in [("moisture", 12), ("starch", 74), ("fiber", 2.1)]}
-    order = add_load(4_700, 47)
-    done("PATCH", order, {"limits": pinned})
+def searches_that_run_out_of_time():
+    """They'd take minutes. Meanwhile the order is cut down and filled, and one caller's token ends."""
     list(pool.map(add_lot, range(1_000, 2_500)))
+    pinned = {name: {"min": value, "max": value} for name, value in [("moisture", 12), ("starch", 74), ("fiber", 2.1)]}
+    order, token = add_load(4_700, 47), done("POST", SALES_TOKEN)["token"]
+    done("PATCH", order, {"limits": pinned})
     began, first = time.monotonic(), pool.submit(call, "POST", order + "/fill")
+    matches = [pool.submit(call, "GET", order + "/match", token=caller) for caller in [token, ADMIN]]
     time.sleep(1)
+    done("DELETE", SALES_TOKEN)
     done("PATCH", order, {"bags": 1, "limits": {name: {"min": 0, "max": 100} for name in pinned}})
     status, sheet, _ = call("POST", order + "/fill", copy=1)
     print(f"a fill whose order was filled meanwhile took {first.result()[2] - began:.1f} s")
     assert status == 200 and first.result()[:2] == (200, sheet)
+    assert [match.result()[0] for match in matches] == [401, 504]
 
 
 servers = []
@@ -128,13 +131,14 @@ try:
         settings = {**os.environ, "PORT": str(port), "ADMIN_TOKEN": ADMIN}
         servers.append(subprocess.Popen([os.environ.get("PROGRAM", "tmp/main")], env=settings, stderr=subprocess.DEVNULL))
         wait_until_up(copy)
+    done("POST", "/accounts", {"name": "Sade", "role": "sales"})
     done("POST", "/members", {"name": "Adaeze"})
     for n in range(1_000):
         add_lot(n)
     tokens_ended_during_searches()
     refusal_overtaken_by_a_fill()
     repeat_beside_other_loads()
-    repeat_that_runs_out_of_time()
+    searches_that_run_out_of_time()
 finally:
     for server in servers:
         server.terminate()
