@@ -31,14 +31,7 @@ pub fn Grid.of(values: [Int]) -> Grid {
   claim result.start == values[0] and result.has_all(values)
 
   var step = 0
-  for at, value in values {
-    finer = step.gcd(value - values[0])
-    prove every seen in values[..at] { divides(finer, seen - values[0]) } by {
-      divides_multiples(finer, step, seen - values[0])
-    }
-
-    step = finer
-  }
+  for value in values { step = step.gcd(value - values[0]) }
 
   Grid { start: values[0], step }
 }
@@ -52,16 +45,6 @@ pub fn Grid.merged_with(self, other: Grid) -> Grid {
   step = shared_step.gcd(other.start - @start)
   proof divides_multiples(step, shared_step, @step)
   proof divides_multiples(step, shared_step, other.step)
-  prove every value: Int {
-    if @has(value) or other.has(value) { divides(step, value - @start) }
-  } by {
-    if @has(value) {
-      divides_multiples(step, @step, value - @start)
-    } else {
-      divides_multiples(step, other.step, value - other.start)
-      divides_sum(step, value - other.start, other.start - @start)
-    }
-  }
 
   Grid { start: @start, step }
 }

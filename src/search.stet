@@ -187,10 +187,7 @@ fn Search.improve(self, edit picked: [Int], edit best: Choice?) {
     :halves(left, right) => {
       // For a few sources, this test would cost more than it saves.
       is_large = @tree.groups[whole].size() > 4
-      if is_large and @bands.any(band => band.is_missed_by(picked, @total)) {
-        proof bands_allow_leaves(self, picked)
-        return
-      }
+      if is_large and @bands.any(band => band.is_missed_by(picked, @total)) { return }
 
       picked[largest] = left
 

@@ -145,7 +145,6 @@ proof fn ideals_stand_in_for(
   claim search.stands_in(ideals, budget, leaves, bags)
 
   rival = search.at_leaves(leaves)
-  prove every source in rival { search.sources.has(source) }
   prove split.total_base_cost(rival, bags) <= split.total_cost(rival, bags)
   if best is some(choice) {
     cheaper_by_a_grain(search, search.positions(leaves), bags, choice.positions, choice.split.bags)
@@ -171,15 +170,6 @@ proof fn ideals_stand_in(
     }
   } by {
     ideals_stand_in_for(search, picked, ideals, best, budget, leaves, bags)
-  }
-}
-
-proof fn bands_allow_leaves(search: Search, picked: [Int]) {
-  require search.are_groups(picked)
-  claim every band in search.bands {
-    every leaves: List<Int> {
-      if search.covers(picked, leaves) { band.may_pick(picked, search.at_leaves(leaves)) }
-    }
   }
 }
 
@@ -341,7 +331,6 @@ proof fn rival_is_searched(
   } else if search.is_needed.get(positions[place]) == true {
     rival_is_searched(search, picked, best, positions, bags, place + 1)
   } else {
-    prove grades.is_covered(positions[place], search.is_needed, search.sources, search.total)
     prove every others: List<Int> {
       if grades.are_stand_ins(
         others,

@@ -10,19 +10,9 @@ proof fn divides_multiples(fine: Int, coarse: Int, n: Int) {
   claim divides(fine, n)
 }
 
-proof fn divides_sum(step: Int, a: Int, b: Int) {
-  require step >= 0 and divides(step, a) and divides(step, b)
-  claim divides(step, a + b)
-}
-
 proof fn multiples_are_apart(step: Int, low: Int, high: Int) {
   require step >= 1 and step * low < step * high
   claim step * low + step <= step * high
-}
-
-proof fn remainder_is_least(n: Int, step: Int, times: Int) {
-  require step >= 1 and n + step * times >= 0
-  claim n.floor_mod(step) <= n + step * times
 }
 
 // How many steps the sum is from that of as many bags of `first`.
@@ -58,5 +48,4 @@ proof fn sum_is_past_remainder(grid: Grid, chosen: [Int], bags: [Int]) {
   claim (grid.start * bags.sum()).floor_mod(grid.step) <= split.weighted(bags, chosen)
 
   sum_is_in_steps(grid.step, [grid.start] + chosen, chosen, bags)
-  remainder_is_least(grid.start * bags.sum(), grid.step, steps(grid.step, grid.start, chosen, bags))
 }

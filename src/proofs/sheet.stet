@@ -50,15 +50,8 @@ proof fn top_describes_lot(shown: Sheet, drawn: [List<SavedDraw>], lots: [Lot], 
   require shown.shows(drawn, lots) and shown.whole.value.lots.has(total)
   claim any lot in lots { total.describes(lot) }
 
-  prove every batch in shown.batches {
-    every line in batch.mix.value.lots {
-      any lot in lots { line.describes(lot) }
-    }
-  }
-
+  // The top has a line from one of the batches, with other bags.
   prove every line in all_lines(shown.batches) {
     any lot in lots { line.describes(lot) }
   }
-
-  prove any line in all_lines(shown.batches) { Line { ..line, bags: total.bags } == total }
 }
