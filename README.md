@@ -146,15 +146,15 @@ The check runs again in the transaction that draws the bags, on what the earlier
 - That a fill or a cancel refuses a body or a query, and then changes nothing.
 - Who may call each route, and that no route saves anything with a token once it has been revoked or replaced.
 - That the check after a search notices a token that has ended, and that the reply is then 401, even if the search failed.
-- Two real servers filling orders at once from 1,000 lots, truckloads of up to 100 batches, and corrections through both (test/season.py).
+- Two real servers filling orders at once from 1,000 lots, truckloads of up to 100 batches, and corrections through both (test/season.py). Repeated fills and ended tokens during long searches are in slow/long_searches.py, which is run by hand.
 
 The search is also compared with two slow models, in case a claim is wrong. One tries every count of bags in thousands of small stocks, for single blends and batch by batch. The other tries every set of lots in stocks of up to 300 lots of 8 to 60 bags, including stocks that are round or in a few grades, and checks a run of fills through the server.
 
 ## Speed
 The search is exact, and never settles for a worse blend to save time. With 1,000 lots in stock, a usual order takes about 60 ms, and with 10,000 about 2 s. With 1,000 it can take up to 10 s if they all have the same delivery date, or if the buyer pins all three measures to exact values, and those cases grow with nearly the cube of the stock. So with 2,500 lots, such a pinned order runs out of time. With 10,000 lots, an order can also be slow if they all came in one week, and one for thousands of bags that leaves a measure open has taken up to 16 s. A search that's still going after 30 s fails, and draws nothing.
 
-Round results, or a few grades of flour, don't slow a narrow order down, even if whole bags only just miss it or it needs one of a few odd lots. With 1,000 such lots it usually takes under 0.1 s, and has taken up to 4 s. Two more kinds of order are slow with 1,000 lots, and also grow with nearly the cube of the stock:
-- If one measure follows exactly from another in nearly every lot, over dozens of values or more, an order that only just meets or misses its limits on both has taken up to 26 s.
+Among 1,000 lots whose results are round or fall in a few grades, a narrow order usually takes under 0.1 s, even if whole bags only just miss it or it needs one of a few odd lots. Such orders have taken up to 4 s, apart from these two kinds, which also grow with nearly the cube of the stock:
+- If one measure follows exactly from another in nearly every lot, over dozens of values or more, an order that only just meets or misses its limits on both has taken up to 26 s, whether or not those values are round.
 - If whole bags only just miss two limits together, and the lots fall in a few grades on those measures but have hundreds of values on a third that the buyer also limits, the order has taken 14 s.
 
 Each batch is a search of its own, and they share those 30 s. With 1,000 lots, 600 bags in batches of 50 take about 1 s, and with 10,000 lots about 7 s. Batches get slower as the flour that fits runs low. So 100 batches with tight limits have taken about 20 s with 1,000 lots, and run out of time with 10,000.
