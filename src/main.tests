@@ -1812,9 +1812,17 @@ test "a fill in batches survives a crash or a power loss" {
   fill_survives(only: [:crash, :power_loss], in_batches: true)
 }
 
+test "a fill in batches survives a delay or a silent connection" {
+  set_time_limit(120s)
+  fill_survives(only: [:slow, :silence], in_batches: true)
+}
+
 test "a fill in batches survives any other fault" {
   set_time_limit(120s)
-  fill_survives(except: [:lost_request, :lost_reply, :crash, :power_loss], in_batches: true)
+  fill_survives(
+    except: [:lost_request, :lost_reply, :crash, :power_loss, :slow, :silence],
+    in_batches: true,
+  )
 }
 
 test "whatever fails, a correction is saved whole or not at all, and is kept if it was answered" {
