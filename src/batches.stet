@@ -71,7 +71,8 @@ spec fn are_best(blends: [Blend], wanted: [Wanted], lots: [Lot]) -> Bool {
   }
 }
 
-// Rules 4, 6 and 7 of NOTES.md.
+// Whether no lot is overdrawn, each batch has the best blend that's left for it, and the plan only
+// stops at a batch that has none, with the true reason.
 pub spec fn Plan.is_right_for(self, wanted: [Wanted], lots: [Lot]) -> Bool {
   match self {
     :complete(blends) => blends.size == wanted.size and are_best(blends, wanted, lots)

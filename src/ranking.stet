@@ -36,7 +36,8 @@ pub spec fn is_as_good(chosen: [Draw], rival: [Draw], limits: Limits) -> Bool {
     or (cost(chosen, limits) == cost(rival, limits) and chosen.size <= rival.size)
 }
 
-// The harm that rule 7 forbids, however age and quality are weighed against each other.
+// Whether `chosen` uses better or fresher flour where the rival's would do. That must never happen,
+// however age and quality are weighed against each other.
 pub spec fn is_wasteful(chosen: [Draw], rival: [Draw], limits: Limits) -> Bool {
   saved = quality_to_spare(chosen, limits) - quality_to_spare(rival, limits)
   older_by = freshness(chosen) - freshness(rival)

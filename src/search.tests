@@ -61,7 +61,7 @@ test "starch with only a maximum isn't open, and counts from that maximum" {
   expect drawn(order(10, starch: at_most(80)), lots) == [(1, 10)]
 }
 
-// This is the exception in rule 7 of NOTES.md, and the harm that its open question asks about.
+// This is the owner's one exception to using plainer flour first, and what it can cost.
 test "a lone cap on any measure takes the better flour, though a stricter order needs it" {
   (better, capped, strict) = each(
     (lot(1, 10, moisture: 10), order(10, moisture: at_least(9)), order(10, moisture: at_most(11))),
