@@ -74,6 +74,12 @@ pub fn confirm_token(user: SignedIn<Worker>) {
   if has_token_ended(user) { fail token_ended() }
 }
 
+// A caller whose token has ended is told only that. If it can't be read, the first failure stands,
+// since that says whether anything was saved.
+pub fn failure_to_tell(user: SignedIn<Worker>, take failure: error.Error) -> error.Error {
+  if has_token_ended(user) catch _ { false } { token_ended() } else { failure }
+}
+
 fn require_role(user: SignedIn<Worker>, role: Role) {
   if user.role != Int(role) and user.role != Int(Role.manager) { fail error.forbidden() }
 }

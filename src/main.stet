@@ -12,8 +12,9 @@ import server/http
 import ./access { Role, Worker }
 import ./accounts
 import ./database
+import ./filling { BatchRetries, Retries }
 import ./lots
-import ./matching { BatchRetries, Retries }
+import ./matching
 import ./members
 import ./orders
 
@@ -23,6 +24,7 @@ fn add_routes(edit router: http.Router<Worker>) {
   lots.add_routes(edit router)
   orders.add_routes(edit router)
   matching.add_routes(edit router)
+  filling.add_routes(edit router)
   router.health("/healthz", () => true)
 }
 
