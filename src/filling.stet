@@ -1,8 +1,6 @@
 // Fills an order with the blends that a match would show, and shows a filled order's sheet.
 import error
 import json
-import semaphore
-import tasks
 import server/db { Tx }
 import server/http { SignedIn }
 import server/verbs { Verbs }
@@ -10,27 +8,14 @@ import ./access { SalesCaller, Worker }
 import ./blend { Blend }
 import ./matching { is_as_read, plan_batches }
 import ./no_input { NoFields }
-import ./orders { Order }
+import ./orders
 import ./outcome { Outcome, Refusal, refusal }
 import ./stock
+import ./turns { Queue, queue_for }
 
 pub fn add_routes(edit router: http.Router<Worker>) {
   router.write("POST /orders/:id/fill", fill)
   router.query("GET /orders/:id/sheet", show_sheet)
-}
-
-// Fills that come at once tend to choose the same lots. If all those that lost searched again
-// together, only one would win each time, so they take turns. A first search never waits, and so
-// isn't held up by a slow order.
-pub locked port Retries = semaphore.Semaphore
-
-// An order in batches needs a search for each, so those have a queue of their own.
-pub locked port BatchRetries = semaphore.Semaphore
-
-type Queue = plain | in_batches
-
-fn queue_for(order: Order) -> Queue {
-  if order.batch_bags is none { :plain } else { :in_batches }
 }
 
 // Draws every batch or none. An order is only filled once, so a repeat gets the same sheet.
@@ -68,17 +53,17 @@ fn fill(
   }
 
   no_input.check_request(request, body, fields)
-  attempt: Attempt = attempt_until_decided(sales, request, id) catch e {
-    if not (is_filled_by_now(sales.user, id) catch _ { false }) {
-      fail access.failure_to_tell(sales.user, e)
-    }
-
+  decision: Decision = attempt_until_decided(sales, request, id) catch e {
+    // Whatever went wrong, the caller gets the sheet if there is one. If the order can't be read
+    // either, the first failure stands, since that says whether anything was saved.
+    is_filled = is_filled_by_now(sales.user, id) catch _ { false }
+    if not is_filled { fail access.failure_to_tell(sales.user, e) }
     :already_filled
   }
 
   // A draw holds the token, and its sheet is sent whatever happens to that afterward.
-  if attempt is not :drawn { access.confirm_token(sales.user) }
-  if attempt is :no_match(why) and not is_filled_by_now(sales.user, id) {
+  if decision is not :drawn { access.confirm_token(sales.user) }
+  if decision is :no_match(why) and not is_filled_by_now(sales.user, id) {
     return http.json(422, json.encode(Outcome.no_match(why)))
   }
 
@@ -92,68 +77,43 @@ fn is_filled_by_now(user: SignedIn<Worker>, id: Int) -> Bool {
   as_cleanup(() => orders.is_filled(user, id))
 }
 
+type Decision = drawn | already_filled | no_match(Refusal)
+
 type Attempt =
-  | drawn
-  | already_filled
-  | no_match(Refusal)
+  | decided(Decision)
   | overtaken(Queue)  // Another request has changed the chosen lots or the order.
 
-spec fn Attempt.is_as_it_went(self) -> Bool {
+spec fn Decision.is_as_it_went(self) -> Bool {
   match self {
     :drawn => last stock.fill returned true
     :no_match(_) => last plan_batches returned :stopped(_, _)
-    :already_filled | :overtaken(_) => true
+    :already_filled => true
   }
 }
 
-fn attempt_until_decided(sales: SalesCaller, request: http.Request, id: Int) -> Attempt {
+fn attempt_until_decided(sales: SalesCaller, request: http.Request, id: Int) -> Decision {
   claim if succeeds { result.is_as_it_went() }
 
   var attempt = attempt_fill(sales, request, id)
-  while attempt is :overtaken(queue) {
-    invariant attempt.is_as_it_went()
+  loop {
+    invariant if attempt is :decided(decision) { decision.is_as_it_went() }
 
-    attempt = attempt_in_turn(sales, request, id, queue) catch tasks.CancelReason(_) {
-      fail error.unavailable("other fills took too long")
+    match attempt {
+      :decided(decision) => return decision
+      :overtaken(queue) => attempt = attempt_in_turn(sales, request, id, queue)
     }
   }
-
-  attempt
 }
 
-// Whether one fill's turn has come.
-shared port Turn = TurnState { begin, has_begun }
-
-type TurnState { is_begun: Bool = false }
-
-fn TurnState.begin(edit self) { @is_begun = true }
-fn TurnState.has_begun(self) -> Bool { @is_begun }
-
-// If another request fills the order, this stops waiting and fails.
 fn attempt_in_turn(sales: SalesCaller, request: http.Request, id: Int, queue: Queue) -> Attempt {
-  claim if succeeds { result.is_as_it_went() }
+  claim if succeeds and result is :decided(decision) { decision.is_as_it_went() }
 
-  with Turn = TurnState {} {
-    tasks.cancel_when(
-      () => in_turn(queue, () => {
-        Turn.begin()
-        attempt_fill(sales, request, id, queue)
-      }),
-      () => while tasks.sleep(500ms) is :woke {
-        // The server may stop a long search whose request holds a database connection.
-        if not Turn.has_begun() and (orders.is_filled(sales.user, id) catch _ { false }) { return }
-      },
-    )
-  }
+  turns.take_unless_filled(sales.user, id, queue, () => attempt_fill(sales, request, id, queue))
+    else :decided(:already_filled)
 }
 
-fn in_turn<E>(queue: Queue, attempt: fn() -> Attempt fails E) -> Attempt {
-  match queue {
-    :plain => semaphore.with_permit(Retries, attempt)
-    :in_batches => semaphore.with_permit(BatchRetries, attempt)
-  }
-}
-
+// Reads the order and the stock, searches, and draws what it found. `turn` is the queue whose turn
+// it has, if any.
 fn attempt_fill(
   sales: SalesCaller,
   request: http.Request,
@@ -169,27 +129,24 @@ fn attempt_fill(
     (orders.find(sales.user, edit tx, id), stock.on_hand(sales.user, edit tx))
   })
 
-  if order.status == :filled { return :already_filled }
+  if order.status == :filled { return :decided(:already_filled) }
   order.require_open()
 
   // The order may have been corrected while this waited for its turn.
   if turn is some(queue) and queue != queue_for(order) { return :overtaken(queue_for(order)) }
 
   match plan_batches(request, order.wanted(), lots) {
-    :stopped(earlier, why) => :no_match(refusal(order, earlier, why))
-    :complete(best) => {
-      (is_drawn, current) = db.transaction(tx => draw_if_open(sales, edit tx, id, best))
-      if is_drawn { return :drawn }
-      if current.status == :filled { :already_filled } else { :overtaken(queue_for(current)) }
-    }
+    :stopped(earlier, why) => :decided(:no_match(refusal(order, earlier, why)))
+    :complete(best) => db.transaction(tx => attempt_draw(sales, edit tx, id, best))
   }
 }
 
-// Returns whether it drew, and the order as it found it.
-fn draw_if_open(sales: SalesCaller, edit tx: Tx, id: Int, best: [Blend]) -> (Bool, Order) {
+fn attempt_draw(sales: SalesCaller, edit tx: Tx, id: Int, best: [Blend]) -> Attempt {
   officer = sales.as_officer(edit tx)
   order = orders.find(sales.user, edit tx, id)
-  (order.status == :open and stock.fill(officer, edit tx, order, best), order)
+  if order.status == :filled { return :decided(:already_filled) }
+  if order.status == :open and stock.fill(officer, edit tx, order, best) { return :decided(:drawn) }
+  :overtaken(queue_for(order))
 }
 
 fn show_sheet(user: SignedIn<Worker>, edit tx: Tx, id: Int) -> Outcome {

@@ -12,11 +12,12 @@ import server/http
 import ./access { Role, Worker }
 import ./accounts
 import ./database
-import ./filling { BatchRetries, Retries }
+import ./filling
 import ./lots
 import ./matching
 import ./members
 import ./orders
+import ./turns { BatchRetries, Retries }
 
 fn add_routes(edit router: http.Router<Worker>) {
   accounts.add_routes(edit router)

@@ -64,10 +64,16 @@ pub spec fn is_as_read(id: Int, wanted: [Wanted], lots: [Lot]) -> Bool {
     and on_hand == lots
 }
 
+// How long before its deadline a match checks its token, which leaves time to reply.
+const last_token_check_lead = 500ms
+
 // A read that runs out of time gets 504 whatever it answers. So this returns just before that if
 // the token has ended, and otherwise waits to be canceled.
 fn watch_token_at_deadline(user: SignedIn<Worker>, request: http.Request) {
-  if tasks.sleep(Duration.from_ms(request.time_limit_ms()) - 500ms) is not :woke { return }
+  time_limit = Duration.from_ms(request.time_limit_ms())
+  if tasks.sleep(time_limit - last_token_check_lead) is not :woke { return }
+
+  // If the token can't be read, the search goes on. No outcome is shown without another check.
   if access.has_token_ended(user) catch _ { false } { return }
   _ = tasks.sleep(forever)
 }
