@@ -1,5 +1,7 @@
 // What makes a blend acceptable. Only this module can make a Blend, and only a Blend is shown to a
 // buyer or drawn from stock, so the rules hold whatever the search proposes.
+part proofs/blend
+
 import json { Json }
 import sql { Row }
 import time { Date }
@@ -77,14 +79,6 @@ pub spec fn can_fill(wanted: Wanted, lots: [Lot]) -> Bool {
 
 pub type Blend { pub readonly wanted: Wanted, pub readonly draws: List<Draw> }
   claim fills(@draws, @wanted)
-
-pub proof fn meets_limit(blend: Blend, measure: Measure) {
-  claim is_within(
-    blend.wanted.limits.on(measure),
-    blend.draws.sum(draw => draw.bags * draw.lot.results.of(measure).units),
-    blend.wanted.bags,
-  )
-}
 
 // Returns the draws as a Blend, or none if they break a rule.
 pub fn Blend.of(wanted: Wanted, draws: [Draw]) -> Blend? {

@@ -1,6 +1,8 @@
 // A buyer's range may be so narrow that it lies in the gap between two averages that whole bags of
 // round lots can make. Each group of lots is tested by its own grain, so that a few odd lots
 // elsewhere in the stock don't hide the gap.
+part proofs/gaps
+
 import ./grain { Grid }
 import ./groups { Tree }
 import ./split { Source }
@@ -94,19 +96,4 @@ pub fn Band.is_missed_by(self, picked: [Int], total: Int) -> Bool {
   }
 
   least > room
-}
-
-proof fn has_room(band: Band, picked: [Int], chosen: [Source], bags: [Int], total: Int) {
-  require band.may_pick(picked, chosen) and split.fits(chosen, bags, total)
-  claim 0 <= split.total_margin(chosen, bags, band.limit) <= band.width * total
-
-  prove split.total_margin(chosen, bags, band.limit + 1) >= 0
-
-  split.weighted_is_linear(
-    bags,
-    chosen.map(source => source.margin(band.limit + 1)),
-    chosen.map(source => source.margin(band.limit)),
-    band.width,
-    -1,
-  )
 }

@@ -67,33 +67,3 @@ pub fn Grid.least_sum(self, total: Int) -> Int {
 
   if @step == 0 { 0 } else { (@start * total).floor_mod(@step) }
 }
-
-// So a split that's cheaper than another is cheaper by at least the grain of the costs.
-pub proof fn sums_are_apart(
-  step: Int,
-  values: [Int],
-  low: [Int],
-  low_bags: [Int],
-  high: [Int],
-  high_bags: [Int],
-) {
-  require is_grain(step, values)
-    and is_sum_of(low, low_bags, values)
-    and is_sum_of(high, high_bags, values)
-  require low_bags.sum() == high_bags.sum()
-  require split.weighted(low_bags, low) < split.weighted(high_bags, high)
-  claim split.weighted(low_bags, low) + step <= split.weighted(high_bags, high)
-
-  // Both sums are whole steps from the same start.
-  sum_is_in_steps(step, values, high, high_bags)
-  sum_is_in_steps(step, values, low, low_bags)
-  multiples_are_apart(
-    step,
-    steps(step, values[0], low, low_bags),
-    steps(step, values[0], high, high_bags),
-  )
-}
-
-pub spec fn is_sum_of(chosen: [Int], bags: [Int], values: [Int]) -> Bool {
-  1 <= chosen.size <= 3 and bags.size == chosen.size and every value in chosen { values.has(value) }
-}

@@ -76,21 +76,6 @@ pub spec fn is_affordable(sources: [Source], bags: [Int], budget: Int?) -> Bool 
   }
 }
 
-// So if no split of some sources will do, no split of worse ones will.
-pub proof fn better_sources_fit(
-  better: [Source],
-  worse: [Source],
-  bags: [Int],
-  total: Int,
-  budget: Int?,
-) {
-  require better.size == worse.size
-  require every at in 0..worse.size { better[at].is_as_good_as(worse[at]) }
-  require fits(worse, bags, total) and is_affordable(worse, bags, budget)
-  claim fits(better, bags, total) and is_affordable(better, bags, budget)
-  claim total_cost(better, bags) <= total_cost(worse, bags)
-}
-
 // Returns a sum over a blend's bags as a function of a point. The first source gives x bags, the
 // second of three gives y, and the last gives the rest.
 inline fn summed(sources: [Source], total: Int, per_bag: fn(Int) -> Int) -> Linear {

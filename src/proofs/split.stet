@@ -1,4 +1,5 @@
-// Why the points of `polygon` are just the splits that fit.
+// Why the points of `polygon` are just the splits that fit, and what the search needs to know of
+// splits and their sums.
 part of split
 
 // The split that a point stands for.
@@ -93,4 +94,19 @@ pub proof fn swap_is_ignored(sources: [Source], bags: [Int], total: Int, at: Int
 
   moved = swapped(sources, at)
   swap_keeps_sum(bags, sources.map(source => source.cost), moved.map(source => source.cost), at)
+}
+
+// If no split of some sources will do, no split of worse ones will.
+pub proof fn better_sources_fit(
+  better: [Source],
+  worse: [Source],
+  bags: [Int],
+  total: Int,
+  budget: Int?,
+) {
+  require better.size == worse.size
+  require every at in 0..worse.size { better[at].is_as_good_as(worse[at]) }
+  require fits(worse, bags, total) and is_affordable(worse, bags, budget)
+  claim fits(better, bags, total) and is_affordable(better, bags, budget)
+  claim total_cost(better, bags) <= total_cost(worse, bags)
 }
