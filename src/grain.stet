@@ -1,20 +1,9 @@
-// Whole bags can only make sums that are a certain step apart, which is called the grain. It's
-// above 1 if the lab reports round numbers, and the search would take long to find that out lot by
-// lot.
+// If values lie on a grid, whole bags of them can only make sums that are whole steps apart. The
+// step is called their grain. It's above 1 if the lab reports round numbers, and the search would
+// take long to find that out lot by lot.
 part proofs/grain
 
 import ./split
-
-pub spec fn is_grain(step: Int, values: [Int]) -> Bool {
-  step >= 1 and every value in values { (value - values[0]) % step == 0 }
-}
-
-// Sums of equally many of these values differ by a multiple of the result.
-pub fn of(values: [Int]) -> Int {
-  claim is_grain(result, values)
-
-  if values.is_empty() { 1 } else { max(Grid.of(values).step, 1) }
-}
 
 // The numbers that are a whole number of steps from `start`. If the step is 0, that's just `start`.
 pub data Grid { start: Int, step: Int } where step >= 0
@@ -27,14 +16,17 @@ pub spec fn Grid.has_all(self, values: [Int]) -> Bool {
 
 // The coarsest grid that has all of these values.
 pub fn Grid.of(values: [Int]) -> Grid {
-  require not values.is_empty()
-  claim result.start == values[0] and result.has_all(values)
+  claim result.has_all(values)
 
+  start = values.first() else return Grid { start: 0, step: 0 }
   var step = 0
-  for value in values { step = step.gcd(value - values[0]) }
+  for value in values { step = step.gcd(value - start) }
 
-  Grid { start: values[0], step }
+  Grid { start, step }
 }
+
+// If two sums of equally many bags on this grid differ, they differ by at least this.
+pub fn Grid.least_difference(self) -> Int { max(@step, 1) }
 
 pub fn Grid.merged_with(self, other: Grid) -> Grid {
   claim every value: Int {

@@ -8,7 +8,7 @@ import ./blend { Blend, Draw, Lot, Wanted }
 import ./bound
 import ./gaps { Band }
 import ./grades
-import ./grain
+import ./grain { Grid }
 import ./groups { Tree }
 import ./quality { Limits, Measure, Percent }
 import ./ranking
@@ -98,7 +98,7 @@ data Choice { positions: List<Int>, split: Split }
 type Search {
   tree: Tree,
   total: Int,
-  cost_grain: Int,
+  cost_grid: Grid,
   bands: List<Band>,
   has_needed: List<Bool>,  // For each group, whether the best blend may need one of its sources.
   is_needed: ProofOnly<List<Bool>>,
@@ -106,7 +106,7 @@ type Search {
 }
   claim @tree.is_of(@sources) and groups.have_same_limits(@sources)
   claim bound.are_lower_bounds(@sources, @total)
-  claim grain.is_grain(@cost_grain, @sources.map(source => source.cost))
+  claim @cost_grid.has_all(@sources.map(source => source.cost))
   claim every band in @bands { band.is_of(@tree, @sources) }
   claim grades.are_enough(@is_needed, @sources, @total)
   claim @has_needed.size == @tree.groups.size and every at, group in @tree.groups {
@@ -132,7 +132,7 @@ fn Search.new(sources: [Source], total: Int) -> Search {
     bands: gaps.bands(tree, sources),
     tree,
     total,
-    cost_grain: grain.of(sources.map(source => source.cost)),
+    cost_grid: Grid.of(sources.map(source => source.cost)),
     is_needed: proof_only(is_needed),
     sources: proof_only(sources),
   }
@@ -177,7 +177,7 @@ fn Search.improve(self, edit picked: [Int], edit best: Choice?) {
 
   if not picked.all(at => @has_needed[at]) or not @is_in_order(picked) { return }
   ideals = picked.map(at => @tree.groups[at].ideal)
-  budget = best.map(choice => choice.split.cost - @cost_grain)
+  budget = best.map(choice => choice.split.cost - @cost_grid.least_difference())
   proof ideals_stand_in(self, picked, ideals, best, budget)
   if not split.may_fit(ideals, @total, budget) { return }
 

@@ -99,11 +99,11 @@ proof fn cheaper_by_a_grain(
   require split.fits(cheap, low_bags, search.total) and split.fits(dear, high_bags, search.total)
   require split.total_cost(cheap, low_bags) < split.total_cost(dear, high_bags)
 
-  claim split.total_cost(cheap, low_bags) + search.cost_grain <= split.total_cost(dear, high_bags)
+  claim split.total_cost(cheap, low_bags) + search.cost_grid.least_difference()
+    <= split.total_cost(dear, high_bags)
 
   grain.sums_are_apart(
-    search.cost_grain,
-    search.sources.map(source => source.cost),
+    search.cost_grid,
     cheap.map(source => source.cost),
     low_bags,
     dear.map(source => source.cost),
@@ -119,7 +119,7 @@ spec fn Search.are_ideals(self, picked: [Int], ideals: [Source]) -> Bool {
 
 spec fn Search.is_budget(self, best: Choice?, budget: Int?) -> Bool {
   if budget is some(most) {
-    best is some(choice) and most == choice.split.cost - @cost_grain
+    best is some(choice) and most == choice.split.cost - @cost_grid.least_difference()
   }
 }
 

@@ -15,67 +15,54 @@ proof fn multiples_are_apart(step: Int, low: Int, high: Int) {
   claim step * low + step <= step * high
 }
 
-// How many steps the sum is from that of as many bags of `first`.
-spec fn steps(step: Int, first: Int, chosen: [Int], bags: [Int]) -> Int {
-  if step < 1 {
-    0
-  } else {
-    split.weighted(bags, chosen.map(value => (value - first) / step))
-  }
+spec fn Grid.has_split(self, chosen: [Int], bags: [Int]) -> Bool {
+  1 <= chosen.size <= 3 and bags.size == chosen.size and @has_all(chosen)
 }
 
-proof fn sum_is_in_steps(step: Int, values: [Int], chosen: [Int], bags: [Int]) {
-  require is_grain(step, values) and is_sum_of(chosen, bags, values)
-  claim values.size > 0
-    and split.weighted(bags, chosen)
-      == values[0] * bags.sum() + step * steps(step, values[0], chosen, bags)
+spec fn Grid.steps_to(self, value: Int) -> Int {
+  if @step == 0 { 0 } else { (value - @start) / @step }
+}
 
-  split.weighted_is_linear(
-    bags,
-    chosen,
-    chosen.map(value => (value - values[0]) / step),
-    values[0],
-    step,
-  )
+// How many steps the sum is from that of as many bags at the grid's start.
+spec fn Grid.steps_to_sum(self, chosen: [Int], bags: [Int]) -> Int {
+  split.weighted(bags, chosen.map(value => @steps_to(value)))
+}
+
+proof fn sum_is_in_steps(grid: Grid, chosen: [Int], bags: [Int]) {
+  require grid.has_split(chosen, bags)
+  claim split.weighted(bags, chosen)
+    == grid.start * bags.sum() + grid.step * grid.steps_to_sum(chosen, bags)
+
+  steps = chosen.map(value => grid.steps_to(value))
+  split.weighted_is_linear(bags, chosen, steps, grid.start, grid.step)
 }
 
 proof fn sum_is_past_remainder(grid: Grid, chosen: [Int], bags: [Int]) {
-  require grid.step > 0
-    and grid.has_all(chosen)
-    and 1 <= chosen.size <= 3
-    and bags.size == chosen.size
-  require split.weighted(bags, chosen) >= 0
+  require grid.step > 0 and grid.has_split(chosen, bags) and split.weighted(bags, chosen) >= 0
   claim (grid.start * bags.sum()).floor_mod(grid.step) <= split.weighted(bags, chosen)
 
-  sum_is_in_steps(grid.step, [grid.start] + chosen, chosen, bags)
+  sum_is_in_steps(grid, chosen, bags)
 }
 
 // So a split that's cheaper than another is cheaper by at least the grain of the costs.
 pub proof fn sums_are_apart(
-  step: Int,
-  values: [Int],
+  grid: Grid,
   low: [Int],
   low_bags: [Int],
   high: [Int],
   high_bags: [Int],
 ) {
-  require is_grain(step, values)
-    and is_sum_of(low, low_bags, values)
-    and is_sum_of(high, high_bags, values)
+  require grid.has_split(low, low_bags) and grid.has_split(high, high_bags)
   require low_bags.sum() == high_bags.sum()
   require split.weighted(low_bags, low) < split.weighted(high_bags, high)
-  claim split.weighted(low_bags, low) + step <= split.weighted(high_bags, high)
+  claim split.weighted(low_bags, low) + grid.least_difference() <= split.weighted(high_bags, high)
 
   // Both sums are whole steps from the same start.
-  sum_is_in_steps(step, values, high, high_bags)
-  sum_is_in_steps(step, values, low, low_bags)
+  sum_is_in_steps(grid, high, high_bags)
+  sum_is_in_steps(grid, low, low_bags)
   multiples_are_apart(
-    step,
-    steps(step, values[0], low, low_bags),
-    steps(step, values[0], high, high_bags),
+    grid.step,
+    grid.steps_to_sum(low, low_bags),
+    grid.steps_to_sum(high, high_bags),
   )
-}
-
-pub spec fn is_sum_of(chosen: [Int], bags: [Int], values: [Int]) -> Bool {
-  1 <= chosen.size <= 3 and bags.size == chosen.size and every value in chosen { values.has(value) }
 }
