@@ -7,8 +7,9 @@ import ./grain { Grid }
 import ./groups { Tree }
 import ./split { Source }
 
-// A range whose ends are `limit` and the next limit, so a source's two margins add up to `width`.
-// `grids` has the grid of each group's margins on `limit`.
+// Two limits that pull against each other, as the ends of a range do: every source's margins on
+// `limit` and the next one add up to `width`. `grids` has the grid of each group's margins on
+// `limit`.
 pub data Band { limit: Int, width: Int, grids: List<Grid> }
 
 // Whether the source is like those of that group.
@@ -29,7 +30,9 @@ pub spec fn Band.is_of(self, tree: Tree, sources: [Source]) -> Bool {
   }
 }
 
-// Returns a band for each range that has both ends.
+// Returns a band for any two neighboring limits whose margins have the same sum in every source.
+// `search.limits_set` puts the ends of a range side by side, so each such range gets one. So do a
+// most moisture and a least starch, say, if every lot's starch is its moisture plus 60.
 pub fn bands(tree: Tree, sources: [Source]) -> List<Band> {
   proved require tree.is_of(sources) and groups.have_same_limits(sources)
   claim every band in result { band.is_of(tree, sources) }

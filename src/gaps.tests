@@ -25,3 +25,13 @@ test "an odd lot only hides a gap if it's picked" {
   expect is_missed(1_226, 1_249, values, [1_200, 1_300])
   expect not is_missed(1_226, 1_249, values, values)
 }
+
+test "any two neighboring limits get a band if their margins always have the same sum" {
+  sources = [[1, 4, 3, 0, 0], [2, 3, 4, 9, -1]].map(margins => {
+    Source { margins: copy margins[..], cost: 0, base_cost: 0, bags_left: 10 }
+  })
+
+  // The first and the last have the same sum too, but aren't neighbors.
+  found = bands(groups.tree(sources), sources)
+  expect found.map(band => (band.limit, band.width)) == [(0, 5), (1, 7)]
+}

@@ -104,7 +104,7 @@ fn add_group(
   groups.size - 1
 }
 
-// The ways in which sources differ. The choice only affects speed.
+// The ways in which sources differ. The choice only affects speed, and which blend wins a tie.
 fn along(source: Source, axis: Int) -> Int {
   if axis == 0 { source.cost } else { source.margins[axis - 1] }
 }

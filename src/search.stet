@@ -2,6 +2,23 @@
 //
 // Each bag has a cost, which is the quality that it has beyond what the buyer asked for, plus a
 // charge for being fresh. The cheapest blend wins, and of those that tie, one with the fewest lots.
+//
+// Each usable lot becomes a source, and split.stet finds the cheapest way to share the bags among
+// up to three. There are far too many such sets to try, so five shortcuts rule most of them out:
+//
+// - groups.stet sorts the sources into a tree. `Search.improve` picks a group for each place in the
+//   blend, and halves them until they're single sources. It drops a pick if even the groups' ideal
+//   sources can't meet the limits within a budget, which the best blend so far sets.
+// - grain.stet finds the step between costs, so that the budget is a whole step below that blend.
+// - bound.stet gives each source a base cost, which is held to the same budget. An ideal's own cost
+//   is often too low to rule it out, since it has the margins of better flour for free.
+// - gaps.stet drops a pick if whole bags from it can't land in a narrow range. It goes by the grain
+//   of each group's margins.
+// - grades.stet finds the sources that others with the same margins can replace. A pick is dropped
+//   if one of its groups has only those.
+//
+// None of them drops a better blend, as proofs/branching.stet shows. But of blends that still tie,
+// the first one found wins, so a change to the tree's order can change the answer.
 part proofs/branching, proofs/sources
 
 import ./blend { Blend, Draw, Lot, Wanted }
@@ -28,6 +45,8 @@ fn Limit.margin(self, lot: Lot) -> Int {
 
 // Drier, starchier and less fibrous flour is better, so of a range with two ends, that end is the
 // demand. If the buyer gives only one end, it's the demand, whichever it is.
+//
+// A range's two ends have to stay next to each other, since that's how `gaps.bands` finds it.
 fn limits_set(limits: Limits) -> List<Limit> {
   claim result == all_limits(limits)
 
@@ -175,7 +194,12 @@ fn Search.improve(self, edit picked: [Int], edit best: Choice?) {
   claim is_improved(best, old best, picked.size)
   claim @is_searched(picked, best)
 
-  if not picked.all(at => @has_needed[at]) or not @is_in_order(picked) { return }
+  // From grades.stet.
+  if not picked.all(at => @has_needed[at]) { return }
+
+  if not @is_in_order(picked) { return }
+
+  // The ideals are from groups.stet, their base costs from bound.stet and the step from grain.stet.
   ideals = picked.map(at => @tree.groups[at].ideal)
   budget = best.map(choice => choice.split.cost - @cost_grid.least_difference())
   proof ideals_stand_in(self, picked, ideals, best, budget)
@@ -185,7 +209,7 @@ fn Search.improve(self, edit picked: [Int], edit best: Choice?) {
   whole = picked[largest]
   match @tree.groups[whole].contents {
     :halves(left, right) => {
-      // For a few sources, this test would cost more than it saves.
+      // From gaps.stet. For a few sources, this test would cost more than it saves.
       is_large = @tree.groups[whole].size() > 4
       if is_large and @bands.any(band => band.is_missed_by(picked, @total)) { return }
 

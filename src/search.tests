@@ -124,6 +124,15 @@ test "an order is matched in time from 3,000 lots whose measures go together" {
   expect found.size == 1 and lots[found[0].0].results.starch == 78
 }
 
+test "each range that has both ends gets a band" {
+  (moisture, fiber) = (Range { min: 11, max: 13 }, Range { min: 1, max: 1.5 })
+  limits = limits_set(order(10, moisture, at_least(70), fiber).limits)
+  sources = [lot(1, 10, 10, 78, 1), lot(2, 10, 14, 71, 3)].map(one => as_source(one, limits))
+  found = gaps.bands(groups.tree(sources), sources)
+  expect found.map(band => (limits[band.limit].measure, band.width))
+    == [(:moisture, 200), (:fiber, 50)]
+}
+
 // These four have no `set_time_limit`, so they fail if they take too long.
 test "an order that needs a bag of the one odd lot among 1,200 round ones is matched in time" {
   round = List.filled_by(1_200, n => {
