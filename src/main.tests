@@ -243,8 +243,19 @@ test "a failed safety check is final" {
 
 // ## Orders
 
-fn place(sales: TestClient, bags: Int, limits: Str = `{"moisture":{"max":13}}`) -> Reply {
-  sales.post("/orders", "\{\"buyer\":\"Ibadan Bakery\",\"bags\":{bags},\"limits\":{limits}}")
+const moisture_to_12: Str = `{"moisture":{"max":12}}`
+const moisture_to_13: Str = `{"moisture":{"max":13}}`
+
+// `limits` and `batch_bags` are JSON, so that a test can send bad ones.
+fn place(
+  sales: TestClient,
+  bags: Int,
+  limits: Str = moisture_to_13,
+  batch_bags: Str? = none,
+) -> Reply {
+  var members = "\"buyer\":\"Ibadan Bakery\",\"bags\":{bags}"
+  if batch_bags is some(size) { members += ",\"batch_bags\":{size}" }
+  sales.post("/orders", "\{{members},\"limits\":{limits}}")
 }
 
 test "sales enters an order, and may cancel it" {
@@ -287,11 +298,11 @@ fn stock_lot(
   member: Int,
   bags: Int,
   moisture: Str,
-  on: Str = "2027-03-01",
+  age: Int = 0,
   starch: Str = "75",
   fiber: Str = "2",
 ) -> Int {
-  lot = deliver(admin(), member, bags, on).int_at("id")
+  lot = deliver(admin(), member, bags, "{days_ago(age)}").int_at("id")
   expect measure(admin(), lot, moisture, starch, fiber).status() == 200
   expect record_check(admin(), lot, "passed").status() == 201
   lot
@@ -300,7 +311,7 @@ fn stock_lot(
 test "a match shows the mixing sheet, and draws nothing" {
   with_server(() => {
     (ada, bola) = (add_member("Adaeze"), add_member("Bola"))
-    _ = (stock_lot(ada, 20, "10"), stock_lot(bola, 20, "15", "2027-02-01"), place(admin(), 10))
+    _ = (stock_lot(ada, 20, "10"), stock_lot(bola, 20, "15", age: 28), place(admin(), 10))
     found = hire("sales").get("/orders/1/match")
     expect found.text_at("outcome") == "blend"
     expect found.json_at("averages") == `{"moisture":13.00,"starch":75.00,"fiber":2.00}`
@@ -377,7 +388,7 @@ test "filling an order draws the bags that the match showed, once" {
 test "a fill or a cancel that asks for part of an order, or for a dry run, is refused" {
   with_server(() => {
     (lab, sales, part) = (hire("lab"), hire("sales"), `{"bags":5}`)
-    _ = (aged_lot(add_member("Adaeze"), 40, "12"), place(sales, 20, `{"moisture":{"max":12}}`))
+    _ = (stock_lot(add_member("Adaeze"), 40, "12"), place(sales, 20, moisture_to_12))
     expect is_refused_for(sales.post("/orders/1/fill", part), "bags")
     expect sales.post("/orders/1/fill?dry_run=true", "").status() == 400
     for body in ["[]", "five bags"] { expect sales.post("/orders/1/fill", body).status() == 400 }
@@ -402,7 +413,7 @@ test "a loose order leaves the best flour for the strict one that follows" {
       _ = stock_lot(ada, 20, "12", starch: starch, fiber: fiber)
     }
 
-    _ = place(admin(), 20, `{"moisture":{"max":13}}`)
+    _ = place(admin(), 20, moisture_to_13)
     _ = place(admin(), 20, `{"moisture":{"max":13},"starch":{"min":80},"fiber":{"max":1.5}}`)
     for (order, lot) in [(1, plain), (2, best)] {
       shown = admin().get("/orders/{order}/match")
@@ -441,10 +452,10 @@ test "each filled order's sheet credits its own members, even once their lots ar
   with_server(() => {
     // No lot has its member's id, and the oldest lot isn't the first.
     (bola, ada, other_ada) = (add_member("Bola"), add_member("Ada"), add_member("Ada"))
-    _ = stock_lot(ada, 9, "12", "2027-02-03")
-    _ = stock_lot(other_ada, 3, "12", "2027-02-02")
-    _ = stock_lot(ada, 2, "12", "2027-02-01")
-    _ = stock_lot(bola, 8, "12", "2027-02-04")
+    _ = stock_lot(ada, 9, "12", age: 26)
+    _ = stock_lot(other_ada, 3, "12", age: 27)
+    _ = stock_lot(ada, 2, "12", age: 28)
+    _ = stock_lot(bola, 8, "12", age: 25)
     sheets = [1, 2].map(order => {
       _ = place(admin(), 11)
       fill(admin(), order)
@@ -496,7 +507,7 @@ test "an order that an earlier release filled has one batch, as does one that it
 test "the orders that drew from a lot can be listed" {
   with_server(() => {
     ada = add_member("Adaeze")
-    _ = (stock_lot(ada, 10, "12", "2027-02-01"), stock_lot(ada, 10, "12"))
+    _ = (stock_lot(ada, 10, "12", age: 28), stock_lot(ada, 10, "12"))
     for order in 1..=2 { _ = (place(admin(), 10), fill(admin(), order)) }
     listed = admin().get("/orders?lot_id=2")
     expect listed.int_at("items.size") == 1 and listed.int_at("items.0.id") == 2
@@ -506,7 +517,7 @@ test "the orders that drew from a lot can be listed" {
 test "orders that are filled at once share out the stock, and take no more than there is" {
   with_server(() => {
     ada = add_member("Adaeze")
-    for on in ["2027-02-01", "2027-02-02", "2027-02-03"] { _ = stock_lot(ada, 10, "12", on) }
+    for age in [28, 27, 26] { _ = stock_lot(ada, 10, "12", age) }
     for _ in 0..6 { _ = place(admin(), 7) }
     statuses = tasks.map_index(6, at => fill(admin(), at + 1).status())
     expect statuses.sorted() == [200, 200, 200, 200, 422, 422]
@@ -520,7 +531,7 @@ fn fills_without_waste(orders: Int, lot_bags: Int, order_bags: Int) {
   with_server(() => {
     ada = add_member("Adaeze")
     for at in 0..(2 * orders * order_bags).ceil_div(lot_bags) {
-      _ = stock_lot(ada, lot_bags, "12", "{days_ago(at)}")
+      _ = stock_lot(ada, lot_bags, "12", age: at)
     }
 
     for _ in 0..2 * orders { _ = place(admin(), order_bags) }
@@ -562,7 +573,7 @@ fn fill_crowd_twice(
 ) -> List<(Reply, Reply, Duration)> {
   ada = add_member("Adaeze")
   for age in 0..orders {
-    _ = (aged_lot(ada, 4, "12", age), place_in_batches(4, batch_bags))
+    _ = (stock_lot(ada, 4, "12", age), place(admin(), 4, moisture_to_12, batch_bags))
   }
 
   set_peer("sql", :slow(100ms))
@@ -711,19 +722,12 @@ test "orders get the last bags of the first, the middle and the last of 2,000 lo
 
 // ## Batches
 
-fn place_in_batches(bags: Int, batch_bags: Str, limits: Str = `{"moisture":{"max":12}}`) -> Reply {
-  sizes = "\"bags\":{bags},\"batch_bags\":{batch_bags}"
-  admin().post("/orders", "\{\"buyer\":\"Kano Mills\",{sizes},\"limits\":{limits}}")
-}
-
-fn aged_lot(member: Int, bags: Int, moisture: Str, age: Int = 0) -> Int {
-  stock_lot(member, bags, moisture, "{days_ago(age)}", starch: "72")
-}
-
 // Lots 1 to 5 have 20 bags each, and the oldest is first. Lots 1 and 3 are one member's.
 fn stock_five_lots() {
   (ada, bola) = (add_member("Adaeze"), add_member("Bola"))
-  for at, member in [ada, bola, ada, bola, bola] { _ = aged_lot(member, 20, "12", 50 - 10 * at) }
+  for at, member in [ada, bola, ada, bola, bola] {
+    _ = stock_lot(member, 20, "12", age: 50 - 10 * at)
+  }
 }
 
 // Each lot's id and bags, at the top of the sheet or under a path.
@@ -744,11 +748,11 @@ fn all_bags_left() -> List<Int> {
 
 test "an order shows its batch size wherever it's shown, if it has one" {
   with_server(() => {
-    expect place_in_batches(200, "2").int_at("batch_bags") == 2
+    expect place(admin(), 200, moisture_to_12, batch_bags: "2").int_at("batch_bags") == 2
     expect admin().get("/orders/1").int_at("batch_bags") == 2
     expect admin().get("/orders").int_at("items.0.batch_bags") == 2
     expect admin().post("/orders/1/cancel", "").int_at("batch_bags") == 2
-    for plain in [place(admin(), 200), place_in_batches(200, "null")] {
+    for plain in [place(admin(), 200), place(admin(), 200, moisture_to_12, batch_bags: "null")] {
       expect plain.status() == 201 and not plain.contains("batch_bags")
     }
   })
@@ -757,12 +761,12 @@ test "an order shows its batch size wherever it's shown, if it has one" {
 test "a batch size is a whole number up to 10,000, and makes at most 100 batches" {
   with_server(() => {
     for (bags, size) in [(5, "0"), (5, "-1"), (5, "2.5"), (5, "10001"), (5, `"2"`), (201, "2")] {
-      refused = place_in_batches(bags, size)
+      refused = place(admin(), bags, moisture_to_12, batch_bags: size)
       expect refused.status() == 400 and refused.text_at("field") == "batch_bags"
     }
 
     for (bags, size) in [(100, "1"), (10_000, "100"), (1, "10000")] {
-      expect place_in_batches(bags, size).status() == 201
+      expect place(admin(), bags, moisture_to_12, batch_bags: size).status() == 201
     }
 
     expect breaks("at_most_100_batches", "update sales_order set batch_bags = 99")
@@ -772,7 +776,7 @@ test "a batch size is a whole number up to 10,000, and makes at most 100 batches
 test "an order that's too large for three lots is filled in batches, once" {
   with_server(() => {
     stock_five_lots()
-    _ = (place(admin(), 90, `{"moisture":{"max":12}}`), place_in_batches(90, "50"))
+    _ = (place(admin(), 90, moisture_to_12), place(admin(), 90, moisture_to_12, batch_bags: "50"))
     expect fill(admin(), 1).body
       == `{"outcome":"no_match","reason":"too_few_bags","measures":[],`
         + `"message":"No three safe, tested lots hold 90 bags between them."}`
@@ -798,8 +802,8 @@ test "an order that's too large for three lots is filled in batches, once" {
 test "a lot that served two batches keeps its results in both, and shows a later failure" {
   with_server(() => {
     stock_five_lots()
-    _ = (place_in_batches(90, "50"), fill(admin(), 1))
-    _ = (measure(admin(), 3, "12.5", "72"), record_check(admin(), 3, "failed"))
+    _ = (place(admin(), 90, moisture_to_12, batch_bags: "50"), fill(admin(), 1))
+    _ = (measure(admin(), 3, "12.5"), record_check(admin(), 3, "failed"))
     sheet = admin().get("/orders/1/sheet")
     for line in ["lots.2", "batches.0.lots.2", "batches.1.lots.0"] {
       expect sheet.int_at("{line}.lot_id") == 3 and sheet.text_at("{line}.safety") == "failed"
@@ -813,14 +817,18 @@ test "a lot that served two batches keeps its results in both, and shows a later
 test "a sheet shows the lab's correction of a lot beside the results that it was mixed by" {
   with_server(() => {
     ada = add_member("Adaeze")
-    _ = (aged_lot(ada, 10, "10"), aged_lot(ada, 10, "14"), place_in_batches(20, "10"))
+    _ = (
+      stock_lot(ada, 10, "10"),
+      stock_lot(ada, 10, "14"),
+      place(admin(), 20, moisture_to_12, batch_bags: "10"),
+    )
     first = fill(admin(), 1)
     expect batches_in(first) == [[(1, 5), (2, 5)], [(1, 5), (2, 5)]]
     expect not first.contains("corrected_results")
 
-    _ = measure(admin(), 2, "21", "72")
+    _ = measure(admin(), 2, "21")
     sheet = admin().get("/orders/1/sheet")
-    corrected = `{"moisture":21.00,"starch":72.00,"fiber":2.00}`
+    corrected = `{"moisture":21.00,"starch":75.00,"fiber":2.00}`
     for under in ["", "batches.0.", "batches.1."] {
       expect sheet.json_at("{under}lots.1.corrected_results") == corrected
       expect sheet.json_at("{under}lots.1.results") == corrected.replace("21.00", "14.00")
@@ -831,7 +839,7 @@ test "a sheet shows the lab's correction of a lot beside the results that it was
     expect sheet.body.replace(",\"corrected_results\":{corrected}", "") == first.body
     expect fill(admin(), 1).body == sheet.body
 
-    _ = measure(admin(), 2, "14", "72")
+    _ = measure(admin(), 2, "14")
     expect admin().get("/orders/1/sheet").body == first.body
   })
 }
@@ -839,7 +847,11 @@ test "a sheet shows the lab's correction of a lot beside the results that it was
 test "if one batch can't be made, nothing is drawn, and sales is told of a smaller load" {
   with_server(() => {
     ada = add_member("Adaeze")
-    _ = (aged_lot(ada, 10, "10"), aged_lot(ada, 10, "14"), place_in_batches(20, "5"))
+    _ = (
+      stock_lot(ada, 10, "10"),
+      stock_lot(ada, 10, "14"),
+      place(admin(), 20, moisture_to_12, batch_bags: "5"),
+    )
     refused = fill(admin(), 1)
     expect refused.status() == 422 and refused.body == admin().get("/orders/1/match").body
     expect refused.body
@@ -848,7 +860,7 @@ test "if one batch can't be made, nothing is drawn, and sales is told of a small
         + `No blend is within the limits on moisture.","batch":4,"bags_possible":15}`
     expect all_bags_left() == [10, 10] and admin().get("/orders/1").text_at("status") == "open"
 
-    _ = place_in_batches(15, "5")
+    _ = place(admin(), 15, moisture_to_12, batch_bags: "5")
     sheet = fill(admin(), 2)
     expect batches_in(sheet) == [[(1, 3), (2, 2)], [(1, 3), (2, 2)], [(1, 3), (2, 2)]]
     for at in 0..3 {
@@ -864,7 +876,11 @@ fn stop_in(refused: Reply) -> (Text, Int, Int) {
 test "an earlier batch isn't rearranged to help a later one" {
   with_server(() => {
     ada = add_member("Adaeze")
-    _ = (aged_lot(ada, 10, "10", 60), aged_lot(ada, 10, "14"), place_in_batches(20, "10"))
+    _ = (
+      stock_lot(ada, 10, "10", age: 60),
+      stock_lot(ada, 10, "14"),
+      place(admin(), 20, moisture_to_12, batch_bags: "10"),
+    )
     refused = fill(admin(), 1)
     expect stop_in(refused) == ("out_of_reach", 2, 10)
     expect refused.json_at("measures") == `["moisture"]`
@@ -874,8 +890,12 @@ test "an earlier batch isn't rearranged to help a later one" {
 test "a last batch of one bag counts as one bag in the whole order's averages" {
   with_server(() => {
     ada = add_member("Adaeze")
-    _ = (aged_lot(ada, 1, "11", 30), aged_lot(ada, 1, "11.01", 20), aged_lot(ada, 1, "11", 10))
-    _ = place_in_batches(3, "2")
+    _ = (
+      stock_lot(ada, 1, "11", age: 30),
+      stock_lot(ada, 1, "11.01", age: 20),
+      stock_lot(ada, 1, "11", age: 10),
+    )
+    _ = place(admin(), 3, moisture_to_12, batch_bags: "2")
     sheet = fill(admin(), 1)
     expect batches_in(sheet) == [[(1, 1), (2, 1)], [(3, 1)]]
     expect ["batches.0.", "batches.1.", ""].map(under => sheet.json_at("{under}averages.moisture"))
@@ -885,7 +905,7 @@ test "a last batch of one bag counts as one bag in the whole order's averages" {
 
 test "an order that's smaller than its batch size is one batch, and is refused as batch 1" {
   with_server(() => {
-    _ = (place_in_batches(30, "50"), place(admin(), 30, `{"moisture":{"max":12}}`))
+    _ = (place(admin(), 30, moisture_to_12, batch_bags: "50"), place(admin(), 30, moisture_to_12))
     expect stop_in(fill(admin(), 1)) == ("too_few_bags", 1, 0)
 
     stock_five_lots()
@@ -898,7 +918,10 @@ test "an order that's smaller than its batch size is one batch, and is refused a
 test "of two loads that are filled at once, the one that can't be finished draws nothing" {
   with_server(() => {
     stock_five_lots()
-    _ = (place_in_batches(60, "30"), place_in_batches(60, "30"))
+    _ = (
+      place(admin(), 60, moisture_to_12, batch_bags: "30"),
+      place(admin(), 60, moisture_to_12, batch_bags: "30"),
+    )
     replies = tasks.map_index(2, at => fill(admin(), at + 1)).sorted_by(reply => reply.status())
     expect batches_in(replies[0]) == [[(1, 20), (2, 10)], [(2, 10), (3, 20)]]
     expect stop_in(replies[1]) == ("too_few_bags", 2, 30)
@@ -918,8 +941,8 @@ fn terms_in(order: Reply) -> Text {
 // Lot 1 has 10 dry bags and lot 2 has 10 damp ones. Returns an order for 20 in batches of 5.
 fn place_refused_load() -> Reply {
   ada = add_member("Adaeze")
-  _ = (aged_lot(ada, 10, "10"), aged_lot(ada, 10, "14"))
-  place_in_batches(20, "5")
+  _ = (stock_lot(ada, 10, "10"), stock_lot(ada, 10, "14"))
+  place(admin(), 20, moisture_to_12, batch_bags: "5")
 }
 
 test "a refused load is cut to the bags possible, and is then filled under its own number" {
@@ -963,7 +986,7 @@ fn is_out_of_reach(order: Int, measure: Str) -> Bool {
 
 test "one end of one limit can be moved or lifted, and the others stay" {
   with_server(() => {
-    _ = aged_lot(add_member("Adaeze"), 20, "13")
+    _ = stock_lot(add_member("Adaeze"), 20, "13")
     _ = place(admin(), 10, `{"moisture":{"min":8,"max":12},"starch":{"min":70}}`)
     expect is_out_of_reach(1, "moisture")
 
@@ -986,7 +1009,7 @@ fn is_refused_for(reply: Reply, field: Str) -> Bool {
 
 test "a correction makes at most 100 batches, counting the values that it kept" {
   with_server(() => {
-    _ = place_in_batches(200, "2")
+    _ = place(admin(), 200, moisture_to_12, batch_bags: "2")
     expect is_refused_for(correct(1, `{"bags":201}`), "batch_bags")
     expect is_refused_for(correct(1, `{"batch_bags":1}`), "batch_bags")
     expect correct(1, `{"bags":201,"batch_bags":3}`).status() == 200
@@ -1032,7 +1055,7 @@ test "a correction with anything wrong in it saves nothing" {
 
 test "of several bad values in a correction, the one that comes first in an order is named" {
   with_server(() => {
-    _ = place_in_batches(10, each("null", "5"))
+    _ = place(admin(), 10, moisture_to_12, batch_bags: each("null", "5"))
     refused = correct(1, `{"limits":{"moisture":{"min":-1}},"batch_bags":0}`)
     expect is_refused_for(refused, "batch_bags")
   })
@@ -1276,10 +1299,10 @@ test "a lot that turns out better or fresher in the middle of a fill is saved" {
   set_time_limit(120s)
   with_server(() => {
     (is_redated, ada) = (each(false, true), add_member("Adaeze"))
-    next_best = stock_lot(ada, 1_000, "12", "2027-02-02")
+    next_best = stock_lot(ada, 1_000, "12", age: 27)
     var outcomes = Set<Bool>()
     for delay in 0..60 by 2 {
-      (lot, order) = (stock_lot(ada, 10, "12", "2027-02-01"), place(admin(), 10).int_at("id"))
+      (lot, order) = (stock_lot(ada, 10, "12", age: 28), place(admin(), 10).int_at("id"))
       replies = tasks.map_index(2, at => {
         if at == 0 { return fill(admin(), order) }
         wait(1ms * delay)
@@ -1305,7 +1328,7 @@ test "old flour that a recount finds in the middle of a fill goes before fresh f
     ada = add_member("Adaeze")
     _ = stock_lot(ada, 1_000, "12")
     for delay in 0..60 by 2 {
-      (lot, order) = (stock_lot(ada, 4, "12", "2027-02-01"), place(admin(), 10).int_at("id"))
+      (lot, order) = (stock_lot(ada, 4, "12", age: 28), place(admin(), 10).int_at("id"))
       replies = tasks.map_index(2, at => {
         if at == 0 { return fill(admin(), order) }
         wait(1ms * delay)
@@ -1335,12 +1358,12 @@ test "a fill and any change to a lot that it chose end as if one came wholly bef
       ("POST", "/safety-checks", `{"name":"mold","verdict":"failed"}`),
     )
     ada = add_member("Adaeze")
-    _ = stock_lot(ada, 1_000, "12", "2027-02-02")
+    _ = stock_lot(ada, 1_000, "12", age: 27)
 
     // The first two are so far apart that the requests don't overlap.
     delays = [-1_000, 1_000] + List.filled_by(20, step => 3 * step)
     outcomes = delays.map(delay => {
-      (lot, order) = (stock_lot(ada, 4, "12", "2027-02-01"), place(admin(), 10).int_at("id"))
+      (lot, order) = (stock_lot(ada, 4, "12", age: 28), place(admin(), 10).int_at("id"))
       replies = tasks.map_index(2, at => {
         wait(1ms * max(0, if at == 0 { -delay } else { delay }))
         if at == 0 {
@@ -1376,12 +1399,12 @@ test "a fill and any change to a lot in its later batches end as if one came bef
       ("POST", "/safety-checks", `{"name":"mold","verdict":"failed"}`),
     )
     ada = add_member("Adaeze")
-    _ = aged_lot(ada, 1_000, "12", 10)
+    _ = stock_lot(ada, 1_000, "12", age: 10)
 
     delays = [-1_000, 1_000] + List.filled_by(20, step => 3 * step)
     outcomes = delays.map(delay => {
-      (first, lot) = (aged_lot(ada, 4, "12", 30), aged_lot(ada, 6, "12", 20))
-      order = place_in_batches(12, "4").int_at("id")
+      (first, lot) = (stock_lot(ada, 4, "12", age: 30), stock_lot(ada, 6, "12", age: 20))
+      order = place(admin(), 12, moisture_to_12, batch_bags: "4").int_at("id")
       replies = tasks.map_index(2, at => {
         wait(1ms * max(0, if at == 0 { -delay } else { delay }))
         if at == 0 { return fill(admin(), order) }
@@ -1410,8 +1433,7 @@ test "of a fill and a cancel of one order, just one succeeds" {
     _ = stock_lot(add_member("Adaeze"), 30 * bags, "12")
     var filled = 0
     for delay in 0..60 by 2 {
-      placed = if bags == 1 { place(admin(), 1) } else { place_in_batches(bags, "1") }
-      order = placed.int_at("id")
+      order = place(admin(), bags, batch_bags: if bags == 1 { none } else { "1" }).int_at("id")
       statuses = tasks.map_index(2, at => {
         if at == 0 { return fill(admin(), order).status() }
         wait(1ms * delay)
@@ -1437,7 +1459,7 @@ test "a fill and any correction of its order end as if one came wholly before th
       ("null", `{"limits":{"fiber":{"max":1}}}`),  // Nothing fits.
       ("null", `{"bags":6}`),
       ("null", `{"batch_bags":4}`),
-      ("null", `{"buyer":"Ibadan Bakery"}`),
+      ("null", `{"buyer":"Kano Mills"}`),
       ("4", `{"limits":{"moisture":{"max":14}}}`),
       ("4", `{"bags":4}`),
       ("4", `{"bags":12}`),
@@ -1446,11 +1468,12 @@ test "a fill and any correction of its order end as if one came wholly before th
     )
 
     ada = add_member("Adaeze")
-    _ = (aged_lot(ada, 1_000, "10"), aged_lot(ada, 1_000, "14", 30))
+    _ = (stock_lot(ada, 1_000, "10"), stock_lot(ada, 1_000, "14", age: 30))
 
     delays = [-1_000, 1_000] + List.filled_by(20, step => 3 * step)
     outcomes = delays.map(delay => {
-      (order, before) = (place_in_batches(8, batch_bags).int_at("id"), all_bags_left())
+      (order, before) =
+        (place(admin(), 8, moisture_to_12, batch_bags).int_at("id"), all_bags_left())
       replies = tasks.map_index(2, at => {
         wait(1ms * max(0, if at == 0 { -delay } else { delay }))
         if at == 0 { fill(admin(), order) } else { correct(order, body) }
@@ -1469,12 +1492,12 @@ test "fills that wait for their turn go by their orders as they've been correcte
   set_time_limit(120s)
   with_server(() => {
     ada = add_member("Adaeze")
-    for age in 0..24 { _ = aged_lot(ada, 4, "12", age) }
+    for age in 0..24 { _ = stock_lot(ada, 4, "12", age) }
 
     // Each order changes from one queue to the other.
     (entered, body) =
       each(("null", `{"bags":6,"batch_bags":3}`), ("2", `{"bags":6,"batch_bags":null}`))
-    for _ in 0..12 { _ = place_in_batches(4, entered) }
+    for _ in 0..12 { _ = place(admin(), 4, moisture_to_12, batch_bags: entered) }
     replies = tasks.map_index(24, at => {
       if at < 12 { return fill(admin(), at + 1) }
       wait(15ms * (at - 12))
@@ -1534,7 +1557,7 @@ test "of two corrections at once that only pass apart, one is saved and the othe
       ([`{"limits":{"starch":{"min":80}}}`, `{"limits":{"starch":{"max":70}}}`], "limits.starch"),
     )
     for delay in 0..20 {
-      order = place_in_batches(200, "3").int_at("id")
+      order = place(admin(), 200, moisture_to_12, batch_bags: "3").int_at("id")
       replies = tasks
         .map_index(2, at => {
           wait(1ms * delay * at)
@@ -1759,8 +1782,7 @@ fn fill_survives(
 ) {
   with_server(() => {
     _ = (stock_lot(add_member("Adaeze"), 20, "10"), stock_lot(add_member("Bola"), 20, "15"))
-    limits = `{"moisture":{"max":13}}`
-    _ = if in_batches { place_in_batches(10, "5", limits) } else { place(admin(), 10, limits) }
+    _ = place(admin(), 10, batch_bags: if in_batches { "5" } else { none })
     shown = admin().get("/orders/1/match").body
 
     first = simulate(only: only, except: except, () => fill(admin(), 1))
