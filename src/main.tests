@@ -38,6 +38,32 @@ fn hire(role: Str) -> TestClient {
   with_token(role, admin().post("/accounts/{id}/token", "").text_at("token"))
 }
 
+// ## Requests that overlap
+
+// Starts `second` that many milliseconds after `first`, or before it if the delay is negative.
+fn race<A, B>(delay: Int, first: fn() -> A, second: concurrent fn() -> B) -> (A, B) {
+  tasks.all(
+    () => {
+      wait(1ms * max(0, -delay))
+      first()
+    },
+    () => {
+      wait(1ms * max(0, delay))
+      second()
+    },
+  )
+}
+
+// `round` runs a race with that delay, and returns its outcome. This expects the rounds that
+// overlap to have just the outcomes of the two that don't, and both of those. It returns those two,
+// beginning with the one in which the race's `second` came first.
+fn expect_one_at_a_time<T: Key + Copy>(round: fn(Int) -> T) -> (T, T) {
+  apart = [-1_000, 1_000].map(delay => round(delay))
+  overlapping = List.filled_by(20, step => round(3 * step))
+  expect Set.of(overlapping) == Set.of(apart)
+  (apart[0], apart[1])
+}
+
 // ## Accounts and members
 
 test "only a manager hands out tokens, and a token ends when it's replaced or revoked" {
@@ -60,15 +86,15 @@ test "a manager who's being revoked can't keep their access by renewing their ow
     expect hire("manager").get("/accounts").status() == 200
     for delay in 0..20 {
       leaver = with_token("leaver", admin().post("/accounts/2/token", "").text_at("token"))
-      replies = tasks.map_index(2, at => {
-        if at == 0 { return leaver.post("/accounts/2/token", "") }
-        wait(1ms * delay)
-        admin().delete("/accounts/2/token")
-      })
+      (renewal, revoke) = race(
+        delay,
+        () => leaver.post("/accounts/2/token", ""),
+        () => admin().delete("/accounts/2/token"),
+      )
 
-      expect replies[1].status() == 204
-      if replies[0].status() == 401 { continue }
-      expect with_token("renewed", replies[0].text_at("token")).get("/accounts").status() == 401
+      expect revoke.status() == 204
+      if renewal.status() == 401 { continue }
+      expect with_token("renewed", renewal.text_at("token")).get("/accounts").status() == 401
     }
   })
 }
@@ -1281,14 +1307,9 @@ test "a lot that's ruled out in the middle of a fill isn't drawn afterward" {
     var outcomes = Set<Bool>()
     for delay in 0..60 by 2 {
       (lot, order) = (stock_lot(ada, 10, "12"), place(admin(), 10).int_at("id"))
-      was_drawn = tasks.map_index(2, at => {
-        if at == 0 { return fill(admin(), order).status() == 200 }
-        wait(1ms * delay)
-        upset(lot, how)
-      })
-
-      expect was_drawn[0] == was_drawn[1]
-      outcomes.add(was_drawn[0])
+      (filled, was_drawn_first) = race(delay, () => fill(admin(), order), () => upset(lot, how))
+      expect (filled.status() == 200) == was_drawn_first
+      outcomes.add(was_drawn_first)
     }
 
     expect outcomes.size == 2  // The delays reach from before the draw to after it.
@@ -1303,18 +1324,17 @@ test "a lot that turns out better or fresher in the middle of a fill is saved" {
     var outcomes = Set<Bool>()
     for delay in 0..60 by 2 {
       (lot, order) = (stock_lot(ada, 10, "12", age: 28), place(admin(), 10).int_at("id"))
-      replies = tasks.map_index(2, at => {
-        if at == 0 { return fill(admin(), order) }
-        wait(1ms * delay)
-        if is_redated {
-          return admin().patch("/lots/{lot}", `{"delivered_on":"2027-03-01"}`)
-        }
+      (sheet, corrected) = race(
+        delay,
+        () => fill(admin(), order),
+        () => {
+          if not is_redated { return measure(admin(), lot, "9") }
+          admin().patch("/lots/{lot}", `{"delivered_on":"2027-03-01"}`)
+        },
+      )
 
-        measure(admin(), lot, "9")
-      })
-
-      was_drawn_first = replies[1].int_at("bags_left") == 0
-      expect replies[0].int_at("lots.0.lot_id") == if was_drawn_first { lot } else { next_best }
+      was_drawn_first = corrected.int_at("bags_left") == 0
+      expect sheet.int_at("lots.0.lot_id") == if was_drawn_first { lot } else { next_best }
       outcomes.add(was_drawn_first)
     }
 
@@ -1329,18 +1349,23 @@ test "old flour that a recount finds in the middle of a fill goes before fresh f
     _ = stock_lot(ada, 1_000, "12")
     for delay in 0..60 by 2 {
       (lot, order) = (stock_lot(ada, 4, "12", age: 28), place(admin(), 10).int_at("id"))
-      replies = tasks.map_index(2, at => {
-        if at == 0 { return fill(admin(), order) }
-        wait(1ms * delay)
-        admin().patch("/lots/{lot}", `{"bags":10}`)
-      })
+      (_, recounted) =
+        race(delay, () => fill(admin(), order), () => admin().patch("/lots/{lot}", `{"bags":10}`))
 
-      was_drawn_first = replies[1].int_at("bags_left") == 6
+      was_drawn_first = recounted.int_at("bags_left") == 6
       expect bags_left(lot) == if was_drawn_first { 6 } else { 0 }
       _ = record_check(admin(), lot, "failed")
     }
   })
 }
+
+// The bags that the lab was told are left, or none if its change was refused.
+fn bags_told(changed: Reply) -> Int? {
+  if changed.status() == 409 { none } else { changed.int_at("bags_left") }
+}
+
+// Each round has new lots, so its sheet is compared without their ids.
+fn without_id(sheet: Str, lot: Int) -> Text { sheet.replace("\"lot_id\":{lot},", "") }
 
 test "a fill and any change to a lot that it chose end as if one came wholly before the other" {
   set_time_limit(5m)
@@ -1360,31 +1385,18 @@ test "a fill and any change to a lot that it chose end as if one came wholly bef
     ada = add_member("Adaeze")
     _ = stock_lot(ada, 1_000, "12", age: 27)
 
-    // The first two are so far apart that the requests don't overlap.
-    delays = [-1_000, 1_000] + List.filled_by(20, step => 3 * step)
-    outcomes = delays.map(delay => {
+    _ = expect_one_at_a_time(delay => {
       (lot, order) = (stock_lot(ada, 4, "12", age: 28), place(admin(), 10).int_at("id"))
-      replies = tasks.map_index(2, at => {
-        wait(1ms * max(0, if at == 0 { -delay } else { delay }))
-        if at == 0 {
-          fill(admin(), order)
-        } else {
-          admin().call(method, "/lots/{lot}{route}", body)
-        }
-      })
-
-      sheet = replies[0].body.replace("\"lot_id\":{lot},", "")
-      told_lab: Int? = if replies[1].status() == 409 {
-        none
-      } else {
-        replies[1].int_at("bags_left")
-      }
+      (sheet, changed) = race(
+        delay,
+        () => fill(admin(), order),
+        () => admin().call(method, "/lots/{lot}{route}", body),
+      )
 
       // A failed check keeps the lot out of the next round.
-      (sheet, told_lab, record_check(admin(), lot, "failed").int_at("bags_left"))
+      left = record_check(admin(), lot, "failed").int_at("bags_left")
+      (without_id(sheet.body, lot), bags_told(changed), left)
     })
-
-    expect Set.of(outcomes[2..]) == Set.of(outcomes[..2])
   })
 }
 
@@ -1401,28 +1413,21 @@ test "a fill and any change to a lot in its later batches end as if one came bef
     ada = add_member("Adaeze")
     _ = stock_lot(ada, 1_000, "12", age: 10)
 
-    delays = [-1_000, 1_000] + List.filled_by(20, step => 3 * step)
-    outcomes = delays.map(delay => {
+    (change_first, fill_first) = expect_one_at_a_time(delay => {
       (first, lot) = (stock_lot(ada, 4, "12", age: 30), stock_lot(ada, 6, "12", age: 20))
       order = place(admin(), 12, moisture_to_12, batch_bags: "4").int_at("id")
-      replies = tasks.map_index(2, at => {
-        wait(1ms * max(0, if at == 0 { -delay } else { delay }))
-        if at == 0 { return fill(admin(), order) }
-        admin().call(method, "/lots/{lot}{route}", body)
-      })
+      (sheet, changed) = race(
+        delay,
+        () => fill(admin(), order),
+        () => admin().call(method, "/lots/{lot}{route}", body),
+      )
 
-      expect replies[0].status() == 200
-      sheet = replies[0].body.replace("\"lot_id\":{first},", "").replace("\"lot_id\":{lot},", "")
-      told_lab: Int? = if replies[1].status() == 409 {
-        none
-      } else {
-        replies[1].int_at("bags_left")
-      }
-
-      (sheet, told_lab, record_check(admin(), lot, "failed").int_at("bags_left"))
+      expect sheet.status() == 200
+      left = record_check(admin(), lot, "failed").int_at("bags_left")
+      (without_id(without_id(sheet.body, first), lot), bags_told(changed), left)
     })
 
-    expect outcomes[0] != outcomes[1] and Set.of(outcomes[2..]) == Set.of(outcomes[..2])
+    expect change_first != fill_first
   })
 }
 
@@ -1434,14 +1439,14 @@ test "of a fill and a cancel of one order, just one succeeds" {
     var filled = 0
     for delay in 0..60 by 2 {
       order = place(admin(), bags, batch_bags: if bags == 1 { none } else { "1" }).int_at("id")
-      statuses = tasks.map_index(2, at => {
-        if at == 0 { return fill(admin(), order).status() }
-        wait(1ms * delay)
-        admin().post("/orders/{order}/cancel", "").status()
-      })
+      statuses = race(
+        delay,
+        () => fill(admin(), order).status(),
+        () => admin().post("/orders/{order}/cancel", "").status(),
+      )
 
       is_filled = admin().get("/orders/{order}").text_at("status") == "filled"
-      expect statuses == if is_filled { [200, 409] } else { [409, 200] }
+      expect statuses == if is_filled { (200, 409) } else { (409, 200) }
       if is_filled { filled += 1 }
       expect bags_left(1) == (30 - filled) * bags
     }
@@ -1470,21 +1475,16 @@ test "a fill and any correction of its order end as if one came wholly before th
     ada = add_member("Adaeze")
     _ = (stock_lot(ada, 1_000, "10"), stock_lot(ada, 1_000, "14", age: 30))
 
-    delays = [-1_000, 1_000] + List.filled_by(20, step => 3 * step)
-    outcomes = delays.map(delay => {
-      (order, before) =
-        (place(admin(), 8, moisture_to_12, batch_bags).int_at("id"), all_bags_left())
-      replies = tasks.map_index(2, at => {
-        wait(1ms * max(0, if at == 0 { -delay } else { delay }))
-        if at == 0 { fill(admin(), order) } else { correct(order, body) }
-      })
+    (correction_first, fill_first) = expect_one_at_a_time(delay => {
+      order = place(admin(), 8, moisture_to_12, batch_bags).int_at("id")
+      before = all_bags_left()
+      (filled, corrected) = race(delay, () => fill(admin(), order), () => correct(order, body))
 
       (after, kept) = (all_bags_left(), terms_in(admin().get("/orders/{order}")))
-      (replies[0].body, replies[1].status(), kept, before[0] - after[0], before[1] - after[1])
+      (corrected.status(), filled.body, kept, before[0] - after[0], before[1] - after[1])
     })
 
-    expect (outcomes[0].1, outcomes[1].1) == (200, 409)
-    expect Set.of(outcomes[2..]) == Set.of(outcomes[..2])
+    expect (correction_first.0, fill_first.0) == (200, 409)
   })
 }
 
@@ -1558,13 +1558,10 @@ test "of two corrections at once that only pass apart, one is saved and the othe
     )
     for delay in 0..20 {
       order = place(admin(), 200, moisture_to_12, batch_bags: "3").int_at("id")
-      replies = tasks
-        .map_index(2, at => {
-          wait(1ms * delay * at)
-          correct(order, bodies[at])
-        })
-        .sorted_by(reply => reply.status())
+      (first, second) =
+        race(delay, () => correct(order, bodies[0]), () => correct(order, bodies[1]))
 
+      replies = [first, second].sorted_by(reply => reply.status())
       expect admin().get("/orders/{order}").body == replies[0].body
       expect is_refused_for(replies[1], field)
     }
@@ -1577,15 +1574,15 @@ test "a correction that races a cancel is in the canceled order, or is refused" 
     var outcomes = Set<Int>()
     for delay in -15..15 {
       order = place(admin(), 10).int_at("id")
-      replies = tasks.map_index(2, at => {
-        wait(1ms * max(0, if at == 0 { -delay } else { delay }))
-        if at == 0 { return correct(order, `{"bags":30}`) }
-        admin().post("/orders/{order}/cancel", "")
-      })
+      (corrected, canceled) = race(
+        delay,
+        () => correct(order, `{"bags":30}`),
+        () => admin().post("/orders/{order}/cancel", ""),
+      )
 
-      expect admin().get("/orders/{order}").body == replies[1].body
-      expect replies[0].status() == if replies[1].int_at("bags") == 30 { 200 } else { 409 }
-      outcomes.add(replies[0].status())
+      expect admin().get("/orders/{order}").body == canceled.body
+      expect corrected.status() == if canceled.int_at("bags") == 30 { 200 } else { 409 }
+      outcomes.add(corrected.status())
     }
 
     expect outcomes.size == 2
@@ -1679,20 +1676,16 @@ test "once a token's end has been answered, no request that used it changes anyt
       path = route.replace(":lot", "{lot}").replace(":order", "{order}")
       worker = with_token(role, admin().post("/accounts/2/token", "").text_at("token"))
       _ = admin().post("/accounts/3/token", "")
-      seen = tasks.map_index(2, at => {
-        wait(1ms * max(0, if at == 0 { -delay } else { delay }))
-        reply = if at == 0 {
-          worker.call(method, path, body)
-        } else {
-          admin().call(if delay % 2 == 0 { "DELETE" } else { "POST" }, "/accounts/2/token", "")
-        }
+      ending = if delay % 2 == 0 { "DELETE" } else { "POST" }
+      (used, (ended, rows_at_end)) = race(
+        delay,
+        () => worker.call(method, path, body),
+        () => (admin().call(ending, "/accounts/2/token", ""), all_rows()),
+      )
 
-        (reply.status(), all_rows())
-      })
-
-      expect seen[1].0 < 300 and seen[1].1 == all_rows()
-      expect seen[0].0 < 300 or seen[0].0 == 401
-      outcomes.add(seen[0].0 == 401)
+      expect ended.status() < 300 and rows_at_end == all_rows()
+      expect used.status() < 300 or used.status() == 401
+      outcomes.add(used.status() == 401)
     }
 
     expect outcomes.size == 2  // The delays reach from before the request to after it.
@@ -1757,14 +1750,7 @@ test "a fill whose token ends just as it draws gets the sheet if it drew, and ot
     for delay in 0..60 by 2 {
       sales = with_token("sales", admin().post("/accounts/2/token", "").text_at("token"))
       (order, before) = (place(admin(), 1).int_at("id"), bags_left(1))
-      (reply, _) = tasks.all(
-        () => fill(sales, order),
-        () => {
-          wait(1ms * delay)
-          admin().delete("/accounts/2/token")
-        },
-      )
-
+      (reply, _) = race(delay, () => fill(sales, order), () => admin().delete("/accounts/2/token"))
       expect reply.status() == if bags_left(1) < before { 200 } else { 401 }
       outcomes.add(reply.status())
     }
