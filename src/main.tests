@@ -26,6 +26,13 @@ with Keys, KeyChecks =
 
 fn with_server(scene: fn()) { test_db.run(main, database.Migrations.steps, scene) }
 
+// The migrations of a release from before the first one whose SQL has these words.
+fn migrations_before(words: Str) -> List<db.Step> {
+  steps = database.Migrations.steps
+  at = steps.find_where(step => step.statement().with_placeholders().contains(words))
+  copy steps[..at else panic("a migration has those words")]
+}
+
 fn with_token(name: Str, token: Str) -> TestClient {
   as_user(name).with_header("authorization", "Bearer {token}")
 }
@@ -107,8 +114,7 @@ test "a manager isn't told that the admin's token was revoked, since it's a sett
 }
 
 test "a token that an earlier release stored for the admin has ended" {
-  // The server runs the steps after these, beginning with `admin_has_no_stored_token`.
-  earlier = database.Migrations.steps[..20]
+  earlier = migrations_before("add constraint admin_has_no_stored_token")
   stored: [Sql] = [
     """
       update account set token_hash = sha256('the admin''s second token');
@@ -243,13 +249,36 @@ test "results are kept exactly, and any that would need rounding are refused" {
   })
 }
 
-// Whether that rule of the database rejects a write that doesn't come through the server.
-fn breaks(rule: Str, statement: sql.Statement) -> Bool {
+// Runs a statement that doesn't come through the server, and returns why it was rejected, if it
+// was.
+fn rejection_of(statement: sql.Statement) -> Text? {
   with db.Pool = db.new_pool(), db.Db = test_db.of_scene() {
-    _ = db.execute(statement) catch e { return e.operator_message().contains(rule) }
+    _ = db.execute(statement) catch e { return e.operator_message() }
   }
 
-  false
+  none
+}
+
+// Whether that rule of the database rejects the statement.
+fn breaks(rule: Str, statement: sql.Statement) -> Bool {
+  rejection_of(statement) is some(why) and why.contains(rule)
+}
+
+// A statement that fills order 1. Each draw is a batch, a lot and its bags.
+fn fill_in_sql(draws: [(Int, Int, Int)], moisture_error: Int = 0) -> sql.Statement {
+  (numbers, lot_ids, bags) = (draws.map(d => d.0), draws.map(d => d.1), draws.map(d => d.2))
+  """
+    with taken as (
+        select * from unnest({numbers}::bigint[], {lot_ids}::bigint[], {bags}::bigint[])
+          as t(batch, lot_id, bags)),
+      drawn as (
+        update lot set bags_drawn = (select sum(taken.bags) from taken where lot_id = lot.id)
+        where id in (select lot_id from taken)),
+      filled as (update sales_order set status = 'filled' where id = 1)
+    insert into draw (order_id, batch, lot_id, bags, moisture, starch, fiber)
+    select 1, batch, lot_id, taken.bags, moisture + {moisture_error}, starch, fiber
+    from taken join lot on id = lot_id
+    """
 }
 
 test "a failed safety check is final" {
@@ -504,8 +533,7 @@ test "each filled order's sheet credits its own members, even once their lots ar
 }
 
 test "an order that an earlier release filled has one batch, as does one that it left open" {
-  // The server runs the steps after these, beginning with `add_order_batch_bags`.
-  earlier = database.Migrations.steps[..21]
+  earlier = migrations_before("add batch_bags")
   stored: [Sql] = [
     """
       insert into member (name) values ('Adaeze');
@@ -669,15 +697,8 @@ fn held_up(seconds: Int, request: concurrent fn() -> Reply, meanwhile: fn()) -> 
 
 // As if through another copy of the server, order 1 is corrected, and gets 10 bags of the one lot.
 fn fill_by_hand() {
-  with db.Pool = db.new_pool(), db.Db = test_db.of_scene() {
-    _ = db.execute("""
-      with filled as (update sales_order set moisture_max = 12, status = 'filled'),
-        drawn as (update lot set bags_drawn = 10)
-      insert into draw select 1, id, 10, moisture, starch, fiber from lot
-      """) catch e {
-      panic("{e}")
-    }
-  }
+  expect rejection_of("update sales_order set moisture_max = 12") is none
+  expect rejection_of(fill_in_sql([(1, 1, 10)])) is none
 }
 
 test "however a fill would have ended, it gets the sheet if its order was filled meanwhile" {
@@ -1184,17 +1205,10 @@ test "each of a run of corrections is answered as typing the whole order again w
 
 // ## What the database refuses, even if the server's own checks were skipped
 
-// Whether filling order 1 by hand, with these bags from lots 1, 2 and so on, breaks that rule.
+// Whether filling order 1 with one batch, of these bags from lots 1, 2 and so on, breaks that rule.
 fn fill_breaks(rule: Str, bags: [Int], moisture_error: Int = 0) -> Bool {
-  breaks(rule, """
-    with taken as (select * from unnest({bags}::bigint[]) with ordinality as t(bags, lot_id)),
-      drawn as (
-        update lot set bags_drawn = bags_drawn + taken.bags from taken
-        where lot.id = taken.lot_id and taken.bags > 0
-        returning lot.id, taken.bags, moisture, starch, fiber),
-      filled as (update sales_order set status = 'filled' where id = 1)
-    insert into draw select 1, id, bags, moisture + {moisture_error}, starch, fiber from drawn
-    """)
+  draws = List.filled_by(bags.size, at => (1, at + 1, bags[at])).filter(draw => draw.2 > 0)
+  breaks(rule, fill_in_sql(draws, moisture_error))
 }
 
 test "the database refuses a blend that breaks any rule" {
@@ -1220,20 +1234,7 @@ test "the database refuses a blend that breaks any rule" {
 }
 
 // Whether filling order 1 by hand breaks that rule. Each draw is a batch, a lot and its bags.
-fn batches_break(rule: Str, draws: [(Int, Int, Int)]) -> Bool {
-  (numbers, lot_ids, bags) = (draws.map(d => d.0), draws.map(d => d.1), draws.map(d => d.2))
-  breaks(rule, """
-    with taken as (
-        select * from unnest({numbers}::bigint[], {lot_ids}::bigint[], {bags}::bigint[])
-          as t(batch, lot_id, bags)),
-      drawn as (
-        update lot set bags_drawn = (select sum(taken.bags) from taken where lot_id = lot.id)
-        where id in (select lot_id from taken)),
-      filled as (update sales_order set status = 'filled' where id = 1)
-    insert into draw (order_id, batch, lot_id, bags, moisture, starch, fiber)
-    select 1, batch, lot_id, taken.bags, moisture, starch, fiber from taken join lot on id = lot_id
-    """)
-}
+fn batches_break(rule: Str, draws: [(Int, Int, Int)]) -> Bool { breaks(rule, fill_in_sql(draws)) }
 
 test "the database holds each batch to the rules, and all of them together to the stock" {
   stored: [Sql] = [
