@@ -4,8 +4,8 @@ import keys { KeyChecks }
 import sql { Sql }
 import server/scenarios
 import ./helpers/api {
-  add_member, admin, bags_left, deliver, fill, hire, measure, moisture_to_13, place, record_check,
-  stock_lot,
+  add_member, admin, bags_left, deliver, fill, hire, lots_in, measure, moisture_to_12,
+  moisture_to_13, place, record_check, stock_lot,
 }
 import ./helpers/overlap { held_up }
 import /src/blend { Lot }
@@ -111,6 +111,22 @@ test "an order with no match stays open until flour comes, and a canceled one is
     expect fill(admin(), 1).status() == 200
     expect fill(admin(), 2).text_at("code") == "canceled"
     expect (bags_left(1), bags_left(2)) == (15, 15)
+  })
+}
+
+test "a recount includes the bags that have been drawn, and a fill goes by what it leaves" {
+  with_server(() => {
+    _ = stock_lot(add_member("Adaeze"), 40, "12", starch: "72")
+    _ = (place(admin(), 10, moisture_to_12), place(admin(), 30, moisture_to_12))
+    first = fill(admin(), 1)
+    expect admin().patch("/lots/1", `{"bags":30}`).int_at("bags_left") == 20
+    refused = fill(admin(), 2)
+    expect refused.status() == 422 and refused.text_at("reason") == "too_few_bags"
+
+    _ = admin().patch("/lots/1", `{"bags":40}`)
+    expect lots_in(fill(admin(), 2)) == [(1, 30)]
+    expect admin().get("/orders/1/sheet").body == first.body
+    expect admin().get("/lots?in_stock=false").int_at("items.0.id") == 1
   })
 }
 

@@ -108,6 +108,16 @@ test "an earlier batch isn't rearranged to help a later one" {
   })
 }
 
+test "the bags possible are only whole batches, though a few more may make a last one" {
+  with_server(() => {
+    _ = stock_lot(add_member("Adaeze"), 99, "12", starch: "72")
+    _ = place(admin(), 100, moisture_to_12, batch_bags: "50")
+    expect stop_in(admin().get("/orders/1/match")) == ("too_few_bags", 2, 50)
+    expect admin().patch("/orders/1", `{"bags":99}`).status() == 200
+    expect batches_in(fill(admin(), 1)) == [[(1, 50)], [(1, 49)]]
+  })
+}
+
 test "a last batch of one bag counts as one bag in the whole order's averages" {
   with_server(() => {
     ada = add_member("Adaeze")

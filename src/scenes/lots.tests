@@ -1,12 +1,22 @@
-// Deliveries, and their results and safety checks.
+// Members' deliveries, and their results and safety checks.
+import json
 import keys { KeyChecks }
 import server/scenarios { wait }
-import ./helpers/api { add_member, admin, deliver, hire, measure, record_check }
+import ./helpers/api { add_member, admin, deliver, hire, is_refused_for, measure, record_check }
 import ./helpers/by_hand { breaks }
 import /src/main { fake_keys, with_server }
 
 with scenarios
 with Keys, KeyChecks = fake_keys()
+
+test "a member's name may have 200 letters, however many bytes they take" {
+  with_server(() => {
+    for (letters, status) in [(200, 201), (201, 400)] {
+      body = json.object().put("name", "\u{1ECC}".repeat(letters)).finish()
+      expect admin().post("/members", body).status() == status
+    }
+  })
+}
 
 test "the lab records deliveries, and sales can only read them" {
   with_server(() => {
@@ -28,8 +38,9 @@ test "a delivery needs a member, whole bags and a day that has come" {
     expect deliver(admin(), 99, 1).text_at("field") == "member_id"
     for bags in [-1, 0, 10_001] { expect deliver(admin(), ada, bags).status() == 400 }
     expect admin().post("/lots", `{"member_id":1,"bags":2.5}`).status() == 400
-    for on in ["2027-03-02", "0227-03-01"] {
-      expect deliver(admin(), ada, 1, on).text_at("field") == "delivered_on"
+    expect deliver(admin(), ada, 1, "2000-01-01").status() == 201
+    for on in ["2027-03-02", "1999-12-31", "0227-03-01"] {
+      expect is_refused_for(deliver(admin(), ada, 1, on), "delivered_on")
     }
 
     wait(14h + 30m)  // It's now 23:30 in UTC, and tomorrow in Nigeria.

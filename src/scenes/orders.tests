@@ -1,6 +1,6 @@
 // Entering, listing and canceling orders.
 import keys { KeyChecks }
-import server/scenarios { anonymous }
+import server/scenarios { Reply, anonymous }
 import ./helpers/api {
   add_member, admin, bags_left, fill, hire, is_refused_for, moisture_to_12, place, stock_lot,
 }
@@ -53,6 +53,21 @@ test "the orders that drew from a lot can be listed" {
   })
 }
 
+fn ids_in(page: Reply) -> List<Int> {
+  List.filled_by(page.int_at("items.size"), at => page.int_at("items.{at}.id"))
+}
+
+test "a filtered list has 100 orders to a page" {
+  with_server(() => {
+    for _ in 0..102 { _ = place(admin(), 10, moisture_to_12) }
+    _ = admin().post("/orders/2/cancel", "")
+    first = admin().get("/orders?status=open")
+    expect ids_in(first) == [1] + List.filled_by(99, at => 3 + at)
+    second = admin().get("/orders?status=open&after={first.text_at("next")}")
+    expect ids_in(second) == [102] and not second.body.contains(`"next"`)
+  })
+}
+
 // ## A fill or a cancel takes no input
 
 test "a fill or a cancel that asks for part of an order, or for a dry run, is refused" {
@@ -71,6 +86,15 @@ test "a fill or a cancel that asks for part of an order, or for a dry run, is re
     expect sheet.status() == 200 and bags_left(1) == 20
     expect fill(sales, 1).body == sheet.body
     expect is_refused_for(sales.post("/orders/1/fill", part), "bags")
+  })
+}
+
+test "a body or a query is refused before the order is looked up" {
+  with_server(() => {
+    path = "/orders/1/{each("fill", "cancel")}"
+    expect is_refused_for(admin().post(path, `{"bags":5}`), "bags")
+    expect admin().post("{path}?dry_run=true", "").status() == 400
+    expect admin().post(path, "").status() == 404
   })
 }
 

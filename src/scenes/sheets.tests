@@ -109,6 +109,26 @@ test "a sheet shows the lab's correction of a lot beside the results that it was
   })
 }
 
+// The first lot's moisture as it was mixed, and as it has been corrected.
+fn moisture_on_sheet(order: Int) -> (Text, Text?) {
+  sheet = admin().get("/orders/{order}/sheet")
+  mixed_by = sheet.json_at("lots.0.results.moisture")
+  if not sheet.contains("corrected_results") { return (mixed_by, none) }
+  (mixed_by, sheet.json_at("lots.0.corrected_results.moisture"))
+}
+
+test "of two sheets with one lot, each shows a correction just while its own results differ" {
+  with_server(() => {
+    _ = stock_lot(add_member("Adaeze"), 40, "12", starch: "72")
+    _ = (place(admin(), 10, moisture_to_12), fill(admin(), 1), measure(admin(), 1, "11", "72"))
+    _ = (place(admin(), 10, moisture_to_12), fill(admin(), 2))
+    expect moisture_on_sheet(1) == ("12.00", "11.00") and moisture_on_sheet(2) == ("11.00", none)
+
+    _ = measure(admin(), 1, "12", "72")
+    expect moisture_on_sheet(1) == ("12.00", none) and moisture_on_sheet(2) == ("11.00", "12.00")
+  })
+}
+
 test "each filled order's sheet credits its own members, even once their lots are used up" {
   with_server(() => {
     // No lot has its member's id, and the oldest lot isn't the first.

@@ -32,6 +32,16 @@ test "a manager isn't told that the admin's token was revoked, since it's a sett
   })
 }
 
+test "revoking a manager doesn't end the tokens that they issued" {
+  with_server(() => {
+    manager = hire("manager")
+    id = manager.post("/accounts", `{"name":"Sade","role":"sales"}`).int_at("id")
+    sales = with_token("sales", manager.post("/accounts/{id}/token", "").text_at("token"))
+    expect admin().delete("/accounts/2/token").status() == 204
+    expect manager.get("/orders").status() == 401 and sales.get("/orders").status() == 200
+  })
+}
+
 test "a token that an earlier release stored for the admin has ended" {
   earlier = migrations_before("add constraint admin_has_no_stored_token")
   stored: [Sql] = [
