@@ -1,86 +1,42 @@
 #!/usr/bin/env python3
-"""Runs two copies of the built server on one database, with 1,000 lots in stock. Orders are filled
-through both at once, and then every sheet and lot is audited in exact fractions. Truckloads are
-then filled from a stock of their own, and orders are corrected through both."""
-import datetime
-import json
-import os
+"""Fills and corrects orders through two real servers at once, from stocks of up to 1,000 lots, and
+audits the sheets and lots in exact fractions."""
 import random
 import statistics
-import subprocess
 import time
-import urllib.error
-import urllib.request
 from collections import Counter
 from concurrent.futures import ThreadPoolExecutor
 from fractions import Fraction
 
-TOKEN = "a token for this script only"
-PORTS = [int(os.environ["PORT"]), int(os.environ["PORT"]) + 1]
-MEASURES = ["moisture", "starch", "fiber"]
-rng = random.Random(1)
+from harness import MEASURES, add_lot, add_member, add_order, all_lots, call, correct, fill, match, read_order, run
 
 
-def call(method, path, body=None, copy=0, allowed=(200, 201)):
-    request = urllib.request.Request(
-        f"http://127.0.0.1:{PORTS[copy]}{path}",
-        method=method,
-        data=None if body is None else json.dumps(body).encode(),
-        headers={"authorization": f"Bearer {TOKEN}", "content-type": "application/json"},
-    )
-    try:
-        reply = urllib.request.urlopen(request, timeout=60)
-    except urllib.error.HTTPError as refusal:
-        reply = refusal
-    text = reply.read()
-    assert reply.status in allowed, (method, path, reply.status, text)
-    return json.loads(text, parse_float=Fraction)
+def add_members():
+    return [add_member(f"Member {n}") for n in range(40)]
 
 
-def wait_until_up(copy):
-    for _ in range(300):
-        try:
-            urllib.request.urlopen(f"http://127.0.0.1:{PORTS[copy]}/healthz", timeout=5).close()
-            return
-        except OSError:
-            time.sleep(0.1)
-    raise SystemExit("the server didn't start")
+def stock_usual_lots():
+    """Adds 1,000 lots of 8 to 60 bags."""
+    rng, members = random.Random(1), add_members()
+    for _ in range(1_000):
+        results = [round(rng.gauss(*spread), 2) for spread in [(12, 1.2), (74, 3), (2.1, 0.4)]]
+        add_lot(rng.choice(members), rng.randint(8, 60), rng.randint(1, 90), results)
 
 
-def add_lot(member, bags, age, results, verdict):
-    day = datetime.date.today() - datetime.timedelta(days=age)
-    lot = call("POST", "/lots", {"member_id": member, "bags": bags, "delivered_on": str(day)})
-    call("PUT", f"/lots/{lot['id']}/results", dict(zip(MEASURES, results)))
-    if verdict:
-        call("POST", f"/lots/{lot['id']}/safety-checks", {"name": "cyanide", "verdict": verdict})
+def add_usual_and_largest_loads():
+    return [add_order(600, 12, 72, 2, batch_bags=50), add_order(10_000, 16, 65, 4, batch_bags=100)]
 
 
-def percent(low, high):
-    return rng.randint(low * 100, high * 100) / 100
+def stock_picked_over_lots():
+    """Searches are long once the old flour has gone, which leaves time to act during one."""
+    stock_usual_lots()
+    for load in add_usual_and_largest_loads():
+        fill(load)
 
 
-def some_results():
-    return [percent(9, 15), percent(65, 85), percent(1, 4)]
-
-
-def add_order(bags, moisture, starch, fiber, **more):
-    limits = {"moisture": {"max": moisture}, "starch": {"min": starch}, "fiber": {"max": fiber}}
-    return call("POST", "/orders", {"buyer": "Ibadan Bakery", "bags": bags, "limits": limits, **more})
-
-
-def fill(job):
+def sheet_or_refusal(job):
     order, copy = job
-    return call("POST", f"/orders/{order['id']}/fill", copy=copy, allowed=(200, 422))
-
-
-def all_lots():
-    lots, query = {}, ""
-    while True:
-        page = call("GET", "/lots" + query)
-        lots.update((lot["id"], lot) for lot in page["items"])
-        if not page.get("next"):
-            return lots
-        query = "?after=" + page["next"]
+    return fill(order, copy=copy, allowed=(200, 422)).json()
 
 
 def audit_mix(order, mix, lots):
@@ -112,7 +68,15 @@ def audit(order, sheet, lots):
 
 
 def season():
-    members = [call("POST", "/members", {"name": f"Member {n}"})["id"] for n in range(40)]
+    """Each of many orders is filled through both servers at once."""
+    rng, members, earlier_lots = random.Random(1), add_members(), all_lots()
+
+    def percent(low, high):
+        return rng.randint(low * 100, high * 100) / 100
+
+    def some_results():
+        return [percent(9, 15), percent(65, 85), percent(1, 4)]
+
     deliveries = []
     for n in range(1_000):
         bags = 10_000 if n % 200 == 199 else rng.randint(5, 100)
@@ -129,10 +93,10 @@ def season():
 
     began = time.monotonic()
     with ThreadPoolExecutor(8) as pool:
-        replies = list(pool.map(fill, [(order, copy) for order in orders for copy in (0, 1)]))
+        replies = list(pool.map(sheet_or_refusal, [(order, copy) for order in orders for copy in (0, 1)]))
     print(f"{len(replies)} fills took {time.monotonic() - began:.1f} s")
 
-    lots, drawn = all_lots(), Counter()
+    lots, drawn = {id: lot for id, lot in all_lots().items() if id not in earlier_lots}, Counter()
     for order, first, second in zip(orders, replies[::2], replies[1::2]):
         assert first == second, (first, second)
         if order is orders[1]:
@@ -144,27 +108,13 @@ def season():
     assert all(0 <= lot["bags_left"] == lot["bags"] - drawn[id] for id, lot in lots.items())
 
 
-def write_off_stock():
-    with ThreadPoolExecutor(4) as pool:
-        drawn = {id: lot["bags"] - lot["bags_left"] for id, lot in all_lots().items() if lot["bags_left"]}
-        list(pool.map(lambda id: call("PATCH", f"/lots/{id}", {"bags": drawn[id]}), drawn))
-
-
 def truckloads():
-    """A usual load and then the largest, from 1,000 lots of 8 to 60 bags."""
-    write_off_stock()
-    for _ in range(1_000):
-        results = [round(rng.gauss(*spread), 2) for spread in [(12, 1.2), (74, 3), (2.1, 0.4)]]
-        add_lot(rng.randint(1, 40), rng.randint(8, 60), rng.randint(1, 90), results, "passed")
-
-    usual = add_order(600, 12, 72, 2, batch_bags=50)
-    largest = add_order(10_000, 16, 65, 4, batch_bags=100)
-    for order in [usual, largest]:
-        before, began = all_lots(), time.monotonic()
-        sheet = fill((order, 0))
-        seconds = time.monotonic() - began
-        print(f"{len(sheet['batches'])} batches took {seconds:.1f} s")
-        assert seconds < 10
+    stock_usual_lots()
+    for order in add_usual_and_largest_loads():
+        before, reply = all_lots(), fill(order)
+        sheet = reply.json()
+        print(f"{len(sheet['batches'])} batches took {reply.seconds:.1f} s")
+        assert reply.seconds < 10
 
         after = all_lots()
         audit(order, sheet, after)
@@ -174,28 +124,25 @@ def truckloads():
 
 def small_fills_beside_a_load():
     """Small fills that lose their lots to each other don't wait for a long load's second search."""
-    load, began = add_order(1_200, 12, 72, 2, batch_bags=50), time.monotonic()
-    chosen = call("GET", f"/orders/{load['id']}/match")["lots"][0]["lot_id"]
-    search_seconds, seconds = time.monotonic() - began, []
+    stock_picked_over_lots()
+    load, member = add_order(1_200, 12, 72, 2, batch_bags=50), add_member("Adaeze")
+    shown, seconds = match(load), []
+    chosen = shown.json()["lots"][0]["lot_id"]
     with ThreadPoolExecutor(7) as pool:
-        filling = pool.submit(fill, (load, 0))
-        time.sleep(search_seconds / 4)
+        filling = pool.submit(fill, load)
+        time.sleep(shown.seconds / 4)
         call("POST", f"/lots/{chosen}/safety-checks", {"name": "mold", "verdict": "failed"})
         while not filling.done():
             for _ in range(6):
-                add_lot(1, 10, 1, [99, 1, 99], "passed")  # The load can't use these.
+                add_lot(member, 10, 1, [99, 1, 99])  # The load can't use these.
             small = {"buyer": "Oyo Feeds", "bags": 10, "limits": {"fiber": {"min": 99}}}
-            jobs = [(call("POST", "/orders", small), 0) for _ in range(6)]
+            orders = [call("POST", "/orders", small).json() for _ in range(6)]
             began = time.monotonic()
-            assert all(reply["outcome"] == "blend" for reply in pool.map(fill, jobs))
+            assert all(reply.json()["outcome"] == "blend" for reply in pool.map(fill, orders))
             seconds.append(time.monotonic() - began)
-    print(f"beside a search of {search_seconds:.1f} s, small fills took up to {max(seconds):.1f} s")
-    audit(load, filling.result(), all_lots())
-    assert max(seconds) < search_seconds / 2
-
-
-def correct(order, changes, copy=0, allowed=(200,)):
-    return call("PATCH", f"/orders/{order['id']}", changes, copy, allowed)
+    print(f"beside a search of {shown.seconds:.1f} s, small fills took up to {max(seconds):.1f} s")
+    audit(load, filling.result().json(), all_lots())
+    assert max(seconds) < shown.seconds / 2
 
 
 def corrections_at_once():
@@ -207,61 +154,43 @@ def corrections_at_once():
     with ThreadPoolExecutor(len(changes)) as pool:
         for _ in range(10):
             order = add_order(10, 12, 72, 2)
-            list(pool.map(lambda at: correct(order, changes[at], at % 2), range(len(changes))))
-            assert call("GET", f"/orders/{order['id']}") == {**order, **terms, "limits": limits}
+            list(pool.map(lambda at: correct(order, changes[at], copy=at % 2), range(len(changes))))
+            assert read_order(order) == {**order, **terms, "limits": limits}
 
 
 def load_corrected_during_its_fill():
     """The other server gets the correction, usually while the first is still searching."""
+    stock_picked_over_lots()
     for changes in [{"bags": 100}, {"limits": {"moisture": {"max": 13}}}]:
         load = add_order(150, 12, 72, 2, batch_bags=50)
-        twin = correct(add_order(150, 12, 72, 2, batch_bags=50), changes)
-        as_corrected, began = call("GET", f"/orders/{twin['id']}/match"), time.monotonic()
-        as_entered = call("GET", f"/orders/{load['id']}/match")
-        search_seconds = time.monotonic() - began
+        twin = correct(add_order(150, 12, 72, 2, batch_bags=50), changes).json()
+        as_corrected, as_entered = match(twin), match(load)
         with ThreadPoolExecutor(1) as pool:
-            filling = pool.submit(fill, (load, 0))
-            time.sleep(search_seconds / 4)
-            reply = correct(load, changes, copy=1, allowed=(200, 409))
+            filling = pool.submit(fill, load)
+            time.sleep(as_entered.seconds / 4)
+            reply = correct(load, changes, copy=1, allowed=(200, 409)).json()
         was_too_late = reply.get("code") == "filled"
-        print(f"a correction came {'after' if was_too_late else 'before'} the draw")
-        assert filling.result() == (as_entered if was_too_late else as_corrected)
-        audit(call("GET", f"/orders/{load['id']}"), filling.result(), all_lots())
+        print(f"in a search of {as_entered.seconds:.1f} s, a correction came {'after' if was_too_late else 'before'} the draw")
+        assert filling.result().body == (as_entered if was_too_late else as_corrected).body
+        audit(read_order(load), filling.result().json(), all_lots())
 
 
 def opposite_loads():
     """One load begins with the dampest lot and the other with the driest. If they deadlock, Postgres
     takes a second to notice."""
-    write_off_stock()
-    seconds = []
+    member, seconds = add_member("Adaeze"), []
     for _ in range(7):
         for step in range(30):
-            add_lot(1, 10, 1, [8 + step / 10, 75, 2], "passed")
+            add_lot(member, 10, 1, [8 + step / 10, 75, 2])
         load = {"buyer": "Kano Mills", "bags": 300, "batch_bags": 10}
         ends = [{"max": 14}, {"min": 5}]
-        orders = [call("POST", "/orders", {**load, "limits": {"moisture": end}}) for end in ends]
+        orders = [call("POST", "/orders", {**load, "limits": {"moisture": end}}).json() for end in ends]
         began = time.monotonic()
         with ThreadPoolExecutor(2) as pool:
-            replies = list(pool.map(fill, zip(orders, (0, 1))))
+            replies = list(pool.map(sheet_or_refusal, zip(orders, (0, 1))))
         seconds.append(time.monotonic() - began)
         assert sorted(reply["outcome"] for reply in replies) == ["blend", "no_match"]
     assert statistics.median(seconds) < 1, seconds
 
 
-servers = []
-try:
-    for copy, port in enumerate(PORTS):
-        settings = {**os.environ, "PORT": str(port), "ADMIN_TOKEN": TOKEN}
-        with open(f"server{copy}.log", "w") as log:
-            servers.append(subprocess.Popen([os.environ["PROGRAM"]], env=settings, stderr=log))
-        wait_until_up(copy)
-    season()
-    truckloads()
-    small_fills_beside_a_load()
-    corrections_at_once()
-    load_corrected_during_its_fill()
-    opposite_loads()
-finally:
-    for server in servers:
-        server.terminate()
-        server.wait()
+run([season, truckloads, small_fills_beside_a_load, corrections_at_once, load_corrected_during_its_fill, opposite_loads])
