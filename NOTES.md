@@ -30,7 +30,7 @@ None.
 ### Members and lots
 - Members don't sign in, and two may have the same name.
 - A delivery date is from the year 2000 up to today in Nigeria.
-- A lot's `bags` includes those already drawn, and can't be corrected to fewer than that.
+- A lot's `bags` can't be corrected to fewer than have been drawn, and a lot can't be moved to another member.
 - A lot with no lab results is never blended.
 - One passed safety check of any kind is enough, if none failed. A failed check is final, even if it was entered by mistake or a retest passes.
 

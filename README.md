@@ -1,16 +1,20 @@
 # Blending cassava flour lots
 
-A cooperative's HTTP service, on Postgres. The lab records members' lots, and sales enters buyers' orders. For each order the service finds a single lot, or a blend of up to three in whole bags, that meets the buyer's limits on moisture, starch and fiber. It returns a mixing sheet with each member's contribution, or names the measure that prevents a match. A large order can be mixed in several batches, each a blend of its own.
+This service helps a cooperative fill buyers' orders from its members' cassava flour. It's an HTTP API that keeps its data in Postgres. The lab records members' lots, and sales enters buyers' orders. For each order the service finds a single lot, or a blend of up to three in whole bags, that meets the buyer's limits on moisture, starch and fiber. It returns a mixing sheet with each member's contribution, or names the measure that prevents a match. A large order can be mixed in several batches, each a blend of its own.
 
 It picks the blend that gives away the least quality and uses the oldest flour, so the best lots are kept for stricter orders. Quality counts even on a measure that the buyer left open. There's one exception: if a measure's only limit caps how good it may be, such as starch of at most 80, the flour nearest that cap goes first, though it's the better flour. NOTES.md says how quality and age are weighed.
 
 ## Running it
-`stet build` writes the program to tmp/main. It needs Postgres 14 or later, and creates its own tables.
+The program needs Postgres 14 or later, and creates its own tables. From the project's folder, build it, start it and wait until it answers:
 
+    stet build
     export ADMIN_TOKEN=$(openssl rand -hex 16)
     kit/bin/with-database tmp/main &
+    curl -s -o /dev/null --retry 30 --retry-delay 1 --retry-connrefused 127.0.0.1:8080/healthz
 
 That serves http://127.0.0.1:8080 on a development database. For a real one, set `DATABASE_URL` and run the program by itself. `HOST` and `PORT` say where it listens, and `HOSTS` lists the names that it answers to. Several copies may share a database.
+
+The examples on this page run one after another, starting from an empty database. This one records two lots, enters an order and fills it:
 
     api() { path=$1; shift; curl -s "127.0.0.1:8080$path" -H "Authorization: Bearer $ADMIN_TOKEN" "$@"; echo; }
 
@@ -55,7 +59,7 @@ An order with `batch_bags` is mixed that many bags at a time, in up to 100 batch
 
 A sheet's `batches` are in mixing order, each with its `number`, `bags`, `averages`, `lots` and `contributions`. The top of the sheet covers the whole order, with each lot and each member once. An order without `batch_bags` has one batch.
 
-If a batch can't be made, the whole order is refused with that batch's `reason` and `measures`, and stays open. `bags_possible` is the smaller load that sales can offer.
+If a batch can't be made, the whole order is refused with that batch's `reason` and `measures`, and stays open. `bags_possible` is a smaller load that sales can offer. It counts only whole batches, so a slightly larger one may work too. With 99 good bags in stock, it's 50 for an order of 100 in batches of 50, though an order of 99 would be filled.
 
     api /orders --json '{"buyer": "Kano Mills", "bags": 40, "batch_bags": 15, "limits": {"moisture": {"max": 13}}}'
     api /orders/3/match
@@ -76,7 +80,7 @@ Whatever isn't sent keeps its value, down to each end of each limit. A `min` of 
 A correction needs no flour in stock, and reserves none. If a fill is under way, the two end as if one came wholly before the other, so a correction that's too late for the draw gets 409.
 
 ## Routes
-Every request has a bearer token. An account's role is `lab`, `sales` or `manager`. A manager may call any route, and `ADMIN_TOKEN` is the first manager's. No route can revoke or replace that one, so to end it, change the setting and restart.
+Every request has a bearer token. An account's role is `lab`, `sales` or `manager`. A manager may call any route, and `ADMIN_TOKEN` is the first manager's. No route can revoke or replace that one, so to end it, change the setting and restart. Revoking a manager doesn't end the tokens that they issued, so revoke those too if you need to.
 
 | Route | Who | What it does |
 |-|-|-|
@@ -84,7 +88,7 @@ Every request has a bearer token. An account's role is `lab`, `sales` or `manage
 | `POST /accounts/:id/token`, `DELETE /accounts/:id/token` | manager | Issues a token in place of the last, or revokes it |
 | `POST /members` | manager | Adds a member from `name` |
 | `POST /lots` | lab | Records a delivery from `member_id`, `bags` and `delivered_on`, which defaults to today |
-| `PATCH /lots/:id` | lab | Corrects `bags` or `delivered_on` |
+| `PATCH /lots/:id` | lab | Corrects `bags` or `delivered_on`. A recount's `bags` includes those already drawn, so if 10 were drawn and 30 are in the store, send 40 |
 | `PUT /lots/:id/results` | lab | Records or corrects `moisture`, `starch` and `fiber` |
 | `POST /lots/:id/safety-checks` | lab | Records a `name` and a `verdict`, which is `passed` or `failed` |
 | `POST /orders` | sales | Enters `buyer`, `bags`, an optional `batch_bags`, and `limits`, where each measure may have a `min` and a `max` |
@@ -95,68 +99,52 @@ Every request has a bearer token. An account's role is `lab`, `sales` or `manage
 | `GET /orders/:id/sheet` | any role | Shows a filled order's sheet |
 | `GET /members`, `/lots`, `/lots/:id`, `/orders`, `/orders/:id` | any role | Lots can be filtered by `member_id` and `in_stock`, and orders by `status` and `lot_id` |
 
-A fill or a cancel is for the whole order. It takes no query parameters, and no body but an empty object. Anything else gets 400 and changes nothing, and an unknown field in the body is named in `field`.
+A fill or a cancel is for the whole order. It takes no query parameters, and no body but an empty object. Anything else gets 400 and changes nothing, and an unknown field in the body is named in `field`. The other routes that write ignore a query, even `?dry_run=true`, and the token routes ignore a body.
 
-Measures are percentages with up to two decimal places, and a lot or an order has up to 10,000 bags. A list has 100 `items` to a page, and its `next` goes in `?after=`. To retry a POST safely, send an `Idempotency-Key` header. A fill needs none, since a repeat gets the same sheet. `GET /healthz` needs no token.
+Measures are percentages with up to two decimal places, and a lot or an order has up to 10,000 bags. A list has 100 `items` to a page, and its `next` goes in `?after=`. To retry a POST safely, send an `Idempotency-Key` header. A fill needs none, since a repeat gets the same sheet.
+
+`GET /healthz` needs no token. It doesn't check the database, so it answers 200 even while that's down.
 
 ## What's proved, and what's only tested
-**Checked on every call, by a check that's proved.** Every batch that's offered or drawn has passed one check. It's proved to accept exactly the blends in which:
-- the exact weighted averages are within every limit
-- every lot has passed a safety check and failed none
-- one to three different lots give exactly the batch's bags, and none gives more than it has left.
+The proofs cover a stock of any size, from the rows as they were read. Reading and writing the database are only tested, and so are every reply's JSON and wording.
 
-The check runs again in the transaction that draws the bags, on what the earlier batches leave. It's proved that the search's blends pass it, as long as no two lots have one id.
+**A buyer gets safe flour within their limits, and no lot is overdrawn.**
+- Every batch is checked before it's offered, and again as it's drawn. That check is proved to accept just the blends whose exact averages meet every limit, whose lots have passed a safety check and failed none, and whose one to three lots give exactly the batch's bags from what they have left.
+- It's proved that an order's batches add up to its bags, and together take no more than a lot has left. Postgres also refuses a draw that breaks any of these rules.
+- It's only tested that a fill draws all of its batches once or none at all, through races, repeats, crashes and lost replies. Faults that come together are only sampled.
 
-**Proved, for a stock of any size.**
-- The search finds a blend whenever the lots that it's given can make one, and it uses only those lots.
-- No other blend of them is better, with quality and age weighed as in NOTES.md, and none that ties has fewer lots. So none has less quality to spare and flour as old, or older flour and no more to spare. Less to spare means plainer flour, except where a measure's only limit caps how good it may be.
-- When the search finds no blend, its `reason` and `measures` are true. The blamed measures prevent a match, a conflict has none that could be left out, and an open measure is never blamed.
-- An order's batches have its limits and add up to its bags, and all but the last have `batch_bags`. The three points above hold of each batch, on what the earlier ones leave.
-- Together the batches take no more than a lot has left, both at the search and at the draw.
-- A match or a fill searches with the order and the stock as it last read them.
-- A match shows the blends that the search found, or its `reason` and `measures`. In a refusal, `batch` is the first that has no blend, and `bags_possible` is the bags before that.
-- A fill only answers 422 if the search found no blend for a batch, and its order was read as unfilled after that.
-- A match only shows its outcome, and a fill that didn't draw only sends a sheet or a refusal, if a check after its last search found that the caller's token hadn't ended.
-- If a fill draws, it draws just the blends that the search found, each once and under its batch's number. They were found for the order's batches and limits as the fill last read them.
-- The check at the draw only rejects those blends if the order or one of their lots has changed.
-- Each batch, and the top of the sheet, lists each contributing member once, with exactly the bags from their lots, and those add up to its total. The top lists each lot once, with its bags from every batch, and its averages are within half a hundredth of the exact ones over all the bags.
-- On a match's sheet, the averages of each batch and of the whole are still within the buyer's limits after they're rounded for display.
-- A filled order's sheet has just the draws that were read from the database, each credited to its lot's member. If those are the draws that the fill saved, it has that fill's credits, and averages within the limits.
-- At the top and in each batch, a filled order's lot has `corrected_results` just if the results that were read for it differ from those that it was mixed by, and they're the ones that were read. A match's lots have none.
+**The best flour is saved, and an order is only refused for a true reason.**
+- It's proved that the search finds a blend for a batch whenever what the earlier ones leave can make one, and that no other is better by the weights in NOTES.md. If there's none, the `reason` and `measures` are true, and an open measure is never blamed.
+- It's proved that a match shows what the search found, that a fill draws nothing else, and that a fill only answers 422 if the search found no blend for a batch.
+- It's only tested that a fill goes on to draw what it found, that its 422 gives the right reason, and that an order for `bags_possible` matches. That a search doesn't overflow is only tested too.
+- All of this is about the stock and the order as they were when the search began. A lot that arrives during it isn't considered, and a refusal may come for an order that has since been corrected or canceled.
 
-**Where the proofs stop.**
-- Reading and writing the database are only tested. That includes giving the search the buyer's limits and every tested lot in stock, with its bags left and all of its safety checks, and taking drawn bags off a lot.
-- A fill's steps are proved, but much of what joins them is only tested: that it goes on to draw what it found, that it reads the order again at the draw and the stock again for a new search, and that it only answers 200 for a filled order.
-- That a fill or `GET /orders/:id/sheet` replies with the right sheet is only tested. So is what a fill's 422 says, and so are every reply's JSON and the wording of a `message`.
-- The proofs cover a search that returns. That it doesn't overflow is only tested, and some searches do run out of time (see Speed). Either way the request draws nothing.
-- A blend is the best of the stock as it was when the search began. A lot that arrives or changes during the search isn't reconsidered, unless a fill chose it. A refusal is for the stock and the order as they were then, even if the order has since been corrected or canceled.
+**Each member is credited with their own bags.**
+- It's proved that each batch, and the top of a sheet, credits each member with exactly the bags from their lots, and shows averages within half a hundredth of the exact ones. On a match's sheet, those rounded averages are still within the limits.
+- It's proved that a filled order's sheet shows just the draws that were read, with `corrected_results` just where a lot's results now differ. If those are the draws that the fill saved, it has that fill's credits, and averages within the limits.
+- It's only tested that a fill or `GET /orders/:id/sheet` replies with the right sheet, and that a waiting fill gets it once another request has filled its order.
 
-**Checked as it runs.**
-- Postgres refuses any commit that draws a batch against one of the three rules of the check above, fills an order with a batch missing, changes or deletes a draw or a safety check, reopens an order, or gives a lot to another member.
-- A corrected order is read into the same type as a new one, and has the same check on its number of batches. It's proved that this check passes exactly the orders with up to 100, and that a correction is only saved after it, for an order that was read as open.
-- A filled order's sheet isn't shown unless its draws add up to the order.
+**A correction changes only what it names.** It's proved that one is only saved for an order that was read as open, and leaves at most 100 batches. The rest is only tested, including corrections that meet a fault or race another request.
 
-**Only tested.**
-- That fills which race each other, a cancel or the lab draw their bags once, and never from a lot that was ruled out first. A fill and a change to a lot that it chose end as if one came before the other.
-- That a fill whose order has been filled by another gets the sheet, instead of waiting in a queue or failing for lack of time.
-- That a fill draws all of its batches or none under each single fault that the simulation has, such as a crash or a lost reply, and exactly once when it's retried. Faults that come together are only sampled.
-- That an order for `bags_possible` matches on the same stock.
-- That a correction changes only what it names, and is saved whole or not at all under faults. Runs of corrections are compared with entering the whole order again.
-- That corrections which race each other, a fill or a cancel end as if they came one at a time.
-- That a fill or a cancel refuses a body or a query, and then changes nothing.
-- Who may call each route, and that no route saves anything with a token once it has been revoked or replaced.
-- That the check after a search notices a token that has ended, and that the reply is then 401, even if the search failed.
-- Two real servers filling orders at once from 1,000 lots, truckloads of up to 100 batches, and corrections through both (test/season.py). Repeated fills and ended tokens during long searches are in slow/long_searches.py, which is run by hand.
+**Only the right people can act.** It's proved that a match, or a fill that didn't draw, only sends a sheet or a refusal if the token passed a check after the search. That the check notices an ended token is only tested. So are each route's roles, that an ended token saves nothing, and that a fill or a cancel refuses a body or a query.
 
-The search is also compared with two slow models, in case a claim is wrong. One tries every count of bags in thousands of small stocks, for single blends and batch by batch. The other tries every set of lots in stocks of up to 300 lots of 8 to 60 bags, including stocks that are round or in a few grades, and checks a run of fills through the server.
+`stet prove` runs the proofs, and `stet test --thorough --scripts` runs the tests. In case a claim is wrong, those also compare the search with two slow models.
 
 ## Speed
-The search is exact, and never settles for a worse blend to save time. With 1,000 lots in stock, a usual order takes about 60 ms, and with 10,000 about 2 s. With 1,000 it can take up to 10 s if they all have the same delivery date, or if the buyer pins all three measures to exact values, and those cases grow with nearly the cube of the stock. So with 2,500 lots, such a pinned order runs out of time. With 10,000 lots, an order can also be slow if they all came in one week, and one for thousands of bags that leaves a measure open has taken up to 16 s. A search that's still going after 30 s fails, and draws nothing.
+**A search never settles for a worse blend to save time.** A match or a fill has 30 s for all of its batches. After that a match gets 504, and a fill gets 503 and draws nothing. A token that ends during a search gets 401, but a match that runs out of time may get 504 instead if its token ends in the last half second.
 
-Among 1,000 lots whose results are round or fall in a few grades, a narrow order usually takes under 0.1 s, even if whole bags only just miss it or it needs one of a few odd lots. Such orders have taken up to 4 s, apart from these two kinds, which also grow with nearly the cube of the stock:
-- If one measure follows exactly from another in nearly every lot, over dozens of values or more, an order that only just meets or misses its limits on both has taken up to 26 s, whether or not those values are round.
-- If whole bags only just miss two limits together, and the lots fall in a few grades on those measures but have hundreds of values on a third that the buyer also limits, the order has taken 14 s.
+| Order | With 1,000 lots | With 10,000 lots |
+|-|-|-|
+| A usual one | 60 ms | 2 s |
+| 600 bags in batches of 50 | 1 s | 7 s |
+| 100 batches with tight limits | 20 s or more | Runs out of time |
 
-Each batch is a search of its own, and they share those 30 s. With 1,000 lots, 600 bags in batches of 50 take about 1 s, and with 10,000 lots about 7 s. Batches get slower as the flour that fits runs low. So 100 batches with tight limits have taken about 20 s with 1,000 lots, and run out of time with 10,000.
+**A few kinds of search are much slower.** These times are for one batch from 1,000 lots, and grow with nearly the cube of the stock:
+- It can take 10 s if all the lots have one delivery date, or if the buyer pins all three measures to exact values.
+- An order that whole bags only just meet or miss usually takes under 0.1 s, and sometimes 4 s. But it has taken 14 s where the lots fall in a few grades on two measures and vary widely on a third that's also limited, and 26 s where one measure follows exactly from another.
 
-Fills that come at once often choose the same lots. Those that lose take turns to search again, within each copy of the server. With 1,000 lots, 100 such fills take about 10 s in all. One that's still waiting after 30 s gets 503, and can be sent again. If another request fills its order, through any copy, it stops waiting within about half a second and gets that sheet. It finishes a search that it has begun, and then gets the sheet even if that found nothing or ran out of time. Orders with `batch_bags` take their turns in a queue of their own, so other fills don't wait for those. Such an order searches all of its batches again if it loses a lot, so send large loads one at a time. A fill also searches again, within the same 30 s, if its order's batches or limits are corrected before the draw.
+With 10,000 lots, an order can also be slow if they all came in one week, or if it's for thousands of bags and leaves a measure open.
+
+**Fills that come at once often choose the same lots.** Those that lose take turns to search again, within each copy of the server, and 100 of them take about 10 s in all with 1,000 lots. One that's still waiting after 30 s gets 503, and can be sent again. If another request fills its order, it gets that sheet within about half a second, or when a search that it has begun ends.
+
+Orders with `batch_bags` have a queue of their own, and search all of their batches again if they lose a lot. So steady small fills can keep a large load from being filled. Send large loads one at a time, and hold other fills until they're done.
