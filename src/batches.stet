@@ -89,6 +89,7 @@ pub fn plan(wanted: [Wanted], lots: [Lot]) -> Plan {
 
   var blends = List<Blend>(), left = copy lots
   for at, batch in wanted {
+    // Each batch is searched for in what the earlier ones leave.
     invariant blends.size == at and is_deducted(left, lots, blends)
 
     // A batch stays the best as more are added, since it only depends on those before it.

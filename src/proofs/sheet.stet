@@ -46,6 +46,7 @@ proof fn averages_stay_within(shown: Mix, found: Blend) {
     batch_meets_limit(shown, found, measure)
   }
 
+  // The exact averages meet the limits, so the ones that are shown do.
   rounding_stays_within(shown, shown.lots, found.wanted.limits)
 }
 
