@@ -15,23 +15,16 @@ def add_members():
     return [add_member(f"Member {n}") for n in range(40)]
 
 
-def stock_usual_lots():
-    """Adds 1,000 lots of 8 to 60 bags."""
+def stock_usual_lots(count=1_000, days=90):
+    """Adds lots of 8 to 60 bags, delivered over that many days."""
     rng, members = random.Random(1), add_members()
-    for _ in range(1_000):
+    for _ in range(count):
         results = [round(rng.gauss(*spread), 2) for spread in [(12, 1.2), (74, 3), (2.1, 0.4)]]
-        add_lot(rng.choice(members), rng.randint(8, 60), rng.randint(1, 90), results)
+        add_lot(rng.choice(members), rng.randint(8, 60), rng.randint(1, days), results)
 
 
 def add_usual_and_largest_loads():
     return [add_order(600, 12, 72, 2, batch_bags=50), add_order(10_000, 16, 65, 4, batch_bags=100)]
-
-
-def stock_picked_over_lots():
-    """Searches are long once the old flour has gone, which leaves time to act during one."""
-    stock_usual_lots()
-    for load in add_usual_and_largest_loads():
-        fill(load)
 
 
 def sheet_or_refusal(job):
@@ -124,7 +117,9 @@ def truckloads():
 
 def small_fills_beside_a_load():
     """Small fills that lose their lots to each other don't wait for a long load's second search."""
-    stock_picked_over_lots()
+    stock_usual_lots()
+    for earlier in add_usual_and_largest_loads():
+        fill(earlier)  # A search is long once the old flour has gone.
     load, member = add_order(1_200, 12, 72, 2, batch_bags=50), add_member("Adaeze")
     shown, seconds = match(load), []
     chosen = shown.json()["lots"][0]["lot_id"]
@@ -160,7 +155,7 @@ def corrections_at_once():
 
 def load_corrected_during_its_fill():
     """The other server gets the correction, usually while the first is still searching."""
-    stock_picked_over_lots()
+    stock_usual_lots(300, days=1)  # Lots of one date make a search long.
     for changes in [{"bags": 100}, {"limits": {"moisture": {"max": 13}}}]:
         load = add_order(150, 12, 72, 2, batch_bags=50)
         twin = correct(add_order(150, 12, 72, 2, batch_bags=50), changes).json()
